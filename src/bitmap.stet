@@ -1,0 +1,85 @@
+// A glyph's picture, packed as BDF packs it.
+import ./pixels { Point, Rect, bounds, is_exact, is_inside }
+
+// The rows go from top to bottom, and a row's leftmost pixel is the high bit of its first byte.
+// Only `Bitmap.of` makes one, so the box is always the smallest that holds the ink.
+pub type Bitmap { pub readonly box: Rect, pub readonly rows: List<List<u8>> }
+  claim has_shape(@rows, @box)
+
+// There's a row for each line of the box, with just enough bytes for its width.
+pub spec fn has_shape(rows: [List<u8>], box: Rect) -> Bool {
+  rows.size == box.height and every row in rows { row.size == (box.width + 7) / 8 }
+}
+
+spec fn has_bit(row: [u8], column: Int) -> Bool {
+  0 <= column < row.size * 8 and ((row[column / 8] >> (7 - column % 8)) & 1) == 1
+}
+
+// Whether a program that reads this BBX and these rows draws the pixel.
+pub spec fn draws(box: Rect, rows: [List<u8>], pixel: Point) -> Bool {
+  rows.size == box.height
+    and is_inside(pixel, box)
+    and has_bit(rows[box.y + box.height - 1 - pixel.y], pixel.x - box.x)
+}
+
+pub spec fn Bitmap.has(self, pixel: Point) -> Bool { draws(@box, @rows, pixel) }
+
+fn set_bit(edit row: List<u8>, column: Size) {
+  claim row.size == (old row).size
+  claim every other: Int {
+    has_bit(row, other) == (other == column or has_bit(old row, other))
+  }
+
+  row[column / 8] |= u8(0x80) >> (column % 8)
+}
+
+pub fn Bitmap.of(ink: [Point]) -> Bitmap {
+  claim every pixel: Point { result.has(pixel) == ink.has(pixel) }
+  claim is_exact(result.box, ink)
+
+  box = bounds(ink)
+  var rows = List.filled(box.height, List.filled((box.width + 7) / 8, u8(0)))
+  for at, pixel in ink {
+    invariant has_shape(rows, box)
+    invariant every other: Point { draws(box, rows, other) == ink[..at].has(other) }
+
+    set_bit(edit rows[box.top() - 1 - pixel.y], pixel.x - box.x)
+  }
+
+  Bitmap { box, rows }
+}
+
+// Lists the pixels that are set. Bits past the box's width are padding.
+pub fn unpack(box: Rect, rows: [List<u8>]) -> List<Point> {
+  require rows.size == box.height
+  claim every pixel: Point { result.has(pixel) == draws(box, rows, pixel) }
+
+  var ink = List<Point>()
+  for line, row in rows {
+    invariant every pixel: Point {
+      ink.has(pixel) == (draws(box, rows, pixel) and pixel.y >= box.top() - line)
+    }
+
+    y = box.top() - 1 - line
+    for column in 0..box.width {
+      invariant every pixel: Point {
+        is_done = pixel.y > y or (pixel.y == y and pixel.x < box.x + column)
+        ink.has(pixel) == (draws(box, rows, pixel) and is_done)
+      }
+
+      if ((row[column / 8] >> (7 - column % 8)) & 1) == 1 {
+        ink.push(Point { x: box.x + column, y })
+      }
+    }
+  }
+
+  ink
+}
+
+pub fn Bitmap.ink(self) -> List<Point> {
+  claim every pixel: Point { result.has(pixel) == @has(pixel) }
+
+  unpack(@box, @rows)
+}
+
+pub fn Bitmap.is_blank(self) -> Bool { @rows.is_empty() }
