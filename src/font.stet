@@ -1,0 +1,34 @@
+// A font in memory. It stores no counts and no overall box, so they can't go stale.
+import ./bitmap { Bitmap }
+import ./pixels { Point, Rect, enclosing }
+
+pub data Glyph {
+  name: Text,
+  advance: Point,                   // DWIDTH, in pixels
+  scalable_advance: Point? = none,  // SWIDTH, in thousandths of the point size
+  other_lines: List<Text> = [],     // such as the metrics for vertical writing
+  bitmap: Bitmap,
+}
+
+// The value is as it's written in the file, so a string has its quotes.
+pub data Property { name: Text, value: Text }
+
+pub data Font {
+  version: Text = "2.1",
+  name: Text,
+  size: Text,
+  other_lines: List<Text> = [],  // such as comments, which often hold the license
+  properties: List<Property> = [],
+  glyphs: Map<Char, Glyph> = Map(),
+}
+
+// The smallest box that holds the ink of every glyph.
+pub fn Font.bounding_box(self) -> Rect {
+  claim every _, glyph in @glyphs {
+    every pixel: Point {
+      if glyph.bitmap.has(pixel) { pixels.is_inside(pixel, result) }
+    }
+  }
+
+  enclosing(@glyphs.map((_, glyph) => glyph.bitmap.box))
+}
