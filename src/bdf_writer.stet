@@ -5,9 +5,10 @@ import ./pixels { Rect }
 
 pub fn write(font: Font) -> Text {
   var out = "STARTFONT {font.version}\n"
-  for line in font.other_lines { out.add("{line}\n") }
+  for line in font.comments { out.add("{line}\n") }
   out.add("FONT {font.name}\nSIZE {font.size}\n")
   out.add("FONTBOUNDINGBOX {box_fields(font.bounding_box())}\n")
+  for line in font.other_lines { out.add("{line}\n") }
 
   out.add("STARTPROPERTIES {font.properties.size}\n")
   for property in font.properties { out.add("{property.name} {property.value}\n") }

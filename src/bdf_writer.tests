@@ -7,7 +7,7 @@ test "glyphs are written in order, under exact counts and boxes" {
   glyphs = [('w', wide), (' ', sketch_glyph("..")), ('g', sketch_glyph("##/.#", x: 1, y: -1))]
   font = Font {
     ..font_of(glyphs),
-    other_lines: ["COMMENT Free to use"],
+    comments: ["COMMENT Free to use"],
     properties: [Property { name: "FOUNDRY", value: `"Us"` }],
   }
 

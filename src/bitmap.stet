@@ -50,7 +50,7 @@ pub fn Bitmap.of(ink: [Point]) -> Bitmap {
 }
 
 // Lists the pixels that are set. Bits past the box's width are padding.
-pub fn unpack(box: Rect, rows: [List<u8>]) -> List<Point> {
+fn unpack(box: Rect, rows: [List<u8>]) -> List<Point> {
   require rows.size == box.height
   claim every pixel: Point { result.has(pixel) == draws(box, rows, pixel) }
 
@@ -74,6 +74,14 @@ pub fn unpack(box: Rect, rows: [List<u8>]) -> List<Point> {
   }
 
   ink
+}
+
+// The same picture in the same place, without its blank rows and columns.
+pub fn cropped(box: Rect, rows: [List<u8>]) -> Bitmap {
+  require rows.size == box.height
+  claim every pixel: Point { result.has(pixel) == draws(box, rows, pixel) }
+
+  Bitmap.of(unpack(box, rows))
 }
 
 pub fn Bitmap.ink(self) -> List<Point> {

@@ -2,6 +2,18 @@
 import ./bitmap { Bitmap }
 import ./pixels { Point, Rect, enclosing }
 
+// X11 and FreeType hold a glyph's measurements in 16 bits.
+pub fn is_metric(number: Int) -> Bool { -32_768 <= number <= 32_767 }
+
+pub fn fits_metrics(box: Rect) -> Bool {
+  is_metric(box.x)
+    and is_metric(box.y)
+    and is_metric(box.width)
+    and is_metric(box.height)
+    and is_metric(box.right())
+    and is_metric(box.top())
+}
+
 pub data Glyph {
   name: Text,
   advance: Point,                   // DWIDTH, in pixels
@@ -17,7 +29,8 @@ pub data Font {
   version: Text = "2.1",
   name: Text,
   size: Text,
-  other_lines: List<Text> = [],  // such as comments, which often hold the license
+  comments: List<Text> = [],  // whole lines, which often hold the license
+  other_lines: List<Text> = [],
   properties: List<Property> = [],
   glyphs: Map<Char, Glyph> = Map(),
 }
