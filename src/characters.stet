@@ -1,0 +1,54 @@
+// Finds the characters in an app's text. A character is one code point and the marks that follow
+// it.
+import unicode
+
+// Where a character is first used.
+pub data Place { file: Text, line_number: Int }
+
+// Marks that take room of their own, or that can't be seen, are drawn as separate characters.
+pub fn is_mark(code: Char) -> Bool {
+  unicode.category(code) is :nonspacing_mark | :enclosing_mark
+    and not unicode.is_default_ignorable(code)
+}
+
+// A mark at the start, or after a space, has no letter to sit on, so it's a character by itself.
+pub fn split(text: Str) -> List<Text> {
+  var characters = List<Text>(), takes_marks = false
+  for code in text.chars {
+    if takes_marks and is_mark(code) {
+      characters[characters.size - 1].push_char(code)
+    } else {
+      characters.push("{code}")
+      takes_marks = not is_mark(code) and not code.is_space()
+    }
+  }
+
+  characters
+}
+
+// Passes on each stretch of text with its line number. Line ends and tabs lay text out, and aren't
+// drawn.
+pub fn each_phrase<E>(text: Str, visit: fn(Int, Str) fails E) {
+  for index, line in text.lines() {
+    for phrase in line.split('\t') {
+      if not phrase.is_empty() { visit(index + 1, phrase) }
+    }
+  }
+}
+
+pub fn collect(edit first_uses: Map<Text, Place>, file: Str, text: Str) {
+  each_phrase(text, (line_number, phrase) => {
+    for character in split(phrase) {
+      if not first_uses.has(character) { first_uses[character] = Place { file, line_number } }
+    }
+  })
+}
+
+pub fn single_code(character: Str) -> Char? {
+  [code] = character.char_list() else return none
+  code
+}
+
+pub fn label(code: Char) -> Text { "U+{Int(code).hex(4).upper_ascii()}" }
+
+pub fn labels(character: Str) -> Text { character.char_list().map(label).join(" ") }
