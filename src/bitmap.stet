@@ -90,4 +90,16 @@ pub fn Bitmap.ink(self) -> List<Point> {
   unpack(@box, @rows)
 }
 
+// Whether the bitmap covers the pixel once its bottom left corner has been moved to that of
+// `place`.
+pub spec fn Bitmap.covers(self, place: Rect, pixel: Point) -> Bool {
+  draws(Rect { ..@box, x: place.x, y: place.y }, @rows, pixel)
+}
+
+pub fn Bitmap.ink_at(self, place: Rect) -> List<Point> {
+  claim every pixel: Point { result.has(pixel) == @covers(place, pixel) }
+
+  unpack(Rect { ..@box, x: place.x, y: place.y }, @rows)
+}
+
 pub fn Bitmap.is_blank(self) -> Bool { @rows.is_empty() }

@@ -1,0 +1,17 @@
+// Tells a letter's body from the dots and accents that it already has.
+import ./bitmap { Bitmap }
+import ./pixels { Rect, bounds }
+
+// The box around the tallest run of rows that have ink. Of two that tie, it's the lower.
+pub fn body(letter: Bitmap) -> Rect {
+  var run = 0, tallest = 0, bottom = letter.box.y
+  for line, row in letter.rows {
+    run = if row.any(byte => byte != 0) { run + 1 } else { 0 }
+    if run >= tallest {
+      tallest = run
+      bottom = letter.box.top() - 1 - line
+    }
+  }
+
+  bounds(letter.ink().filter(pixel => bottom <= pixel.y < bottom + tallest))
+}

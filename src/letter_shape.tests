@@ -1,0 +1,8 @@
+import ./sketches { sketch }
+
+test body {
+  sketch("..")                             => Rect { x: 0, y: 0, width: 0, height: 0 }
+  sketch("##/#.")                          => Rect { x: 0, y: 0, width: 2, height: 2 }
+  sketch("..#/.../#../#../.../.#.", y: -2) => Rect { x: 0, y: 0, width: 1, height: 2 }
+  sketch("##/../#.")                       => Rect { x: 0, y: 0, width: 1, height: 1 }
+}

@@ -1,0 +1,137 @@
+// Draws a letter with marks stacked above and below it.
+import ./bitmap { Bitmap }
+import ./font { fits_metrics }
+import ./letter_shape
+import ./pixels { Point, Rect, bounds, enclosing }
+
+// An attached mark, such as a cedilla, hangs below with no gap.
+pub type Side = above | below | attached
+
+pub data Mark { side: Side, bitmap: Bitmap }
+
+// The boxes say where the letter and each mark are in the bitmap.
+pub data Stack { bitmap: Bitmap, advance: Int, letter_box: Rect, mark_boxes: List<Rect> }
+
+// Whether the mark is on its side of the other box, and at least its gap away.
+spec fn is_clear(mark: Rect, side: Side, other: Rect, gap: Int) -> Bool {
+  match side {
+    :above => mark.y >= other.y + other.height + gap
+    :below => mark.y + mark.height + gap <= other.y
+    :attached => mark.y + mark.height <= other.y
+  }
+}
+
+// The marks go outward from the letter in the order given, with `gap` blank rows before each.
+// Returns none if the result would be too large for a font to hold.
+pub fn stack(letter: Bitmap, advance: Size, marks: [Mark], gap: Size) -> Stack? {
+  // Nothing is clipped and nothing is added: the ink is exactly the letter's and the marks'.
+  claim if result is some(made) {
+    made.mark_boxes.size == marks.size and every pixel: Point {
+      made.bitmap.has(pixel)
+        == (letter.covers(made.letter_box, pixel)
+          or any i in 0..marks.size { marks[i].bitmap.covers(made.mark_boxes[i], pixel) })
+    }
+  }
+
+  // No pixel of a mark is also the letter's or another mark's.
+  claim if result is some(made) {
+    every i in 0..marks.size {
+      every pixel: Point {
+        if marks[i].bitmap.covers(made.mark_boxes[i], pixel) {
+          not letter.covers(made.letter_box, pixel)
+            and every j in 0..i { not marks[j].bitmap.covers(made.mark_boxes[j], pixel) }
+        }
+      }
+    }
+  }
+
+  // Marks stay within the character's own width, so they can't run into those of its neighbors.
+  claim if result is some(made) {
+    every i in 0..marks.size {
+      every pixel: Point {
+        if marks[i].bitmap.covers(made.mark_boxes[i], pixel) { 0 <= pixel.x < made.advance }
+      }
+    }
+  }
+
+  // The letter stays on its baseline, and keeps its place and width if its marks fit in that.
+  claim if result is some(made) {
+    made.letter_box.y == letter.box.y
+      and (marks.any(mark => mark.bitmap.box.width > advance)
+        or (made.advance == advance and made.letter_box == letter.box))
+  }
+
+  room = room_for(marks, advance)
+  shift = (room - advance) / 2
+  letter_box = Rect { ..letter.box, x: letter.box.x + shift }
+  body = letter_shape.body(letter)
+  mark_boxes = arrange(letter_box, Rect { ..body, x: body.x + shift }, room, marks, gap)
+  if not fits_metrics(enclosing(mark_boxes + [letter_box])) { return none }
+
+  var ink = letter.ink_at(letter_box)
+  for at, mark in marks {
+    invariant every pixel: Point {
+      ink.has(pixel)
+        == (letter.covers(letter_box, pixel)
+          or any i in 0..at { marks[i].bitmap.covers(mark_boxes[i], pixel) })
+    }
+
+    ink.append(mark.bitmap.ink_at(mark_boxes[at]))
+  }
+
+  Stack { bitmap: Bitmap.of(ink), advance: room, letter_box, mark_boxes }
+}
+
+fn room_for(marks: [Mark], advance: Size) -> Size {
+  claim result >= advance and every mark in marks { mark.bitmap.box.width <= result }
+  claim result == advance or marks.any(mark => mark.bitmap.box.width > advance)
+
+  var room = advance
+  for mark in marks { room = max(room, mark.bitmap.box.width) }
+  room
+}
+
+// Gives each mark rows of its own, past the letter and all of the earlier marks.
+fn arrange(letter: Rect, body: Rect, room: Size, marks: [Mark], gap: Size) -> List<Rect> {
+  require every mark in marks { mark.bitmap.box.width <= room }
+  claim result.size == marks.size
+  claim every i in 0..marks.size {
+    result[i].width == marks[i].bitmap.box.width
+      and result[i].height == marks[i].bitmap.box.height
+      and 0 <= result[i].x <= room - result[i].width
+      and is_clear(result[i], marks[i].side, letter, gap)
+      and every j in 0..i { is_clear(result[i], marks[i].side, result[j], gap) }
+  }
+
+  var boxes = List<Rect>(), top = letter.top(), bottom = letter.y
+  for mark in marks {
+    invariant bottom <= letter.y and top >= letter.y + letter.height
+    invariant every box in boxes { bottom <= box.y and box.y + box.height <= top }
+
+    size = mark.bitmap.box
+    y = match mark.side {
+      :above => top + gap
+      :below => bottom - gap - size.height
+      :attached => bottom - size.height
+    }
+
+    box = Rect { ..size, x: centered(mark, body).clamp(0, room - size.width), y }
+    top = max(top, box.top())
+    bottom = min(bottom, box.y)
+    boxes.push(box)
+  }
+
+  boxes
+}
+
+// The column at which a mark starts if it's centered on the body. Where that falls between two, it
+// takes the one that brings its nearest row closer to the middle, so an accent points at its
+// letter.
+fn centered(mark: Mark, body: Rect) -> Int {
+  box = mark.bitmap.box
+  nearest_row = if mark.side is :above { box.y } else { box.top() - 1 }
+  tip = bounds(mark.bitmap.ink().filter(pixel => pixel.y == nearest_row))
+  is_tip_on_left = tip.x - box.x < box.right() - tip.right()
+  spare = body.width - box.width
+  body.x + if is_tip_on_left { spare.ceil_div(2) } else { spare.floor_div(2) }
+}
