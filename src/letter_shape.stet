@@ -15,3 +15,9 @@ pub fn body(letter: Bitmap) -> Rect {
 
   bounds(letter.ink().filter(pixel => bottom <= pixel.y < bottom + tallest))
 }
+
+// Removes what floats above the body of an i or a j. A dot that touches the stem stays.
+pub fn without_dot(letter: Bitmap) -> Bitmap {
+  top = body(letter).top()
+  Bitmap.of(letter.ink().filter(pixel => pixel.y < top))
+}

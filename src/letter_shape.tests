@@ -6,3 +6,9 @@ test body {
   sketch("..#/.../#../#../.../.#.", y: -2) => Rect { x: 0, y: 0, width: 1, height: 2 }
   sketch("##/../#.")                       => Rect { x: 0, y: 0, width: 1, height: 1 }
 }
+
+test without_dot {
+  sketch("#/./#/#")            => sketch("#/#")
+  sketch("#/./#/#/./#", y: -2) => sketch("#/#/./#", y: -2)
+  sketch(".#/#./#.")           => sketch(".#/#./#.")
+}
