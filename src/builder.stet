@@ -1,0 +1,84 @@
+// Builds the glyph for a character that the font lacks.
+import ./characters { is_mark, label }
+import ./font { Glyph }
+import ./letter_shape
+import ./marks
+import ./pixels { Point }
+import ./recipes { Recipe, decompose }
+import ./stacking { Mark }
+
+// Why a character can't be built.
+pub type Reason =
+  | no_glyph
+  | no_letter(Char)
+  | blank_letter(Char)
+  | no_mark(Char)
+  | cannot_stack(Char)
+  | too_large
+  | no_free_code
+
+pub fn Reason.message(self) -> Text {
+  match self {
+    :no_glyph => "the font has no glyph for it"
+    :no_letter(code) => "the font has no glyph for the letter {label(code)}"
+    :blank_letter(code) => "the letter {label(code)} has no ink or no width"
+    :no_mark(code) => "the font has no shape for the mark {label(code)}"
+    :cannot_stack(code) => "the mark {label(code)} doesn't stack above or below"
+    :too_large => "it would be too large for a font"
+    :no_free_code => "every private-use code is taken"
+  }
+}
+
+// The glyphs of the source font that went into a built one.
+pub data Ingredients { letter: Char, lost_dot: Bool, shapes: List<Char> }
+
+pub data Built { glyph: Glyph, ingredients: Ingredients }
+
+// Follows the first recipe that works. If none does, it fails as the best one did.
+pub fn build(character: Str, options: [Recipe], source: Map<Char, Glyph>, gap: Size) -> Built {
+  var first_reason: Reason? = none
+  for recipe in options {
+    built = follow(recipe, source, gap) catch reason {
+      if first_reason is none { first_reason = reason }
+      continue
+    }
+
+    return built
+  }
+
+  fail first_reason else why_no_recipe(decompose(character))
+}
+
+fn why_no_recipe(parts: [Char]) -> Reason {
+  if parts.size > 1 and parts[1..].all(is_mark) { :no_letter(parts[0]) } else { :no_glyph }
+}
+
+fn follow(recipe: Recipe, source: Map<Char, Glyph>, gap: Size) -> Built {
+  base = source[recipe.letter]
+  if base.bitmap.is_blank() or base.advance.x <= 0 { fail Reason.blank_letter(recipe.letter) }
+
+  var shapes = List<Char>(), added = List<Mark>()
+  for mark in recipe.marks {
+    side = marks.side_of(mark) else fail Reason.cannot_stack(mark)
+    shape = marks.shape_of(mark, source) else fail Reason.no_mark(mark)
+    shapes.push(shape)
+    added.push(Mark { side, bitmap: source[shape].bitmap })
+  }
+
+  letter = if recipe.must_lose_dot { letter_shape.without_dot(base.bitmap) } else { base.bitmap }
+  stack = stacking.stack(letter, base.advance.x, added, gap) else fail Reason.too_large
+  Built {
+    glyph: Glyph { ..widened(base, stack.advance), bitmap: stack.bitmap },
+    ingredients: Ingredients { letter: recipe.letter, lost_dot: letter != base.bitmap, shapes },
+  }
+}
+
+fn widened(glyph: Glyph, advance: Int) -> Glyph {
+  var wide = Glyph { ..glyph, advance: Point { ..glyph.advance, x: advance } }
+  if edit wide.scalable_advance is some(scalable) {
+    scalable.x = scalable.x * advance / glyph.advance.x
+    if not font.is_metric(scalable.x) { fail Reason.too_large }
+  }
+
+  wide
+}
