@@ -1,7 +1,7 @@
 // Reads a font in BDF 2.1 or 2.2, and refuses one that's damaged.
 import codec
 import ./bitmap { Bitmap, cropped }
-import ./font { Font, Glyph, Property, fits_metrics, is_metric }
+import ./font { Font, Glyph, Property, char_of, fits_metrics, is_metric }
 import ./pixels { Point, Rect }
 
 pub data BadFont { line_number: Int, problem: Text }
@@ -90,8 +90,6 @@ pub fn read(file: [u8]) -> Font {
   check_count(chars_line, count)
   Font { ..header, glyphs }
 }
-
-pub fn char_of(code: Int) -> Char? { Char.of(try u32.of(code)) }
 
 // Older fonts have Latin-1 in their notices, most often a copyright sign.
 fn decode(file: [u8]) -> Text {

@@ -12,12 +12,15 @@ import ./subset
 import ./tables
 
 type TextFiles = List<cli.File> where it.size > 0
+type Gap = Int where 0 <= it <= 32_767, "has to be from 0 to 32767"
 
-// Cuts a BDF font down to the characters that an app's text uses.
+// Cuts a BDF font down to the characters that an app's text uses, and builds the accented letters
+// that it lacks.
 data Options {
   font: cli.File,    // the BDF font to cut down
   texts: TextFiles,  // the app's text, in UTF-8
   out: cli.File,     // the folder to write to
+  gap: Gap = 1,      // blank rows between a letter and its mark
 }
 
 Options is cli.Cli { font as "FONT", texts as "TEXT", out as "-o --out DIR" }
@@ -26,8 +29,9 @@ Options is cli.Cli { font as "FONT", texts as "TEXT", out as "-o --out DIR" }
 type Failure = bad_input(Text) | write_failed(Text)
 
 const font_file = "font.bdf"
+const combinations_file = "combinations.tsv"
 const missing_file = "missing.tsv"
-const output_files: List<Text> = [font_file, missing_file]
+const output_files: List<Text> = [font_file, combinations_file, missing_file]
 
 fn read_font(file: cli.File) -> Font {
   bytes = io.reader(file.path()).read_all() catch e { fail Failure.bad_input("{e}") }
@@ -56,10 +60,11 @@ fn refuse_to_overwrite(input: cli.File, folder: Path) {
 // An app would show wrong letters if it had one run's font and another's table. So the old font
 // goes first and the new one comes last, and a folder that has a font always has the files that
 // match it.
-fn save(folder: Path, font: Font, missing: Str) {
+fn save(folder: Path, font: Font, combinations: Str, missing: Str) {
   io.make_folders(folder)
   _lock = io.lock("{folder}/")
   io.remove("{folder}/{font_file}")
+  io.save("{folder}/{combinations_file}", combinations)
   io.save("{folder}/{missing_file}", missing)
   io.save("{folder}/{font_file}", bdf_writer.write(font))
 }
@@ -76,13 +81,14 @@ fn run(options: Options) -> Bool {
   refuse_to_overwrite(options.font, folder)
   for file in options.texts { refuse_to_overwrite(file, folder) }
 
-  chosen = subset.make(source.glyphs, first_uses.keys())
+  chosen = subset.make(source.glyphs, first_uses.keys(), options.gap)
   font = Font { ..source, glyphs: chosen.glyphs }
-  save(folder, font, tables.missing(chosen, first_uses)) catch e {
+  save(folder, font, tables.combinations(chosen), tables.missing(chosen, first_uses)) catch e {
     fail Failure.write_failed("{e}")
   }
 
-  Console.print("{font.glyphs.size} kept, {chosen.missing.size} missing")
+  kept = chosen.glyphs.size - chosen.built.size
+  Console.print("{kept} kept, {chosen.built.size} built, {chosen.missing.size} missing")
   chosen.missing.is_empty()
 }
 

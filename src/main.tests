@@ -1,5 +1,6 @@
 // These tests run the real main on a simulated machine.
 import server/scenarios { CommandResult, check_concurrent, read_file, run_command, write_file }
+import ./sketches { sketch }
 
 const tiny: [u8] = embed "../examples/tiny.bdf"
 
@@ -13,21 +14,56 @@ test "keeps just the characters that the texts use" with scenarios {
   with_text("ab\nba", () => {
     write_file("more.txt", "a k")
     expect run_command("tiny.bdf app.txt more.txt --out out")
-      == CommandResult { stdout: "4 kept, 0 missing\n" }
+      == CommandResult { stdout: "4 kept, 0 built, 0 missing\n" }
 
     source = bdf_reader.read(tiny)
     expect bdf_reader.read(output("font.bdf")).glyphs
       == Map.of(" abk".char_list(), code => (code, source.glyphs[code]))
-    expect output("missing.tsv") == "character\tcode_points\tfirst_use\n"
+    expect output("missing.tsv") == "character\tcode_points\tfirst_use\treason\n"
+  })
+}
+
+test "builds Yoruba and Igbo letters, and says which glyph shows each spelling" with scenarios {
+  with_text("aọ\u{300} o\u{300}\u{323}ṅí", () => {
+    expect run_command("tiny.bdf app.txt -o out")
+      == CommandResult { stdout: "2 kept, 3 built, 0 missing\n" }
+    expect output("combinations.tsv").lines() == [
+      "character\tcode_points\tglyph\tmade_from",
+      "í\tU+00ED\tU+00ED\tU+0069 without its dot + U+0301",
+      "ṅ\tU+1E45\tU+1E45\tU+006E + U+0307",
+      "ọ\u{300}\tU+1ECD U+0300\tU+E000\tU+006F + U+0323 + U+0300",
+      "o\u{300}\u{323}\tU+006F U+0300 U+0323\tU+E000\tU+006F + U+0323 + U+0300",
+    ]
+
+    expect bdf_reader.read(output("font.bdf")).glyphs['\u{e000}'].bitmap
+      == sketch(".#.../..#../...../.###./#...#/#...#/#...#/.###./...../..#..", y: -2)
+  })
+}
+
+test "the table leads from a decomposed spelling to a kept letter" with scenarios {
+  with_text("e\u{301}", () => {
+    write_file("has.bdf", tiny.replace("ENCODING 97\n", "ENCODING 233\n"))
+    expect run_command("has.bdf app.txt -o out").stdout == "1 kept, 0 built, 0 missing\n"
+    expect output("combinations.tsv").lines()[1..] == ["e\u{301}\tU+0065 U+0301\tU+00E9\tkept"]
+  })
+}
+
+test "--gap sets the blank rows before a mark" with scenarios {
+  with_text("ẹ", () => {
+    expect run_command("tiny.bdf app.txt -o out --gap 0").exit_code == 0
+    expect output("font.bdf").contains("\nBBX 5 6 0 -1\n")
+    expect run_command("tiny.bdf app.txt -o out --gap -1").exit_code == 2
   })
 }
 
 test "lists what's missing, and still writes the font" with scenarios {
   with_text("a\n₦a₦\u{7}", () => {
     expect run_command("tiny.bdf app.txt -o out")
-      == CommandResult { exit_code: 1, stdout: "1 kept, 2 missing\n" }
-    expect output("missing.tsv").lines()[1..]
-      == ["₦\tU+20A6\tapp.txt:2", "\u{fffd}\tU+0007\tapp.txt:2"]
+      == CommandResult { exit_code: 1, stdout: "1 kept, 0 built, 2 missing\n" }
+    expect output("missing.tsv").lines()[1..] == [
+      "₦\tU+20A6\tapp.txt:2\tthe font has no glyph for it",
+      "\u{fffd}\tU+0007\tapp.txt:2\tthe font has no glyph for it",
+    ]
     expect output("font.bdf").contains("\nCHARS 1\n")
   })
 }

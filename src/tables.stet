@@ -1,14 +1,32 @@
 // The tab-separated tables that go with the new font.
 import unicode
-import ./characters { Place, labels }
+import ./builder { Ingredients }
+import ./characters { Place, label, labels }
 import ./subset { Subset }
 
+// Has a row for each spelling that isn't simply a kept glyph's own code.
+pub fn combinations(subset: Subset) -> Text {
+  var out = "character\tcode_points\tglyph\tmade_from\n"
+  for character, code in subset.codes {
+    made_from = subset.built.get(code).map(describe)
+    if made_from is none and character == "{code}" { continue }
+    out.add("{printable(character)}\t{labels(character)}\t{label(code)}\t{made_from else "kept"}\n")
+  }
+
+  out
+}
+
+fn describe(ingredients: Ingredients) -> Text {
+  letter = label(ingredients.letter) + if ingredients.lost_dot { " without its dot" } else { "" }
+  "{letter} + {ingredients.shapes.map(label).join(" + ")}"
+}
+
 pub fn missing(subset: Subset, first_uses: Map<Text, Place>) -> Text {
-  var out = "character\tcode_points\tfirst_use\n"
+  var out = "character\tcode_points\tfirst_use\treason\n"
   for character, place in first_uses {
-    if not subset.missing.has(character) { continue }
+    reason = subset.missing.get(character) else continue
     out.add("{printable(character)}\t{labels(character)}\t")
-    out.add("{printable(place.file)}:{place.line_number}\n")
+    out.add("{printable(place.file)}:{place.line_number}\t{reason.message()}\n")
   }
 
   out
