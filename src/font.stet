@@ -47,3 +47,24 @@ pub fn Font.bounding_box(self) -> Rect {
 
   enclosing(@glyphs.map((_, glyph) => glyph.bitmap.box))
 }
+
+// Returns the value without its quotes.
+pub fn Font.property(self, name: Str) -> Str? {
+  (try @properties.first_where(property => property.name == name)).value.trim_chars("\"")
+}
+
+pub fn Font.number(self, name: Str) -> Int? { (try @property(name)).to_int() }
+
+pub fn Font.set_property(edit self, name: Str, value: Str) {
+  if not @properties.any(property => property.name == name) {
+    @properties.push(Property { name, value })
+  }
+
+  for edit property in @properties {
+    if property.name == name { property.value = value }
+  }
+}
+
+pub fn Font.remove_property(edit self, name: Str) {
+  @properties.retain(property => property.name != name)
+}

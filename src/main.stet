@@ -8,6 +8,7 @@ import ./bdf_reader
 import ./bdf_writer
 import ./characters { Place }
 import ./font { Font }
+import ./header
 import ./subset
 import ./tables
 
@@ -17,10 +18,11 @@ type Gap = Int where 0 <= it <= 32_767, "has to be from 0 to 32767"
 // Cuts a BDF font down to the characters that an app's text uses, and builds the accented letters
 // that it lacks.
 data Options {
-  font: cli.File,    // the BDF font to cut down
-  texts: TextFiles,  // the app's text, in UTF-8
-  out: cli.File,     // the folder to write to
-  gap: Gap = 1,      // blank rows between a letter and its mark
+  font: cli.File,        // the BDF font to cut down
+  texts: TextFiles,      // the app's text, in UTF-8
+  out: cli.File,         // the folder to write to
+  gap: Gap = 1,          // blank rows between a letter and its mark
+  assume_unicode: Bool,  // read the font's codes as Unicode, whatever it says
 }
 
 Options is cli.Cli { font as "FONT", texts as "TEXT", out as "-o --out DIR" }
@@ -72,6 +74,11 @@ fn save(folder: Path, font: Font, combinations: Str, missing: Str) {
 // Returns whether the new font can show all of the text.
 fn run(options: Options) -> Bool {
   source = read_font(options.font)
+  if not options.assume_unicode and header.foreign_charset(source) is some(charset) {
+    advice = "if its codes are Unicode's after all, pass --assume-unicode"
+    fail Failure.bad_input("{options.font.text()}: the font's character set is {charset}; {advice}")
+  }
+
   var first_uses = Map<Text, Place>()
   for file in options.texts {
     characters.collect(edit first_uses, file.text(), read_text(file))
@@ -81,8 +88,10 @@ fn run(options: Options) -> Bool {
   refuse_to_overwrite(options.font, folder)
   for file in options.texts { refuse_to_overwrite(file, folder) }
 
-  chosen = subset.make(source.glyphs, first_uses.keys(), options.gap)
-  font = Font { ..source, glyphs: chosen.glyphs }
+  var wanted = first_uses.keys()
+  if header.default_char(source) is some(code) { wanted.push("{code}") }
+  chosen = subset.make(source.glyphs, wanted, options.gap)
+  font = header.with_glyphs(source, chosen.glyphs)
   save(folder, font, tables.combinations(chosen), tables.missing(chosen, first_uses)) catch e {
     fail Failure.write_failed("{e}")
   }

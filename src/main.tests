@@ -68,6 +68,24 @@ test "lists what's missing, and still writes the font" with scenarios {
   })
 }
 
+test "the font's default character is kept" with scenarios {
+  with_text("a", () => {
+    write_file("has.bdf", tiny.replace("PIXEL_SIZE 9", "DEFAULT_CHAR 63"))
+    expect run_command("has.bdf app.txt -o out").exit_code == 0
+    font = bdf_reader.read(output("font.bdf"))
+    expect font.glyphs.keys() == ['?', 'a'] and header.default_char(font) == '?'
+  })
+}
+
+test "a font in another character set is refused, unless its user knows better" with scenarios {
+  with_text("a", () => {
+    write_file("odd.bdf", tiny.replace("ISO10646", "FontSpecific"))
+    refused = run_command("odd.bdf app.txt -o out")
+    expect refused.exit_code == 2 and refused.stderr.contains("character set is FontSpecific-1;")
+    expect run_command("odd.bdf app.txt -o out --assume-unicode").exit_code == 0
+  })
+}
+
 test "bad input is refused before anything is written" with scenarios {
   (arguments, message) = each(
     ("none.bdf app.txt", `"none.bdf": no such file or folder`),

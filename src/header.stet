@@ -1,0 +1,86 @@
+// Reads what a font's header says about its glyphs, and keeps that true of the new font.
+import ./font { Font, Glyph, char_of }
+import ./pixels { Point }
+
+// An X font name, such as -Misc-Fixed-Medium-R-Normal--13-120-75-75-C-60-ISO10646-1, repeats some
+// properties between its dashes.
+table NameField | property: Str      | position: Int {
+  spacing       | "SPACING"          | 11
+  registry      | "CHARSET_REGISTRY" | 13
+  encoding      | "CHARSET_ENCODING" | 14
+}
+
+fn name_fields(font: Font) -> List<Text>? {
+  fields: List<Text> = font.name.split('-').map(field => "{field}")
+  if fields.size == 15 and fields[0].is_empty() { fields } else { none }
+}
+
+fn field_of(font: Font, field: NameField) -> Text {
+  if font.property(field.property) is some(value) { return value }
+  (name_fields(font) else return "")[field.position]
+}
+
+fn set_field(edit font: Font, field: NameField, value: Str) {
+  font.set_property(field.property, "\"{value}\"")
+  var fields = name_fields(font) else return
+  fields[field.position] = value
+  font.name = fields.join("-")
+}
+
+// The font's character set, if its codes aren't Unicode's. Latin-1 and ASCII are part of Unicode.
+pub fn foreign_charset(font: Font) -> Text? {
+  registry = field_of(font, :registry)
+  charset = "{registry}-{field_of(font, :encoding)}"
+  is_unicode = registry.upper_ascii() is "" | "ISO10646" | "UNICODE"
+    or charset.upper_ascii() is "ISO8859-1" | "ISO646.1991-IRV"
+  if is_unicode { none } else { charset }
+}
+
+// The glyph that's drawn in place of a character that the font lacks.
+pub fn default_char(font: Font) -> Char? {
+  code = try char_of(try font.number("DEFAULT_CHAR"))
+  if font.glyphs.has(code) { code } else { none }
+}
+
+// Returns the source's header over these glyphs.
+pub fn with_glyphs(source: Font, take glyphs: Map<Char, Glyph>) -> Font {
+  claim identical(result.glyphs, old glyphs)
+
+  var font = Font { ..source, glyphs }
+  line = line_extent(font)
+  font.set_property("FONT_ASCENT", "{line.ascent}")
+  font.set_property("FONT_DESCENT", "{line.descent}")
+  set_field(edit font, :registry, "ISO10646")
+  set_field(edit font, :encoding, "1")
+  if field_of(font, :spacing).upper_ascii() is "M" | "C" and not is_monospaced(font) {
+    set_field(edit font, :spacing, "P")
+  }
+
+  // The first lists the source's codes. The second mustn't come to name a built letter.
+  font.remove_property("_XFREE86_GLYPH_RANGES")
+  if default_char(source) is none { font.remove_property("DEFAULT_CHAR") }
+  font
+}
+
+data LineExtent { ascent: Int, descent: Int }
+
+// Renderers clip to the line, so it grows to hold stacked marks. It never shrinks.
+fn line_extent(font: Font) -> LineExtent {
+  claim every _, glyph in font.glyphs {
+    every pixel: Point {
+      if glyph.bitmap.has(pixel) { -result.descent <= pixel.y < result.ascent }
+    }
+  }
+
+  box = font.bounding_box()
+  LineExtent {
+    ascent: max(font.number("FONT_ASCENT") else 0, box.top()),
+    descent: max(font.number("FONT_DESCENT") else 0, -box.y),
+  }
+}
+
+// A combining mark has no width even in a monospaced font.
+fn is_monospaced(font: Font) -> Bool {
+  widths = font.glyphs.map((_, glyph) => glyph.advance.x).filter(width => width != 0)
+  widths.all(width => width == widths[0])
+}

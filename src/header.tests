@@ -1,0 +1,45 @@
+import ./font { Property }
+import ./sketches { font_of, sketch_glyph }
+
+fn font_with(name: Str, lines: [Str]) -> Font {
+  properties = lines.map(line => Property { name: line.cut(' ').0, value: line.cut(' ').1 else "" })
+  Font { ..font_of([('a', sketch_glyph("#"))]), name, properties }
+}
+
+const latin1_cells = "-Misc-Fixed-Medium-R-Normal--13-120-75-75-C-60-iso8859-1"
+
+test "a character set is read from the properties, or else from the name" {
+  expect foreign_charset(font_with("Plain", [])) is none
+  expect foreign_charset(font_with(latin1_cells, [])) is none
+  expect foreign_charset(font_with(latin1_cells + "5", [])) == "iso8859-15"
+  koi8 = font_with(latin1_cells, [`CHARSET_REGISTRY "KOI8"`, `CHARSET_ENCODING "R"`])
+  expect foreign_charset(koi8) == "KOI8-R"
+}
+
+test "the line grows to hold the ink, and never shrinks" {
+  source = font_with("Plain", ["FONT_ASCENT 3", "FONT_DESCENT 2"])
+  high = with_glyphs(source, Map.of_pairs([('a', sketch_glyph("#", y: 5))]))
+  expect (high.number("FONT_ASCENT"), high.number("FONT_DESCENT")) == (6, 2)
+  low = with_glyphs(source, Map.of_pairs([('a', sketch_glyph("#", y: -4))]))
+  expect (low.number("FONT_ASCENT"), low.number("FONT_DESCENT")) == (3, 4)
+}
+
+test "the new font says that it's Unicode, and drops what's no longer true" {
+  source =
+    font_with(latin1_cells, [`_XFREE86_GLYPH_RANGES "0_255"`, "DEFAULT_CHAR 57344", `NOTICE "Hi"`])
+  font = with_glyphs(source, source.glyphs)
+  expect font.name == "-Misc-Fixed-Medium-R-Normal--13-120-75-75-C-60-ISO10646-1"
+  expect font.properties.map(property => "{property.name} {property.value}") == [
+    `NOTICE "Hi"`,
+    "FONT_ASCENT 1",
+    "FONT_DESCENT 0",
+    `CHARSET_REGISTRY "ISO10646"`,
+    `CHARSET_ENCODING "1"`,
+  ]
+}
+
+test "a font with a widened letter is no longer monospaced" {
+  glyphs = Map.of_pairs([('a', sketch_glyph("#")), ('ā', sketch_glyph("###"))])
+  font = with_glyphs(font_with(latin1_cells, [`SPACING "C"`]), glyphs)
+  expect font.property("SPACING") == "P" and font.name.contains("-75-P-60-")
+}
