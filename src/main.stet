@@ -9,11 +9,13 @@ import ./bdf_writer
 import ./characters { Place }
 import ./font { Font }
 import ./header
+import ./preview
 import ./subset
 import ./tables
 
 type TextFiles = List<cli.File> where it.size > 0
 type Gap = Int where 0 <= it <= 32_767, "has to be from 0 to 32767"
+type Width = Int where it >= 1, "has to be at least 1"
 
 // Cuts a BDF font down to the characters that an app's text uses, and builds the accented letters
 // that it lacks.
@@ -22,6 +24,7 @@ data Options {
   texts: TextFiles,      // the app's text, in UTF-8
   out: cli.File,         // the folder to write to
   gap: Gap = 1,          // blank rows between a letter and its mark
+  width: Width = 128,    // pixels in a row of the preview
   assume_unicode: Bool,  // read the font's codes as Unicode, whatever it says
 }
 
@@ -33,7 +36,8 @@ type Failure = bad_input(Text) | write_failed(Text)
 const font_file = "font.bdf"
 const combinations_file = "combinations.tsv"
 const missing_file = "missing.tsv"
-const output_files: List<Text> = [font_file, combinations_file, missing_file]
+const preview_file = "preview.txt"
+const output_files: List<Text> = [font_file, combinations_file, missing_file, preview_file]
 
 fn read_font(file: cli.File) -> Font {
   bytes = io.reader(file.path()).read_all() catch e { fail Failure.bad_input("{e}") }
@@ -62,12 +66,11 @@ fn refuse_to_overwrite(input: cli.File, folder: Path) {
 // An app would show wrong letters if it had one run's font and another's table. So the old font
 // goes first and the new one comes last, and a folder that has a font always has the files that
 // match it.
-fn save(folder: Path, font: Font, combinations: Str, missing: Str) {
+fn save(folder: Path, font: Font, save_the_rest: fn() fails io.Error) {
   io.make_folders(folder)
   _lock = io.lock("{folder}/")
   io.remove("{folder}/{font_file}")
-  io.save("{folder}/{combinations_file}", combinations)
-  io.save("{folder}/{missing_file}", missing)
+  save_the_rest()
   io.save("{folder}/{font_file}", bdf_writer.write(font))
 }
 
@@ -79,10 +82,9 @@ fn run(options: Options) -> Bool {
     fail Failure.bad_input("{options.font.text()}: the font's character set is {charset}; {advice}")
   }
 
+  texts = options.texts.map(read_text)
   var first_uses = Map<Text, Place>()
-  for file in options.texts {
-    characters.collect(edit first_uses, file.text(), read_text(file))
-  }
+  for at, file in options.texts { characters.collect(edit first_uses, file.text(), texts[at]) }
 
   folder = options.out.path()
   refuse_to_overwrite(options.font, folder)
@@ -91,13 +93,22 @@ fn run(options: Options) -> Bool {
   var wanted = first_uses.keys()
   if header.default_char(source) is some(code) { wanted.push("{code}") }
   chosen = subset.make(source.glyphs, wanted, options.gap)
-  font = header.with_glyphs(source, chosen.glyphs)
-  save(folder, font, tables.combinations(chosen), tables.missing(chosen, first_uses)) catch e {
+  save(folder, header.with_glyphs(source, chosen.glyphs), () => {
+    io.save("{folder}/{combinations_file}", tables.combinations(chosen))
+    io.save("{folder}/{missing_file}", tables.missing(chosen, first_uses))
+    io.save_with("{folder}/{preview_file}", add => preview.write(chosen, texts, options.width, add))
+  }) catch e {
     fail Failure.write_failed("{e}")
   }
 
   kept = chosen.glyphs.size - chosen.built.size
   Console.print("{kept} kept, {chosen.built.size} built, {chosen.missing.size} missing")
+  if not chosen.missing.is_empty() {
+    io.print_error(
+      "bdf-subset: some characters can't be shown: see {options.out.text()}/{missing_file}"
+    )
+  }
+
   chosen.missing.is_empty()
 }
 

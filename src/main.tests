@@ -56,10 +56,21 @@ test "--gap sets the blank rows before a mark" with scenarios {
   })
 }
 
+test "--width wraps the preview" with scenarios {
+  with_text("ka ka", () => {
+    expect run_command("tiny.bdf app.txt -o out --width 12").exit_code == 0
+    expect output("preview.txt").count("\nka\n#\n#\n#  #  ###\n") == 2
+  })
+}
+
 test "lists what's missing, and still writes the font" with scenarios {
   with_text("a\n₦a₦\u{7}", () => {
-    expect run_command("tiny.bdf app.txt -o out")
-      == CommandResult { exit_code: 1, stdout: "1 kept, 0 built, 2 missing\n" }
+    expect run_command("tiny.bdf app.txt -o out") == CommandResult {
+      exit_code: 1,
+      stdout: "1 kept, 0 built, 2 missing\n",
+      stderr: "bdf-subset: some characters can't be shown: see out/missing.tsv\n",
+    }
+
     expect output("missing.tsv").lines()[1..] == [
       "₦\tU+20A6\tapp.txt:2\tthe font has no glyph for it",
       "\u{fffd}\tU+0007\tapp.txt:2\tthe font has no glyph for it",

@@ -1,0 +1,105 @@
+// Draws the built letters and the app's text in plain text, with a # for each pixel.
+import ./bitmap { Bitmap }
+import ./characters { each_phrase, label }
+import ./pixels { Point, Rect, bounds }
+import ./subset { Subset }
+import ./tables { printable }
+
+// A long text makes a far longer preview, so it's passed to `add` a piece at a time.
+pub fn write<E>(subset: Subset, texts: [Text], width: Int, add: fn([u8]) fails E) {
+  add("BUILT LETTERS\n")
+  var shown = Set<Char>()
+  for character, code in subset.codes {
+    if not subset.built.has(code) or shown.has(code) { continue }
+    shown.add(code)
+    add("\n{printable(character)}  {label(code)}\n{close_up(subset.glyphs[code].bitmap)}")
+  }
+
+  add("\nTEXT\n")
+  for text in texts {
+    each_phrase(text, (_, phrase) => {
+      for row in wrap(characters.split(phrase), subset, width) {
+        add("\n{printable(row.join("")).trim_end()}\n{draw(row, subset)}")
+      }
+    })
+  }
+}
+
+// Shows the glyph's whole box, and points out the row that sits on the baseline.
+fn close_up(bitmap: Bitmap) -> Text {
+  var out = ""
+  for line, row in picture(bitmap.ink(), bitmap.box) {
+    out.add(row.replace(" ", ".").pad_end(bitmap.box.width, '.'))
+    out.add(if line == bitmap.box.top() - 1 { " _\n" } else { "\n" })
+  }
+
+  out
+}
+
+// A missing character is drawn as a hollow box.
+const hollow_box = Rect { x: 0, y: 0, width: 4, height: 6 }
+
+fn ink_of(character: Str, subset: Subset) -> List<Point> {
+  if subset.codes.get(character) is some(code) { return subset.glyphs[code].bitmap.ink() }
+  var ink = List<Point>()
+  for y in 0..hollow_box.height {
+    for x in 0..hollow_box.width {
+      if x == 0 or y == 0 or x == hollow_box.width - 1 or y == hollow_box.height - 1 {
+        ink.push(Point { x, y })
+      }
+    }
+  }
+
+  ink
+}
+
+fn advance_of(character: Str, subset: Subset) -> Int {
+  code = subset.codes.get(character) else return hollow_box.width + 1
+  subset.glyphs[code].advance.x
+}
+
+// Breaks a phrase into rows of at most `width` pixels, after a space if there is one.
+fn wrap(phrase: [Text], subset: Subset, width: Int) -> List<[Text]> {
+  var rows = List<[Text]>(), start = 0
+  while start < phrase.size {
+    var end = start, used = 0, after_space: Int? = none
+    while end < phrase.size {
+      used += advance_of(phrase[end], subset).abs()
+      if phrase[end] == " " {
+        after_space = end + 1
+      } else if used > width and end > start {
+        end = after_space else end
+        break
+      }
+
+      end += 1
+    }
+
+    rows.push(phrase[start..end])
+    start = end
+  }
+
+  rows
+}
+
+fn draw(row: [Text], subset: Subset) -> Text {
+  var ink = List<Point>(), pen = 0
+  for character in row {
+    for pixel in ink_of(character, subset) { ink.push(Point { ..pixel, x: pen + pixel.x }) }
+    pen += advance_of(character, subset)
+  }
+
+  picture(ink, bounds(ink)).map(line => "{line}\n").join("")
+}
+
+// The box's rows from the top down, without spaces at their ends.
+fn picture(ink: [Point], box: Rect) -> List<Text> {
+  var rows = List.filled(box.height, List<u8>())
+  for pixel in ink {
+    edit row = rows[box.top() - 1 - pixel.y]
+    row.grow_to(pixel.x - box.x + 1, ' ')
+    row[pixel.x - box.x] = '#'
+  }
+
+  rows.map(row => row.utf8_lossy())
+}

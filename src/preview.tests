@@ -1,0 +1,60 @@
+import ./sketches { sketch_glyph }
+
+fn subset_for(text: Str) -> Subset {
+  source = Map.of_pairs([
+    ('o', sketch_glyph("###/#.#/###")),
+    ('j', sketch_glyph("..#/..#/##.", x: -1, y: -2)),
+    (' ', sketch_glyph(".")),
+    ('.', sketch_glyph("#")),
+  ])
+
+  subset.make(source, characters.split(text), 1)
+}
+
+test "shows each built letter once, and then the text" {
+  text = "jọ?\no\u{323}"
+  var out = List<u8>()
+  write(subset_for(text), [text], 128, piece => out.extend(piece))
+  expect out.utf8_lossy() == """
+    BUILT LETTERS
+
+    ọ  U+1ECD
+    ###
+    #.#
+    ### _
+    ...
+    .#.
+
+    TEXT
+
+    jọ?
+             ####
+             #  #
+             #  #
+         ### #  #
+         # # #  #
+      #  ### ####
+      #
+    ##    #
+
+    o\u{323}
+    ###
+    # #
+    ###
+
+     #
+
+    """
+}
+
+fn wrapped(text: Str, width: Int) -> Text {
+  wrap(characters.split(text), subset_for(text), width).map(row => row.join("")).join("|")
+}
+
+test wrapped {
+  "oo oo", 18 => "oo oo"
+  "oo oo", 17 => "oo |oo"
+  "oo  o", 8  => "oo  |o"
+  "ooooo", 8  => "oo|oo|o"
+  "oo", 1     => "o|o"
+}
