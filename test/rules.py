@@ -1,0 +1,208 @@
+#!/usr/bin/env python3
+"""Runs the built program on generated fonts, and checks NOTES.md's rules on the files it writes.
+
+This has its own BDF reader and uses Python's Unicode data, so it shares no mistake with the program.
+"""
+import os
+import random
+import subprocess
+import unicodedata
+from pathlib import Path
+
+ABOVE, BELOW, ATTACHED = 230, 220, 202  # Unicode's combining classes
+STAND_INS = {"\u0300": "`", "\u0301": "\u00b4", "\u0304": "\u00af", "\u0307": "\u0323.", "\u0323": "\u0307."}
+
+
+def nfd(text):
+    return unicodedata.normalize("NFD", text)
+
+
+def make_font(rng, characters, size):
+    """Returns a font of random glyphs, in boxes that have blank edges and stray padding bits."""
+    lines = ["STARTFONT 2.1", "FONT Random", "SIZE 8 75 75", "FONTBOUNDINGBOX 1 1 0 0"]
+    lines.append(f"CHARS {len(characters)}")
+    for character in characters:
+        width, height = rng.randint(1, size), rng.randint(1, size)
+        row_bytes = (width + 7) // 8
+        rows = [rng.choice([0, 1, 1]) * rng.getrandbits(8 * row_bytes) for _ in range(height)]
+        rows[rng.randrange(height)] |= 1 << (8 * row_bytes - 1 - rng.randrange(width))
+        lines += ["STARTCHAR c", f"ENCODING {ord(character)}", f"DWIDTH {rng.randint(1, size)} 0"]
+        lines += [f"BBX {width} {height} {rng.randint(-4, 4)} {rng.randint(-4, 4)}", "BITMAP"]
+        lines += [f"{row:0{2 * row_bytes}x}" for row in rows] + ["ENDCHAR"]
+    return "\n".join(lines + ["ENDFONT\n"])
+
+
+def bounds(ink):
+    if not ink:
+        return [0, 0, 0, 0]
+    xs, ys = zip(*ink)
+    return [max(xs) - min(xs) + 1, max(ys) - min(ys) + 1, min(xs), min(ys)]
+
+
+def numbers(text, keyword):
+    return [int(word) for word in text.split(f"\n{keyword} ", 1)[1].split("\n", 1)[0].split()]
+
+
+def glyph_blocks(font):
+    return {chr(numbers(block, "ENCODING")[0]): block for block in font.split("\nSTARTCHAR")[1:]}
+
+
+def ink_of(block):
+    width, height, left, bottom = numbers(block, "BBX")
+    rows = block.split("BITMAP")[1].split("ENDCHAR")[0].split()
+    assert len(rows) == height and all(len(row) == (width + 7) // 8 * 2 for row in rows)
+    return {
+        (left + column, bottom + up)
+        for up, row in enumerate(reversed(rows))
+        for column, bit in enumerate(f"{int(row, 16):0{4 * len(row)}b}"[:width])
+        if bit == "1"
+    }
+
+
+def check_declarations(font):
+    blocks = glyph_blocks(font)
+    assert numbers(font, "CHARS") == [len(blocks)] == [font.count("\nENDCHAR")]
+    properties = font.split("STARTPROPERTIES")[1].split("ENDPROPERTIES")[0].splitlines()[1:]
+    assert numbers(font, "STARTPROPERTIES") == [len(properties)]
+    all_ink = set()
+    for block in blocks.values():
+        ink = ink_of(block)
+        assert numbers(block, "BBX") == bounds(ink)
+        all_ink |= ink
+    assert numbers(font, "FONTBOUNDINGBOX") == bounds(all_ink)
+    [ascent], [descent] = numbers(font, "FONT_ASCENT"), numbers(font, "FONT_DESCENT")
+    assert all(-descent <= y < ascent for _, y in all_ink)
+
+
+def remove_part(ink, part, bottom):
+    """Takes the rows from `bottom` up out of the ink, which have to hold the part and no more."""
+    _, height, left, old_bottom = bounds(part)
+    band = {(x, y) for x, y in ink if bottom <= y < bottom + height}
+    shift = bounds(band)[2] - left
+    assert band == {(x + shift, y + bottom - old_bottom) for x, y in part}
+    ink -= band
+    return band
+
+
+def check_built(character, block, made_from, source, gap):
+    letter_part, *shape_parts = made_from.split(" + ")
+    letter = from_labels(letter_part.split()[0])
+    marks = list(nfd(character))
+    for part in nfd({"ı": "i"}.get(letter, letter)):
+        marks.remove(part)
+    assert nfd({"ı": "i"}.get(letter, letter) + "".join(marks)) == nfd(character)
+    assert len(marks) == len(shape_parts)
+
+    ink, letter_ink = ink_of(block), ink_of(source[letter])
+    if letter_part.endswith("without its dot"):
+        assert nfd(letter)[0] == "i" and ABOVE in map(unicodedata.combining, marks)
+        top = max(y for _, y in ink) + 1
+        for mark, shape in zip(marks, shape_parts):
+            if unicodedata.combining(mark) == ABOVE:
+                top -= gap + bounds(ink_of(source[from_labels(shape)]))[1]
+        assert all(y != top for _, y in letter_ink), "the cut is at a blank row"
+        letter_ink = {(x, y) for x, y in letter_ink if y < top}
+
+    _, height, _, bottom = bounds(letter_ink)
+    top = bottom + height
+    remove_part(ink, letter_ink, bottom)
+    for mark, shape in zip(marks, map(from_labels, shape_parts)):
+        assert shape in mark + STAND_INS.get(mark, "")
+        part, side = ink_of(source[shape]), unicodedata.combining(mark)
+        height = bounds(part)[1]
+        if side == ABOVE:
+            band = remove_part(ink, part, top + gap)
+            top += gap + height
+        else:
+            bottom -= height + {BELOW: gap, ATTACHED: 0}[side]
+            band = remove_part(ink, part, bottom)
+        assert all(0 <= x < numbers(block, "DWIDTH")[0] for x, _ in band)
+    assert not ink
+
+
+def from_labels(labels):
+    return "".join(chr(int(label[2:], 16)) for label in labels.split())
+
+
+def read_table(name):
+    rows = [line.split("\t") for line in Path("out", name).read_text("utf-8").split("\n")[1:-1]]
+    return {from_labels(row[1]): row[2:] for row in rows}
+
+
+def can_be_built(character, source):
+    """Whether the font has the plain letter, and a shape for each of its marks."""
+    letter, *marks = nfd(character)
+    return letter in source and all(
+        unicodedata.combining(mark) in (ABOVE, BELOW, ATTACHED)
+        and any(shape in source for shape in mark + STAND_INS.get(mark, ""))
+        for mark in marks
+    )
+
+
+def check(source_font, characters, gap=1):
+    Path("source.bdf").write_text(source_font)
+    Path("app.txt").write_text("".join(characters), "utf-8")
+    command = [os.environ["PROGRAM"], "source.bdf", "app.txt", "-o", "out", "--gap", str(gap)]
+    run = subprocess.run(command, capture_output=True)
+    assert run.returncode in (0, 1), run.stderr
+    font = Path("out/font.bdf").read_text()
+    table, missing = read_table("combinations.tsv"), read_table("missing.tsv")
+    assert run.returncode == (1 if missing else 0)
+    check_declarations(font)
+
+    source, blocks = glyph_blocks(source_font), glyph_blocks(font)
+    for code in blocks.keys() & source.keys():
+        assert ink_of(blocks[code]) == ink_of(source[code])
+        assert numbers(blocks[code], "DWIDTH") == numbers(source[code], "DWIDTH")
+
+    needed = set()
+    for character in set(characters):
+        if character in missing:
+            assert character not in table and character not in blocks and character not in source
+            assert not can_be_built(character, source)
+            needed |= set(character) & source.keys()
+            continue
+        label, made_from = table.get(character, (None, "kept"))
+        code = from_labels(label) if label else character
+        needed.add(code)
+        if made_from == "kept":
+            assert code in source and nfd(code) == nfd(character)
+        else:
+            assert code not in source
+            check_built(character, blocks[code], made_from, source, gap)
+    assert blocks.keys() == needed
+
+
+def check_small_fonts():
+    letters, marks = "aeinosIO", "\u0300\u0301\u0304\u0307\u0323\u0327\u0329\u0338"
+    for seed in range(200):
+        print("seed", seed)
+        rng = random.Random(seed)
+        offered = letters + marks + "ıèéíóẹịọṣṅçÓ`\u00b4\u00af.\ue000"
+        font = make_font(rng, [each for each in offered if rng.random() < 0.7], size=11)
+        text = []
+        for _ in range(40):
+            spelling = rng.choice(letters + "\ue001") + "".join(rng.choices(marks, k=rng.randint(0, 3)))
+            text.append(rng.choice([spelling, unicodedata.normalize("NFC", spelling)]))
+        check(font, text, gap=rng.randint(0, 2))
+
+
+def check_every_mark():
+    marks = [chr(code) for code in range(0x20000) if unicodedata.combining(chr(code))]
+    marks = [mark for mark in marks if unicodedata.category(mark) == "Mn" and nfd(mark) == mark]
+    check(make_font(random.Random(0), ["q"] + marks, size=5), ["q" + mark for mark in marks])
+
+
+def check_large_font():
+    """The font is the size of GNU Unifont, and the text is longer than a large app's."""
+    rng = random.Random(0)
+    letters, marks = "aeinosu", "\u0300\u0301\u0304\u0323"
+    ideographs = [chr(code) for code in [*range(0x4E00, 0xA000), *range(0x20000, 0x2A000)]]
+    used = [letter + "".join(rng.choices(marks, k=rng.randint(0, 4))) for letter in letters * 200]
+    font = make_font(rng, [*letters, *marks, *ideographs], size=16)
+    check(font, rng.choices(used + ideographs[:5000], k=200_000))
+
+
+check_small_fonts()
+check_every_mark()
+check_large_font()
