@@ -6,7 +6,7 @@ import ./pixels { Rect, bounds }
 pub fn body(letter: Bitmap) -> Rect {
   var run = 0, tallest = 0, bottom = letter.box.y
   for line, row in letter.rows {
-    run = if row.any(byte => byte != 0) { run + 1 } else { 0 }
+    run = if has_ink(row) { run + 1 } else { 0 }
     if run >= tallest {
       tallest = run
       bottom = letter.box.top() - 1 - line
@@ -16,8 +16,12 @@ pub fn body(letter: Bitmap) -> Rect {
   bounds(letter.ink().filter(pixel => bottom <= pixel.y < bottom + tallest))
 }
 
-// Removes what floats above the body of an i or a j. A dot that touches the stem stays.
+// Removes the topmost piece of an i or a j, and nothing else. A dot that touches the stem stays.
 pub fn without_dot(letter: Bitmap) -> Bitmap {
-  top = body(letter).top()
-  Bitmap.of(letter.ink().filter(pixel => pixel.y < top))
+  if body(letter).top() == letter.box.top() { return letter }
+  dot_height =
+    letter.rows.find_where(row => not has_ink(row)) else panic("a blank row ends the body")
+  Bitmap.of(letter.ink().filter(pixel => pixel.y < letter.box.top() - dot_height))
 }
+
+fn has_ink(row: [u8]) -> Bool { row.any(byte => byte != 0) }

@@ -8,6 +8,7 @@ test body {
 }
 
 test without_dot {
+  sketch("#/././#/./#/./#")    => sketch("#/./#/./#")
   sketch("#/./#/#")            => sketch("#/#")
   sketch("#/./#/#/./#", y: -2) => sketch("#/#/./#", y: -2)
   sketch(".#/#./#.")           => sketch(".#/#./#.")

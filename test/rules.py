@@ -100,7 +100,8 @@ def check_built(character, block, made_from, source, gap):
         for mark, shape in zip(marks, shape_parts):
             if unicodedata.combining(mark) == ABOVE:
                 top -= gap + bounds(ink_of(source[from_labels(shape)]))[1]
-        assert all(y != top for _, y in letter_ink), "the cut is at a blank row"
+        dot_rows = {y for _, y in letter_ink if y >= top}
+        assert top < min(dot_rows) == max(dot_rows) - len(dot_rows) + 1, "just one loose piece is cut"
         letter_ink = {(x, y) for x, y in letter_ink if y < top}
 
     _, height, _, bottom = bounds(letter_ink)
