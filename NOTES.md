@@ -15,3 +15,39 @@
 5. Every character in my text is either in the new font or listed as missing.
 6. The table never gives me the wrong letter, however my text spells it.
 7. My font and my text are never overwritten.
+
+## Other rules
+Text
+- All of a text file counts, so JSON's or XML's own punctuation is kept, and escapes such as `\u1eb9`
+  aren't decoded. Line ends, tabs and a byte-order mark aren't characters.
+- A mark at the start of a line, or after a space, is a character by itself.
+- A letter or mark that's only used as an ingredient isn't kept. The font's DEFAULT_CHAR always is,
+  and so are the parts of a combination that can't be built.
+
+Building
+- A letter that the font has under any equivalent spelling is kept, and not built.
+- Building starts from the font's most complete form of the letter, and for ẹ́ prefers é to ẹ.
+- A mark that the font lacks is drawn with a character of the same shape, such as ´ for an acute or
+  a period for a dot. src/marks.stet lists them. No shape is ever invented.
+- Under a mark, i and j become ı and ȷ if the font has those. Otherwise the dot is cut off, unless it
+  touches the stem.
+- A mark is centered on the letter's body, and moved sideways if it would leave the letter's width.
+  If it's wider than that, the character is widened, and a monospaced font becomes proportional.
+- A cedilla or an ogonek hangs with no gap. Marks that go through, around or beside a letter aren't
+  built.
+- Private codes start at U+E000, and skip any that the source font or the text uses.
+
+Fonts
+- BDF 2.1 and 2.2 are read, at one bit for each pixel, with Unicode, Latin-1 or ASCII codes. A font
+  that names no character set is taken as Unicode, and the new font always says that it is.
+- A font is refused, by its line, if it's cut short, a count is wrong, two glyphs share a code, or a
+  glyph's measurement doesn't fit in 16 bits, which is all that X11 and FreeType hold. A stack that's
+  too tall for that is listed as missing.
+- Glyphs with no code are dropped, and bits past a glyph's declared width are ignored.
+- The header's comments and properties are kept, in UTF-8, apart from a list of the source's codes
+  and a DEFAULT_CHAR that names no glyph. FONT_ASCENT and FONT_DESCENT grow to hold stacked marks, so
+  lines may be taller than in the source.
+
+Files
+- A run that fails or is killed while writing may leave the folder with no font.bdf, but never with
+  one that doesn't match the other files. A link that leads out of the folder is refused.
