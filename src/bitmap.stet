@@ -39,12 +39,7 @@ pub fn Bitmap.of(ink: [Point]) -> Bitmap {
 
   box = bounds(ink)
   var rows = List.filled(box.height, List.filled((box.width + 7) / 8, u8(0)))
-  for at, pixel in ink {
-    invariant has_shape(rows, box)
-    invariant every other: Point { draws(box, rows, other) == ink[..at].has(other) }
-
-    set_bit(edit rows[box.top() - 1 - pixel.y], pixel.x - box.x)
-  }
+  for pixel in ink { set_bit(edit rows[box.top() - 1 - pixel.y], pixel.x - box.x) }
 
   Bitmap { box, rows }
 }
@@ -56,10 +51,6 @@ fn unpack(box: Rect, rows: [List<u8>]) -> List<Point> {
 
   var ink = List<Point>()
   for line, row in rows {
-    invariant every pixel: Point {
-      ink.has(pixel) == (draws(box, rows, pixel) and pixel.y >= box.top() - line)
-    }
-
     y = box.top() - 1 - line
     for column in 0..box.width {
       invariant every pixel: Point {

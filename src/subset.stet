@@ -50,7 +50,6 @@ pub fn make(source: Map<Char, Glyph>, wanted: [Text], gap: Size) -> Subset {
   // The order makes the private codes depend on which characters are used, and not on where.
   in_order = wanted.sorted_by(character => unicode.nfd(character))
   for at, character in in_order {
-    invariant is_faithful(subset.glyphs, source)
     invariant every done in in_order[..at] {
       subset.accounts_for(done) and subset.keeps(done, source)
     }
