@@ -2,9 +2,10 @@
 import ./pixels { Point, Rect, bounds, is_exact, is_inside }
 
 // The rows go from top to bottom, and a row's leftmost pixel is the high bit of its first byte.
-// Only `Bitmap.of` makes one, so the box is always the smallest that holds the ink.
 pub type Bitmap { pub readonly box: Rect, pub readonly rows: List<List<u8>> }
   claim has_shape(@rows, @box)
+  // However a bitmap was made, its box is the smallest that holds its ink.
+  claim is_tight(@box, @rows)
 
 // There's a row for each line of the box, with just enough bytes for its width.
 pub spec fn has_shape(rows: [List<u8>], box: Rect) -> Bool {
@@ -20,6 +21,18 @@ pub spec fn draws(box: Rect, rows: [List<u8>], pixel: Point) -> Bool {
   rows.size == box.height
     and is_inside(pixel, box)
     and has_bit(rows[box.y + box.height - 1 - pixel.y], pixel.x - box.x)
+}
+
+// There's ink on each of the box's four edges, or else it's the empty box at the origin.
+pub spec fn is_tight(box: Rect, rows: [List<u8>]) -> Bool {
+  opaque
+  box == Rect { x: 0, y: 0, width: 0, height: 0 }
+    or ((any pixel: Point { draws(box, rows, pixel) and pixel.x == box.x })
+      and (any pixel: Point { draws(box, rows, pixel) and pixel.y == box.y })
+      and (any pixel: Point { draws(box, rows, pixel) and pixel.x == box.x + box.width - 1 })
+      and (any pixel: Point {
+        draws(box, rows, pixel) and pixel.y == box.y + box.height - 1
+      }))
 }
 
 pub spec fn Bitmap.has(self, pixel: Point) -> Bool { draws(@box, @rows, pixel) }
@@ -40,6 +53,7 @@ pub fn Bitmap.of(ink: [Point]) -> Bitmap {
   box = bounds(ink)
   var rows = List.filled(box.height, List.filled((box.width + 7) / 8, u8(0)))
   for pixel in ink { set_bit(edit rows[box.top() - 1 - pixel.y], pixel.x - box.x) }
+  prove every pixel in ink { draws(box, rows, pixel) }
 
   Bitmap { box, rows }
 }
@@ -93,4 +107,8 @@ pub fn Bitmap.ink_at(self, place: Rect) -> List<Point> {
   unpack(Rect { ..@box, x: place.x, y: place.y }, @rows)
 }
 
-pub fn Bitmap.is_blank(self) -> Bool { @rows.is_empty() }
+pub fn Bitmap.is_blank(self) -> Bool {
+  claim result == not any pixel: Point { @has(pixel) }
+
+  @rows.is_empty()
+}

@@ -37,6 +37,10 @@ pub data Font {
   glyphs: Map<Char, Glyph> = Map(),
 }
 
+pub spec fn Font.has_ink_at(self, pixel: Point) -> Bool {
+  any _, glyph in @glyphs { glyph.bitmap.has(pixel) }
+}
+
 // The smallest box that holds the ink of every glyph.
 pub fn Font.bounding_box(self) -> Rect {
   claim every _, glyph in @glyphs {
@@ -45,7 +49,48 @@ pub fn Font.bounding_box(self) -> Rect {
     }
   }
 
-  enclosing(@glyphs.map((_, glyph) => glyph.bitmap.box))
+  claim if every _, glyph in @glyphs { glyph.bitmap.is_blank() } {
+    result == Rect { x: 0, y: 0, width: 0, height: 0 }
+  } else {
+    (any pixel: Point { @has_ink_at(pixel) and pixel.x == result.x })
+      and (any pixel: Point { @has_ink_at(pixel) and pixel.y == result.y })
+      and (any pixel: Point {
+        @has_ink_at(pixel) and pixel.x == result.x + result.width - 1
+      })
+      and (any pixel: Point {
+        @has_ink_at(pixel) and pixel.y == result.y + result.height - 1
+      })
+  }
+
+  boxes = @glyphs.map((_, glyph) => glyph.bitmap.box)
+  prove every _, glyph in @glyphs { glyph.bitmap.is_blank() == glyph.bitmap.box.is_empty() }
+  prove every _, glyph in @glyphs {
+    every pixel: Point {
+      if glyph.bitmap.has(pixel) { @has_ink_at(pixel) }
+    }
+  }
+
+  prove every box in boxes {
+    any _, glyph in @glyphs { glyph.bitmap.box == box }
+  }
+
+  prove every box in boxes {
+    box.is_empty() or any pixel: Point { @has_ink_at(pixel) and pixel.x == box.x }
+  }
+
+  prove every box in boxes {
+    box.is_empty() or any pixel: Point { @has_ink_at(pixel) and pixel.y == box.y }
+  }
+
+  prove every box in boxes {
+    box.is_empty() or any pixel: Point { @has_ink_at(pixel) and pixel.x == box.x + box.width - 1 }
+  }
+
+  prove every box in boxes {
+    box.is_empty() or any pixel: Point { @has_ink_at(pixel) and pixel.y == box.y + box.height - 1 }
+  }
+
+  enclosing(boxes)
 }
 
 // Returns the value without its quotes.
