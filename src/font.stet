@@ -100,7 +100,26 @@ pub fn Font.property(self, name: Str) -> Str? {
 
 pub fn Font.number(self, name: Str) -> Int? { (try @property(name)).to_int() }
 
+// The font has this property, and wherever it does, its value is this number.
+pub spec fn Font.declares(self, name: Str, number: Int) -> Bool {
+  opaque
+  @properties.any(property => property.name == name) and every property in @properties {
+    if property.name == name { property.value == signed_decimal(number) }
+  }
+}
+
 pub fn Font.set_property(edit self, name: Str, value: Str) {
+  claim identical(self, Font { ..old self, properties: @properties })
+  claim every number: Int {
+    if value == signed_decimal(number) { @declares(name, number) }
+  }
+
+  claim every other: Text {
+    every number: Int {
+      if other != name and (old self).declares(other, number) { @declares(other, number) }
+    }
+  }
+
   if not @properties.any(property => property.name == name) {
     @properties.push(Property { name, value })
   }
@@ -111,5 +130,12 @@ pub fn Font.set_property(edit self, name: Str, value: Str) {
 }
 
 pub fn Font.remove_property(edit self, name: Str) {
+  claim identical(self, Font { ..old self, properties: @properties })
+  claim every other: Text {
+    every number: Int {
+      if other != name and (old self).declares(other, number) { @declares(other, number) }
+    }
+  }
+
   @properties.retain(property => property.name != name)
 }

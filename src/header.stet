@@ -21,6 +21,15 @@ fn field_of(font: Font, field: NameField) -> Text {
 }
 
 fn set_field(edit font: Font, field: NameField, value: Str) {
+  claim identical(font.glyphs, (old font).glyphs)
+  claim every name: Text {
+    every number: Int {
+      if name != field.property and (old font).declares(name, number) {
+        font.declares(name, number)
+      }
+    }
+  }
+
   font.set_property(field.property, "\"{value}\"")
   var fields = name_fields(font) else return
   fields[field.position] = value
@@ -42,9 +51,33 @@ pub fn default_char(font: Font) -> Char? {
   if font.glyphs.has(code) { code } else { none }
 }
 
+// The font declares an ascent and a descent, and all of its ink is between them.
+pub spec fn line_holds_ink(font: Font) -> Bool {
+  (any ascent: Int {
+    font.declares("FONT_ASCENT", ascent) and every pixel: Point {
+      if font.has_ink_at(pixel) { pixel.y < ascent }
+    }
+  })
+    and any descent: Int {
+      font.declares("FONT_DESCENT", descent) and every pixel: Point {
+        if font.has_ink_at(pixel) { pixel.y >= -descent }
+      }
+    }
+}
+
 // Returns the source's header over these glyphs.
 pub fn with_glyphs(source: Font, take glyphs: Map<Char, Glyph>) -> Font {
   claim identical(result.glyphs, old glyphs)
+  claim line_holds_ink(result)
+
+  // The line is never shorter than the source's.
+  claim if source.number("FONT_ASCENT") is some(was) {
+    any ascent: Int { result.declares("FONT_ASCENT", ascent) and ascent >= was }
+  }
+
+  claim if source.number("FONT_DESCENT") is some(was) {
+    any descent: Int { result.declares("FONT_DESCENT", descent) and descent >= was }
+  }
 
   var font = Font { ..source, glyphs }
   line = line_extent(font)
