@@ -4,6 +4,7 @@ import ./pixels { Point, Rect, bounds, is_exact, is_inside }
 // The rows go from top to bottom, and a row's leftmost pixel is the high bit of its first byte.
 pub type Bitmap { pub readonly box: Rect, pub readonly rows: List<List<u8>> }
   claim has_shape(@rows, @box)
+  claim has_clear_padding(@rows, @box)
   // However a bitmap was made, its box is the smallest that holds its ink.
   claim is_tight(@box, @rows)
 
@@ -14,6 +15,14 @@ pub spec fn has_shape(rows: [List<u8>], box: Rect) -> Bool {
 
 spec fn has_bit(row: [u8], column: Int) -> Bool {
   0 <= column < row.size * 8 and ((row[column / 8] >> (7 - column % 8)) & 1) == 1
+}
+
+spec fn has_clear_padding(rows: [List<u8>], box: Rect) -> Bool {
+  every row in rows {
+    every column: Int {
+      if has_bit(row, column) { column < box.width }
+    }
+  }
 }
 
 // Whether a program that reads this BBX and these rows draws the pixel.
@@ -111,4 +120,36 @@ pub fn Bitmap.is_blank(self) -> Bool {
   claim result == not any pixel: Point { @has(pixel) }
 
   @rows.is_empty()
+}
+
+pub spec fn Bitmap.has_ink_at_height(self, y: Int) -> Bool {
+  any pixel: Point { @has(pixel) and pixel.y == y }
+}
+
+// Lines count down from the top of the box.
+pub fn Bitmap.is_line_blank(self, line: Size) -> Bool {
+  require line < @rows.size
+  claim result == not @has_ink_at_height(@box.y + @box.height - 1 - line)
+
+  spec row = @rows[line]
+  spec y = @box.y + @box.height - 1 - line
+  prove every at in 0..row.size {
+    row[at] == 0 or any column in 8 * at..8 * at + 8 { has_bit(row, column) }
+  } by {
+    prove row[at] == 0
+      or has_bit(row, 8 * at)
+      or has_bit(row, 8 * at + 1)
+      or has_bit(row, 8 * at + 2)
+      or has_bit(row, 8 * at + 3)
+      or has_bit(row, 8 * at + 4)
+      or has_bit(row, 8 * at + 5)
+      or has_bit(row, 8 * at + 6)
+      or has_bit(row, 8 * at + 7)
+  }
+
+  prove every column in 0..@box.width {
+    if has_bit(row, column) { @has(Point { x: @box.x + column, y }) }
+  }
+
+  @rows[line].all(byte => byte == 0)
 }
