@@ -1,11 +1,12 @@
 // Builds the glyph for a character that the font lacks.
+import ./bitmap { Bitmap }
 import ./characters { is_mark, label }
 import ./font { Glyph }
 import ./letter_shape
 import ./marks
 import ./pixels { Point }
 import ./recipes { Recipe, decompose }
-import ./stacking { Mark }
+import ./stacking { Mark, Stack }
 
 // Why a character can't be built.
 pub type Reason =
@@ -34,8 +35,55 @@ pub data Ingredients { letter: Char, lost_dot: Bool, shapes: List<Char> }
 
 pub data Built { glyph: Glyph, ingredients: Ingredients }
 
+// The glyph is a stack of the recipe's letter and every one of its marks, as the source draws them.
+pub spec fn follows(
+  glyph: Glyph,
+  used: Ingredients,
+  recipe: Recipe,
+  source: Map<Char, Glyph>,
+  gap: Int,
+) -> Bool {
+  opaque
+  base = source.get(recipe.letter) else return false
+  used.letter == recipe.letter and any letter: Bitmap {
+    is_the_letter = if used.lost_dot {
+      recipe.must_lose_dot and letter_shape.is_all_but_top_piece(letter, base.bitmap)
+    } else {
+      letter == base.bitmap
+    }
+
+    is_the_letter and not letter.is_blank() and any added: List<Mark> {
+      are_the_marks(added, used.shapes, recipe.marks, source) and any stack: Stack {
+        stack.is_made_of(letter, base.advance.x, added, gap)
+          and glyph.bitmap == stack.bitmap
+          and glyph.advance.x == stack.advance
+      }
+    }
+  }
+}
+
+spec fn are_the_marks(
+  added: [Mark],
+  shapes: [Char],
+  wanted: [Char],
+  source: Map<Char, Glyph>,
+) -> Bool {
+  added.size == wanted.size and shapes.size == wanted.size and every i, mark in wanted {
+    marks.side_of(mark) == added[i].side
+      and marks.can_draw(shapes[i], mark)
+      and source.get(shapes[i])?.bitmap == added[i].bitmap
+      and not added[i].bitmap.is_blank()
+  }
+}
+
 // Follows the first recipe that works. If none does, it fails as the best one did.
 pub fn build(character: Str, options: [Recipe], source: Map<Char, Glyph>, gap: Size) -> Built {
+  claim if succeeds {
+    any recipe in options {
+      follows(result.glyph, result.ingredients, recipe, source, gap)
+    }
+  }
+
   var first_reason: Reason? = none
   for recipe in options {
     built = follow(recipe, source, gap) catch reason {
@@ -54,11 +102,17 @@ fn why_no_recipe(parts: [Char]) -> Reason {
 }
 
 fn follow(recipe: Recipe, source: Map<Char, Glyph>, gap: Size) -> Built {
+  claim if succeeds {
+    follows(result.glyph, result.ingredients, recipe, source, gap)
+  }
+
   base = source[recipe.letter]
   if base.bitmap.is_blank() or base.advance.x <= 0 { fail Reason.blank_letter(recipe.letter) }
 
   var shapes = List<Char>(), added = List<Mark>()
-  for mark in recipe.marks {
+  for at, mark in recipe.marks {
+    invariant are_the_marks(added, shapes, recipe.marks[..at], source)
+
     side = marks.side_of(mark) else fail Reason.cannot_stack(mark)
     shape = marks.shape_of(mark, source) else fail Reason.no_mark(mark)
     shapes.push(shape)

@@ -51,10 +51,18 @@ table stand_ins(mark: Char) -> Str {
   else      => ""
 }
 
+pub spec fn can_draw(shape: Char, mark: Char) -> Bool {
+  shape == mark or stand_ins(mark).chars.remaining().has(shape)
+}
+
 // The code of the glyph to draw the mark with. A blank one won't do, since the mark would vanish.
 pub fn shape_of(mark: Char, glyphs: Map<Char, Glyph>) -> Char? {
   claim if result is some(code) {
-    glyphs.get(code) is some(glyph) and not glyph.bitmap.is_blank()
+    can_draw(code, mark) and glyphs.get(code) is some(glyph) and not glyph.bitmap.is_blank()
+  }
+
+  claim if result is none {
+    every code, glyph in glyphs { glyph.bitmap.is_blank() or not can_draw(code, mark) }
   }
 
   for code in [mark] + stand_ins(mark).char_list() {

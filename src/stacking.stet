@@ -21,45 +21,69 @@ spec fn is_clear(mark: Rect, side: Side, other: Rect, gap: Int) -> Bool {
   }
 }
 
+// Nothing is clipped and nothing is added: the ink is exactly the letter's and the marks'.
+spec fn Stack.has_just_the_ink_of(self, letter: Bitmap, marks: [Mark]) -> Bool {
+  @mark_boxes.size == marks.size and every pixel: Point {
+    @bitmap.has(pixel)
+      == (letter.covers(@letter_box, pixel)
+        or any i in 0..marks.size { marks[i].bitmap.covers(@mark_boxes[i], pixel) })
+  }
+}
+
+// No pixel of a mark is also the letter's or another mark's.
+spec fn Stack.has_no_overlap(self, letter: Bitmap, marks: [Mark]) -> Bool {
+  @mark_boxes.size == marks.size and every i in 0..marks.size {
+    every pixel: Point {
+      if marks[i].bitmap.covers(@mark_boxes[i], pixel) {
+        not letter.covers(@letter_box, pixel)
+          and every j in 0..i { not marks[j].bitmap.covers(@mark_boxes[j], pixel) }
+      }
+    }
+  }
+}
+
+// Marks stay within the character's own width, so they can't run into those of its neighbors.
+spec fn Stack.stays_in_its_width(self, marks: [Mark]) -> Bool {
+  @mark_boxes.size == marks.size and every i in 0..marks.size {
+    every pixel: Point {
+      if marks[i].bitmap.covers(@mark_boxes[i], pixel) { 0 <= pixel.x < @advance }
+    }
+  }
+}
+
+// The letter stays on its baseline, and keeps its place and width if its marks fit in that.
+spec fn Stack.leaves_in_place(self, letter: Bitmap, advance: Int, marks: [Mark]) -> Bool {
+  @letter_box.y == letter.box.y
+    and (marks.any(mark => mark.bitmap.box.width > advance)
+      or (@advance == advance and @letter_box == letter.box))
+}
+
+// Each mark is on its own side, past the letter and the earlier marks. Another side or another
+// order would be another letter.
+spec fn Stack.goes_outward(self, letter: Bitmap, marks: [Mark], gap: Int) -> Bool {
+  @letter_box.height == letter.box.height
+    and @mark_boxes.size == marks.size
+    and every i in 0..marks.size {
+      @mark_boxes[i].height == marks[i].bitmap.box.height
+        and is_clear(@mark_boxes[i], marks[i].side, @letter_box, gap)
+        and every j in 0..i { is_clear(@mark_boxes[i], marks[i].side, @mark_boxes[j], gap) }
+    }
+}
+
+// All that's promised of a stack.
+pub spec fn Stack.is_made_of(self, letter: Bitmap, advance: Int, marks: [Mark], gap: Int) -> Bool {
+  opaque
+  @has_just_the_ink_of(letter, marks)
+    and @has_no_overlap(letter, marks)
+    and @stays_in_its_width(marks)
+    and @leaves_in_place(letter, advance, marks)
+    and @goes_outward(letter, marks, gap)
+}
+
 // The marks go outward from the letter in the order given, with `gap` blank rows before each.
 // Returns none if the result would be too large for a font to hold.
 pub fn stack(letter: Bitmap, advance: Size, marks: [Mark], gap: Size) -> Stack? {
-  // Nothing is clipped and nothing is added: the ink is exactly the letter's and the marks'.
-  claim if result is some(made) {
-    made.mark_boxes.size == marks.size and every pixel: Point {
-      made.bitmap.has(pixel)
-        == (letter.covers(made.letter_box, pixel)
-          or any i in 0..marks.size { marks[i].bitmap.covers(made.mark_boxes[i], pixel) })
-    }
-  }
-
-  // No pixel of a mark is also the letter's or another mark's.
-  claim if result is some(made) {
-    every i in 0..marks.size {
-      every pixel: Point {
-        if marks[i].bitmap.covers(made.mark_boxes[i], pixel) {
-          not letter.covers(made.letter_box, pixel)
-            and every j in 0..i { not marks[j].bitmap.covers(made.mark_boxes[j], pixel) }
-        }
-      }
-    }
-  }
-
-  // Marks stay within the character's own width, so they can't run into those of its neighbors.
-  claim if result is some(made) {
-    every i in 0..marks.size {
-      every pixel: Point {
-        if marks[i].bitmap.covers(made.mark_boxes[i], pixel) { 0 <= pixel.x < made.advance }
-      }
-    }
-  }
-
-  // The letter stays on its baseline, and keeps its place and width if its marks fit in that.
-  claim if result is some(made) {
-    made.letter_box.y == letter.box.y
-      and (marks.any(mark => mark.bitmap.box.width > advance)
-        or (made.advance == advance and made.letter_box == letter.box))
-  }
+  claim if result is some(made) { made.is_made_of(letter, advance, marks, gap) }
 
   room = room_for(marks, advance)
   shift = (room - advance) / 2
