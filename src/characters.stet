@@ -1,9 +1,19 @@
 // Finds the characters in an app's text. A character is one code point and the marks that follow
 // it.
 import unicode
+import unicode/forms
 
 // Where a character is first used.
 pub data Place { file: Text, line_number: Int }
+
+// Two spellings are of the same character if they have the same form, which is Unicode's NFD.
+pub spec fn form_of(spelling: [Char]) -> List<Int> {
+  forms.normalize_spec(:nfd, spelling.map(code => Int(u32(code))))
+}
+
+pub spec fn form_of_text(spelling: [u8]) -> List<Int> {
+  forms.normalize_spec(:nfd, utf8_chars(spelling))
+}
 
 // Marks that take room of their own, or that can't be seen, are drawn as separate characters.
 pub fn is_mark(code: Char) -> Bool {

@@ -1,11 +1,40 @@
 // Works out which of a font's glyphs a character can be made from.
 import unicode
-import ./characters { is_mark }
+import unicode/forms
+import ./characters { form_of, form_of_text, is_mark }
 import ./font { Glyph }
 import ./marks
 
 // A glyph to start from, and the marks that it still lacks.
 pub data Recipe { letter: Char, marks: List<Char>, must_lose_dot: Bool = false }
+
+// Following the recipe gives the character that has this form, and no other.
+pub spec fn Recipe.spells(self, form: [Int]) -> Bool {
+  opaque
+  if form_of([@letter] + @marks) == form {
+    not @must_lose_dot or (has_its_dot(form_of([@letter])) and goes_above(@marks))
+  } else {
+    // A dotless letter stands for the dotted one, but only under a mark.
+    form.size > 0
+      and ((@letter == 'ı' and is_i(form[0])) or (@letter == 'ȷ' and is_j(form[0])))
+      and form[1..] == @marks.map(mark => Int(u32(mark)))
+      and goes_above(@marks)
+      and not @must_lose_dot
+  }
+}
+
+// Each is Latin or Cyrillic.
+spec fn is_i(code: Int) -> Bool { code == 0x69 or code == 0x456 }
+spec fn is_j(code: Int) -> Bool { code == 0x6a or code == 0x458 }
+
+// The top piece of such a letter is its dot, and not an accent.
+spec fn has_its_dot(form: [Int]) -> Bool {
+  form.size > 0 and (is_i(form[0]) or is_j(form[0])) and every mark: Char {
+    if form.has(Int(u32(mark))) { marks.side_of(mark) != :above }
+  }
+}
+
+spec fn goes_above(parts: [Char]) -> Bool { parts.any(part => marks.side_of(part) == :above) }
 
 // A font's codes, filed under the letter that each is based on, so that e leads to e, é and ẹ.
 pub type Index { by_letter: Map<Char, List<Char>> }
@@ -19,7 +48,12 @@ pub fn Index.of(glyphs: Map<Char, Glyph>) -> Index {
   Index { by_letter }
 }
 
-pub fn decompose(character: Str) -> List<Char> { unicode.nfd(character).char_list() }
+pub fn decompose(character: Str) -> List<Char> {
+  claim result.map(code => Int(u32(code))) == form_of_text(character)
+
+  proof forms.form_matches_spec(:nfd, character)
+  unicode.nfd(character).char_list()
+}
 
 // These lose their dot under a mark, and the second of each pair is the letter without it.
 table dotless_form(letter: Char) -> Char? {
@@ -32,6 +66,7 @@ table dotless_form(letter: Char) -> Char? {
 // better, and that matters most above the letter, where room is short.
 pub fn Index.recipes(self, character: Str) -> List<Recipe> {
   require not character.is_empty()
+  claim every recipe in result { recipe.spells(form_of_text(character)) }
 
   parts = decompose(character)
   var found = List<Recipe>()
@@ -41,7 +76,7 @@ pub fn Index.recipes(self, character: Str) -> List<Recipe> {
 
   if dotless_form(parts[0]) is some(dotless)
       and @by_letter.has(dotless)
-      and count_above(parts) > 0 {
+      and count_above(parts[1..]) > 0 {
     found.push(Recipe { letter: dotless, marks: parts[1..] })
   }
 
@@ -55,17 +90,28 @@ pub fn Index.recipes(self, character: Str) -> List<Recipe> {
 // Returns none unless the letter and some further marks spell the same character as `parts`. Marks
 // on one side can't change places, so é isn't a start for an e with a macron under its acute.
 fn starting_from(letter: Char, parts: [Char]) -> Recipe? {
+  claim if result is some(recipe) { recipe.spells(parts.map(code => Int(u32(code)))) }
+
   drawn = decompose("{letter}")
   var lacking = copy parts
   for part in drawn { _ = lacking.remove(try lacking.find(part)) }
   if not lacking.all(is_mark) { return none }
 
   var spelling = "{letter}"
-  for mark in lacking { spelling.push_char(mark) }
+  for at, mark in lacking {
+    invariant utf8_chars(spelling) == ([letter] + lacking[..at]).map(code => Int(u32(code)))
+
+    spelling.push_char(mark)
+  }
+
   if decompose(spelling) != parts { return none }
 
   has_dot = dotless_form(drawn[0]) is not none and count_above(drawn) == 0
   Recipe { letter, marks: lacking, must_lose_dot: has_dot and count_above(lacking) > 0 }
 }
 
-fn count_above(parts: [Char]) -> Int { parts.count(part => marks.side_of(part) == :above) }
+fn count_above(parts: [Char]) -> Int {
+  claim result >= 0 and (result > 0) == goes_above(parts)
+
+  parts.count(part => marks.side_of(part) == :above)
+}
