@@ -35,6 +35,20 @@ pub data Ingredients { letter: Char, lost_dot: Bool, shapes: List<Char> }
 
 pub data Built { glyph: Glyph, ingredients: Ingredients }
 
+// The glyph was built from a letter and marks that spell the character with this form.
+pub spec fn is_built_as(
+  form: [Int],
+  glyph: Glyph,
+  used: Ingredients,
+  source: Map<Char, Glyph>,
+  gap: Int,
+) -> Bool {
+  opaque
+  any recipe: Recipe {
+    recipe.spells(form) and follows(glyph, used, recipe, source, gap)
+  }
+}
+
 // The glyph is a stack of the recipe's letter and every one of its marks, as the source draws them.
 pub spec fn follows(
   glyph: Glyph,

@@ -54,7 +54,21 @@ pub fn collect(edit first_uses: Map<Text, Place>, file: Str, text: Str) {
   })
 }
 
+// The spelling with the fewest code points, which is Unicode's NFC.
+pub fn composed(character: Str) -> Text {
+  claim form_of_text(result) == form_of_text(character)
+
+  shortest = unicode.nfc(character)
+  proof forms.form_matches_spec(:nfc, character)
+  proof forms.form_is_idempotent(:nfc, character)
+  proof forms.same_form_iff_equivalent(:nfc, shortest, character)
+  shortest
+}
+
 pub fn single_code(character: Str) -> Char? {
+  claim every code: Char { (result == code) == (character == "{code}") }
+  claim if result is some(code) { form_of([code]) == form_of_text(character) }
+
   [code] = character.char_list() else return none
   code
 }

@@ -4,12 +4,19 @@ import ./font { char_of }
 // The first area comes first, as a small phone may only handle 16-bit codes.
 const areas = [(0xe000, 0xf8ff), (0xf0000, 0xffffd), (0x100000, 0x10fffd)]
 
-pub type PrivateCodes { taken: Set<Char>, next: Int = 0 }
+pub spec fn is_private(code: Char) -> Bool {
+  code is '\u{e000}'..='\u{f8ff}' | '\u{f0000}'..='\u{ffffd}' | '\u{100000}'..='\u{10fffd}'
+}
+
+pub type PrivateCodes { pub readonly taken: Set<Char>, next: Int = 0 }
 
 pub fn PrivateCodes.avoiding(take taken: Set<Char>) -> PrivateCodes { PrivateCodes { taken } }
 
 // Returns the lowest code that's neither taken nor handed out, or none if there's none left.
 pub fn PrivateCodes.take_next(edit self) -> Char? {
+  claim identical(@taken, old @taken)
+  claim if result is some(code) { is_private(code) and not @taken.has(code) }
+
   for (first, last) in areas {
     @next = max(@next, first)
     while @next <= last {

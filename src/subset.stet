@@ -1,9 +1,9 @@
 // Decides what the new font holds for each character that the app uses.
 import unicode
-import ./builder { Built, Ingredients, Reason }
-import ./characters { single_code }
+import ./builder { Built, Ingredients, Reason, is_built_as }
+import ./characters { form_of, form_of_text, single_code }
 import ./font { Glyph }
-import ./private_codes { PrivateCodes }
+import ./private_codes { PrivateCodes, is_private }
 import ./recipes { Index }
 
 pub type Subset {
@@ -33,10 +33,55 @@ spec fn Subset.keeps(self, character: Text, source: Map<Char, Glyph>) -> Bool {
   }
 }
 
+// The glyph with this code is the character with this form: the source's own glyph for it, or else
+// a stack of its letter and marks.
+pub spec fn Subset.shows(
+  self,
+  code: Char,
+  form: [Int],
+  source: Map<Char, Glyph>,
+  gap: Int,
+) -> Bool {
+  glyph = @glyphs.get(code) else return false
+  if source.has(code) {
+    source.get(code) == glyph and form_of([code]) == form
+  } else {
+    @built.get(code) is some(used) and is_built_as(form, glyph, used, source, gap)
+  }
+}
+
+// No spelling leads to the wrong letter.
+pub spec fn Subset.has_right_letters(self, source: Map<Char, Glyph>, gap: Int) -> Bool {
+  every character, code in @codes { @shows(code, form_of_text(character), source, gap) }
+}
+
+// Nor does a code point that's drawn without the table. Each glyph is what its code says, unless
+// that's a private one which the text doesn't use.
+pub spec fn Subset.has_right_codes(
+  self,
+  source: Map<Char, Glyph>,
+  wanted: [Text],
+  gap: Int,
+) -> Bool {
+  every code, _ in @glyphs {
+    @shows(code, form_of([code]), source, gap) or is_spare(code, wanted)
+  }
+}
+
+spec fn is_spare(code: Char, wanted: [Text]) -> Bool {
+  opaque
+  is_private(code) and every character in wanted { not character.chars.remaining().has(code) }
+}
+
 pub fn make(source: Map<Char, Glyph>, wanted: [Text], gap: Size) -> Subset {
   claim is_faithful(result.glyphs, source)
   claim every character in wanted { result.accounts_for(character) }
   claim every character in wanted { result.keeps(character, source) }
+  claim result.has_right_letters(source, gap)
+  claim result.has_right_codes(source, wanted, gap)
+
+  // The table has only the text's own spellings.
+  claim every character, _ in result.codes { wanted.has(character) }
 
   taken = source.keys() + wanted.flat_map(character => character.char_list())
   var supplier = Supplier {
@@ -54,7 +99,32 @@ pub fn make(source: Map<Char, Glyph>, wanted: [Text], gap: Size) -> Subset {
       subset.accounts_for(done) and subset.keeps(done, source)
     }
 
-    subset.add(character, supplier.supply(character, source), source)
+    invariant supplier.gap == gap
+    invariant every code: Char {
+      if is_private(code) and not supplier.private.taken.has(code) { is_spare(code, wanted) }
+    }
+
+    invariant subset.has_right_letters(source, gap)
+    invariant subset.has_right_codes(source, wanted, gap)
+    invariant every form, code in supplier.built_forms {
+      subset.shows(code, form_of_text(form), source, gap)
+    }
+
+    invariant every done, _ in subset.codes { wanted.has(done) }
+
+    spec before = subset
+    supply = supplier.supply(character, source)
+    subset.add(character, supply, source)
+    prove every done, code in before.codes { subset.shows(code, form_of_text(done), source, gap) }
+    prove every code, _ in before.glyphs {
+      subset.shows(code, form_of([code]), source, gap) or is_spare(code, wanted)
+    }
+
+    prove if supply is :built(code, _) { subset.shows(code, form_of_text(character), source, gap) }
+    prove if supply is :kept(code) { subset.shows(code, form_of_text(character), source, gap) }
+    prove if supply is :built_earlier(code) {
+      subset.shows(code, form_of_text(character), source, gap)
+    }
   }
 
   subset
@@ -66,7 +136,29 @@ type Supply = kept(Char) | built(Char, Built) | built_earlier(Char) | missing(Re
 fn Subset.add(edit self, character: Text, supply: Supply, source: Map<Char, Glyph>) {
   claim if is_faithful(old @glyphs, source) { is_faithful(@glyphs, source) }
   claim @accounts_for(character)
-  claim if supply is :kept(code) { @codes.get(character) == code }
+  claim @codes.get(character) == match supply {
+    :kept(code) | :built(code, _) | :built_earlier(code) => code
+    :missing(_) => (old @codes).get(character)
+  }
+
+  // A built glyph is never replaced, and no glyph is removed.
+  claim every code, glyph in old @glyphs {
+    @glyphs.has(code)
+      and (source.has(code)
+        or (@glyphs.get(code) == glyph and @built.get(code) == (old @built).get(code)))
+  }
+
+  claim if supply is :kept(code) { source.has(code) and @glyphs.has(code) }
+  claim if supply is :built(code, built) {
+    not source.has(code)
+      and @glyphs.get(code) == built.glyph
+      and @built.get(code) == built.ingredients
+  }
+
+  claim every code, _ in @glyphs {
+    (old @glyphs).has(code) or source.has(code) or (supply is :built(added, _) and added == code)
+  }
+
   claim every other: Text {
     other == character or @codes.get(other) == (old @codes).get(other)
   }
@@ -82,7 +174,7 @@ fn Subset.add(edit self, character: Text, supply: Supply, source: Map<Char, Glyp
     }
     :built(code, built) => {
       if source.has(code) or @glyphs.has(code) { panic("a built glyph has a code of its own") }
-      @glyphs[code] = Glyph { ..built.glyph, name: glyph_name(code) }
+      @glyphs[code] = built.glyph
       @built[code] = built.ingredients
       @codes[character] = code
     }
@@ -110,6 +202,30 @@ type Supplier {
 
 fn Supplier.supply(edit self, character: Str, source: Map<Char, Glyph>) -> Supply {
   claim if single_code(character) is some(code) and source.has(code) { result == :kept(code) }
+  claim @gap == old @gap and identical(@private.taken, old @private.taken)
+  claim match result {
+    :kept(code) => form_of([code]) == form_of_text(character)
+    :built(code, built) => is_built_as(
+      form_of_text(character),
+      built.glyph,
+      built.ingredients,
+      source,
+      @gap,
+    )
+      and (form_of([code]) == form_of_text(character)
+        or (is_private(code) and not @private.taken.has(code)))
+    :built_earlier(code) => any form, earlier in old @built_forms {
+      earlier == code and form_of_text(form) == form_of_text(character)
+    }
+    :missing(_) => true
+  }
+
+  claim every form, code in @built_forms {
+    (old @built_forms).get(form) == code
+      or (result is :built(added, _)
+        and added == code
+        and form_of_text(form) == form_of_text(character))
+  }
 
   if single_code(character) is some(code) and source.has(code) { return :kept(code) }
 
@@ -118,13 +234,13 @@ fn Supplier.supply(edit self, character: Str, source: Map<Char, Glyph>) -> Suppl
     return :kept(whole.letter)
   }
 
-  form = unicode.nfc(character)
+  form = characters.composed(character)
   if @built_forms.get(form) is some(code) { return :built_earlier(code) }
 
   built = builder.build(character, options, source, @gap) catch reason { return :missing(reason) }
   code = single_code(form) else @private.take_next() else return :missing(:no_free_code)
   @built_forms[form] = code
-  :built(code, built)
+  :built(code, Built { ..built, glyph: Glyph { ..built.glyph, name: glyph_name(code) } })
 }
 
 // Follows the Adobe Glyph List's convention.
