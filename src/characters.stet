@@ -21,12 +21,46 @@ pub fn is_mark(code: Char) -> Bool {
     and not unicode.is_default_ignorable(code)
 }
 
+pub spec fn codes_of(text: Str) -> List<Char> { text.chars.remaining() }
+
+spec fn can_take_marks(code: Char) -> Bool { not is_mark(code) and not code.is_space() }
+
+pub spec fn is_character(codes: [Char]) -> Bool {
+  codes.size > 0 and every i in 1..codes.size { can_take_marks(codes[0]) and is_mark(codes[i]) }
+}
+
+// The pieces are characters that make up the text, and no mark is parted from its letter.
+pub spec fn is_split_of(pieces: [Text], text: Str) -> Bool {
+  opaque
+  pieces.flat_map(piece => codes_of(piece)) == codes_of(text)
+    and (every piece in pieces { is_character(codes_of(piece)) })
+    and every i in 1..pieces.size { not is_parted(codes_of(pieces[i - 1]), codes_of(pieces[i])) }
+}
+
+pub spec fn is_parted(character: [Char], next: [Char]) -> Bool {
+  character.size > 0 and next.size > 0 and can_take_marks(character[0]) and is_mark(next[0])
+}
+
 // A mark at the start, or after a space, has no letter to sit on, so it's a character by itself.
 pub fn split(text: Str) -> List<Text> {
+  claim is_split_of(result, text)
+
   var characters = List<Text>(), takes_marks = false
   for code in text.chars {
+    invariant characters.flat_map(piece => codes_of(piece)) + codes_of(_rest) == codes_of(text)
+    invariant every piece in characters { is_character(codes_of(piece)) }
+    invariant every i in 1..characters.size {
+      not is_parted(codes_of(characters[i - 1]), codes_of(characters[i]))
+    }
+
+    invariant takes_marks == (characters.last() is some(last) and can_take_marks(codes_of(last)[0]))
+
+    prove codes_of("{code}") == [code]
     if takes_marks and is_mark(code) {
+      spec before = characters
       characters[characters.size - 1].push_char(code)
+      prove codes_of(characters[characters.size - 1]) == codes_of(before[before.size - 1]) + [code]
+      prove characters == before[..before.size - 1] + [characters[characters.size - 1]]
     } else {
       characters.push("{code}")
       takes_marks = not is_mark(code) and not code.is_space()
@@ -36,22 +70,56 @@ pub fn split(text: Str) -> List<Text> {
   characters
 }
 
-// Passes on each stretch of text with its line number. Line ends and tabs lay text out, and aren't
-// drawn.
-pub fn each_phrase<E>(text: Str, visit: fn(Int, Str) fails E) {
+// A stretch of text within a line. Line ends and tabs lay text out, and aren't drawn.
+pub data Phrase { line_number: Int, text: Str }
+
+pub fn phrases(text: Str) -> List<Phrase> {
+  claim every line in text.lines() {
+    every part in line.split('\t') { part.is_empty() or result.any(phrase => phrase.text == part) }
+  }
+
+  var found = List<Phrase>()
   for index, line in text.lines() {
-    for phrase in line.split('\t') {
-      if not phrase.is_empty() { visit(index + 1, phrase) }
+    for part in line.split('\t') {
+      if not part.is_empty() { found.push(Phrase { line_number: index + 1, text: part }) }
     }
+  }
+
+  found
+}
+
+pub spec fn has_phrase(found: Map<Text, Place>, phrase: Str) -> Bool {
+  opaque
+  any pieces: List<Text> {
+    is_split_of(pieces, phrase) and every piece in pieces { found.has(piece) }
+  }
+}
+
+// Every character of the text was found.
+pub spec fn has_text(found: Map<Text, Place>, text: Str) -> Bool {
+  opaque
+  every line in text.lines() {
+    every part in line.split('\t') { part.is_empty() or has_phrase(found, part) }
   }
 }
 
 pub fn collect(edit first_uses: Map<Text, Place>, file: Str, text: Str) {
-  each_phrase(text, (line_number, phrase) => {
-    for character in split(phrase) {
-      if not first_uses.has(character) { first_uses[character] = Place { file, line_number } }
+  claim has_text(first_uses, text)
+  claim every character, _ in old first_uses { first_uses.has(character) }
+  claim every character, _ in first_uses {
+    (old first_uses).has(character) or is_character(codes_of(character))
+  }
+
+  all = phrases(text)
+  for at, phrase in all {
+    invariant every done in all[..at] { has_phrase(first_uses, done.text) }
+
+    for character in split(phrase.text) {
+      if not first_uses.has(character) {
+        first_uses[character] = Place { file, line_number: phrase.line_number }
+      }
     }
-  })
+  }
 }
 
 // The spelling with the fewest code points, which is Unicode's NFC.

@@ -1,6 +1,6 @@
 // Draws the built letters and the app's text in plain text, with a # for each pixel.
 import ./bitmap { Bitmap }
-import ./characters { each_phrase, label }
+import ./characters { label, phrases }
 import ./pixels { Point, Rect, bounds }
 import ./subset { Subset }
 import ./tables { printable }
@@ -17,11 +17,11 @@ pub fn write<E>(subset: Subset, texts: [Text], width: Int, add: fn([u8]) fails E
 
   add("\nTEXT\n")
   for text in texts {
-    each_phrase(text, (_, phrase) => {
-      for row in wrap(characters.split(phrase), subset, width) {
+    for phrase in phrases(text) {
+      for row in wrap(characters.split(phrase.text), subset, width) {
         add("\n{printable(row.join("")).trim_end()}\n{draw(row, subset)}")
       }
-    })
+    }
   }
 }
 
