@@ -1,7 +1,7 @@
 // Decides what the new font holds for each character that the app uses.
 import unicode
 import ./builder { Built, Ingredients, Reason, is_built_as }
-import ./characters { form_of, form_of_text, single_code }
+import ./characters { codes_of, form_of, form_of_text, is_character, single_code }
 import ./font { Glyph }
 import ./private_codes { PrivateCodes, is_private }
 import ./recipes { Index }
@@ -70,7 +70,11 @@ pub spec fn Subset.has_right_codes(
 
 spec fn is_spare(code: Char, wanted: [Text]) -> Bool {
   opaque
-  is_private(code) and every character in wanted { not character.chars.remaining().has(code) }
+  is_private(code) and every character in wanted { not codes_of(character).has(code) }
+}
+
+pub spec fn Subset.has_only_characters(self) -> Bool {
+  every character, _ in @codes { is_character(codes_of(character)) }
 }
 
 pub fn make(source: Map<Char, Glyph>, wanted: [Text], gap: Size) -> Subset {

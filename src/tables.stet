@@ -4,13 +4,31 @@ import ./builder { Ingredients }
 import ./characters { Place, label, labels }
 import ./subset { Subset }
 
+// The columns of combinations.tsv that an app reads.
+pub data Row { character: Text, code: Char }
+
+// Each row is one of the subset's spellings, and a spelling lacks a row only if it's its own code.
+pub spec fn is_table_of(rows: [Row], subset: Subset) -> Bool {
+  (every row in rows { subset.codes.get(row.character) == row.code })
+    and every character, code in subset.codes {
+      character == "{code}" or rows.any(row => row.character == character)
+    }
+}
+
 // Has a row for each spelling that isn't simply a kept glyph's own code.
+pub fn rows_of(subset: Subset) -> List<Row> {
+  claim is_table_of(result, subset)
+
+  subset.codes
+    .map((character, code) => Row { character, code })
+    .filter(row => subset.built.has(row.code) or row.character != "{row.code}")
+}
+
 pub fn combinations(subset: Subset) -> Text {
   var out = "character\tcode_points\tglyph\tmade_from\n"
-  for character, code in subset.codes {
-    made_from = subset.built.get(code).map(describe)
-    if made_from is none and character == "{code}" { continue }
-    out.add("{printable(character)}\t{labels(character)}\t{label(code)}\t{made_from else "kept"}\n")
+  for row in rows_of(subset) {
+    made_from = subset.built.get(row.code).map(describe) else "kept"
+    out.add("{printable(row.character)}\t{labels(row.character)}\t{label(row.code)}\t{made_from}\n")
   }
 
   out

@@ -130,6 +130,17 @@ def read_table(name):
     return {from_labels(row[1]): row[2:] for row in rows}
 
 
+def draw(text, table):
+    """Reads the table as README.md tells an app to. Returns the glyph drawn at each position."""
+    drawn, at, longest = {}, 0, max(map(len, table), default=0)
+    while at < len(text):
+        starts = (text[at : at + size] for size in range(longest, 0, -1))
+        match = next((start for start in starts if start in table), None)
+        drawn[at] = (match, from_labels(table[match][0])) if match else (text[at], text[at])
+        at += len(drawn[at][0])
+    return drawn
+
+
 def can_be_built(character, source):
     """Whether the font has the plain letter, and a shape for each of its marks."""
     letter, *marks = nfd(character)
@@ -172,6 +183,22 @@ def check(source_font, characters, gap=1):
             assert code not in source
             check_built(character, blocks[code], made_from, source, gap)
     assert blocks.keys() == needed
+
+    # The glyphs checked above are the ones that an app draws, even next to a missing character.
+    drawn, at = draw("".join(characters), table), 0
+    for character in characters:
+        if character not in missing:
+            code = from_labels(table[character][0]) if character in table else character
+            assert drawn[at] == (character, code)
+        at += len(character)
+
+    # A part of a missing character is drawn as itself, or not at all.
+    spellings = {(nfd(character), from_labels(row[0])) for character, row in table.items()}
+    for part, code in set(drawn.values()):
+        if code in blocks and code not in source and unicodedata.category(code) == "Co":
+            assert (nfd(part), code) in spellings
+        else:
+            assert nfd(code) == nfd(part)
 
 
 def check_small_fonts():
