@@ -1,14 +1,17 @@
 // Reads a font in BDF 2.1 or 2.2, and refuses one that's damaged.
 import codec
+import ./bdf { Contents, Entry, are_entries_of, contents_of }
 import ./bitmap { Bitmap, cropped }
 import ./font { Font, Glyph, Property, char_of, fits_metrics, is_metric }
 import ./pixels { Point, Rect }
+import ./words { cut_keyword }
 
 pub data BadFont { line_number: Int, problem: Text }
 
-const blank = ascii_set(" \t")
-
 type Line { number: Int, text: Str, keyword: Str, value: Str }
+  claim @text.word_list() == [@keyword.bytes] + @value.word_list() and @keyword != "COMMENT"
+
+spec fn Line.says(self) -> List<Int?> { @value.word_list().map(word => parsed_int(word)) }
 
 fn Line.error(self, problem: Str) -> BadFont { BadFont { line_number: @number, problem } }
 
@@ -17,6 +20,8 @@ fn Line.unexpected(self, wanted: Str) -> BadFont {
 }
 
 fn Line.numbers(self) -> List<Int> {
+  claim if succeeds { result.map(number => some(number)) == @says() }
+
   @value.words().map(word => word.to_int() else fail @error("{@keyword} needs whole numbers"))
 }
 
@@ -26,12 +31,16 @@ fn Line.count(self) -> Int {
 }
 
 fn Line.vector(self) -> Point {
+  claim if succeeds { @says() == [some(result.x), some(result.y)] }
+
   [x, y] = @numbers() else fail @error("{@keyword} needs two numbers")
   if not (is_metric(x) and is_metric(y)) { fail @error("{@keyword} doesn't fit in 16 bits") }
   Point { x, y }
 }
 
 fn Line.box(self) -> Rect {
+  claim if succeeds { is_box(@says(), result) }
+
   [width, height, x, y] = @numbers() else fail @error("BBX needs four numbers")
   box = Rect {
     x,
@@ -44,20 +53,40 @@ fn Line.box(self) -> Rect {
   box
 }
 
-type Reader { rest: Str, line_number: Int = 0, comments: List<Text> = [] }
+spec fn is_box(numbers: [Int?], box: Rect) -> Bool {
+  numbers == [some(box.width), some(box.height), some(box.x), some(box.y)]
+}
+
+type Reader {
+  rest: Str,
+  line_number: Int = 0,
+  comments: List<Text> = [],
+  seen: ProofOnly<Contents> = proof_only(Contents {}),  // what the lines so far have said
+}
+
+// What the whole file says, which reading it doesn't change.
+spec fn Reader.whole(self) -> Contents { @seen.after(@rest) }
 
 // Returns the next line that's neither blank nor a comment.
 fn Reader.next(edit self) -> Line {
+  claim if succeeds {
+    @seen == (old @seen).after_line(result.text.word_list()) and @whole() == (old self).whole()
+  }
+
   while not @rest.is_empty() {
+    invariant @seen == old @seen and @whole() == (old self).whole()
+
     (whole, after) = @rest.cut('\n')
     @rest = after else ""
     @line_number += 1
     text = whole.trim()
-    keyword = text[..text.find_in(blank) else text.size]
+    (keyword, value) = cut_keyword(text)
+    proof words.trimming_keeps_words(whole)
+    @seen = proof_only(@seen.after_line(text.word_list()))
     if keyword == "COMMENT" {
       @comments.push(text)
-    } else if not text.is_empty() {
-      return Line { number: @line_number, text, keyword, value: text[keyword.size..].trim() }
+    } else if not keyword.is_empty() {
+      return Line { number: @line_number, text, keyword, value }
     }
   }
 
@@ -67,14 +96,24 @@ fn Reader.next(edit self) -> Line {
 // BDF 2.2 lets the header give these for every glyph that has none of its own.
 type Advances { in_pixels: Point? = none, scalable: Point? = none }
 
+spec fn is_advance(numbers: [Int?], advance: Point?) -> Bool {
+  if advance is some(by) { numbers == [some(by.x), some(by.y)] } else { true }
+}
+
 type Header { font: Font, advances: Advances, chars_line: Line }
 
 pub fn read(file: [u8]) -> Font {
+  claim if succeeds { contents_of(decode(file)).holds(result.glyphs) }
+
   text = decode(file)
-  var reader = Reader { rest: text.trim_prefix("\u{feff}") }
+  var reader = Reader { rest: text }
   Header { font: header, advances, chars_line } = read_header(edit reader)
   var glyphs = Map<Char, Glyph>(), count = 0
   loop {
+    invariant reader.whole() == contents_of(text) and reader.seen.section is :between_glyphs
+    invariant is_advance(reader.seen.default_advance, advances.in_pixels)
+    invariant are_entries_of(reader.seen.entries, glyphs)
+
     line = reader.next()
     if line.keyword == "ENDFONT" { break }
     if line.keyword != "STARTCHAR" { fail line.unexpected("STARTCHAR or ENDFONT") }
@@ -87,13 +126,17 @@ pub fn read(file: [u8]) -> Font {
     glyphs[code] = glyph
   }
 
+  proof bdf.stays_ended(reader.seen, reader.rest)
   check_count(chars_line, count)
   Font { ..header, glyphs }
 }
 
 // Older fonts have Latin-1 in their notices, most often a copyright sign.
 fn decode(file: [u8]) -> Text {
-  if file.utf8() is some(text) { return text }
+  claim if is_utf8(file) { file == result or file == "\u{feff}" + result }
+  claim if not is_utf8(file) { utf8_chars(result) == file.map(byte => Int(byte)) }
+
+  if file.utf8() is some(text) { return text.trim_prefix("\u{feff}") }
   var latin1 = ""
   for byte in file { latin1.push_char(Char(byte)) }
   latin1
@@ -107,12 +150,24 @@ fn check_count(declaration: Line, found: Int) {
 }
 
 fn read_header(edit reader: Reader) -> Header {
+  proved require reader.seen == Contents {}
+  claim if succeeds {
+    reader.whole() == (old reader).whole()
+      and reader.seen.section is :between_glyphs
+      and reader.seen.entries.size == 0
+      and is_advance(reader.seen.default_advance, result.advances.in_pixels)
+  }
+
   first = reader.next()
   if first.keyword != "STARTFONT" { fail first.error("not a BDF font: there's no STARTFONT") }
   if first.value is not "2.1" | "2.2" { fail first.error("only BDF 2.1 and 2.2 can be read") }
 
   var font = Font { version: first.value, name: "", size: "" }, advances = Advances {}
   loop {
+    invariant reader.whole() == (old reader).whole() and reader.seen.section is :header
+    invariant reader.seen.entries.size == 0
+      and is_advance(reader.seen.default_advance, advances.in_pixels)
+
     line = reader.next()
     match line.keyword {
       "FONT" => font.name = line.value
@@ -144,8 +199,18 @@ fn read_size(line: Line) -> Text {
 }
 
 fn read_properties(edit reader: Reader, start: Line) -> List<Property> {
+  proved require reader.seen.section is :properties
+  claim if succeeds {
+    reader.whole() == (old reader).whole()
+      and reader.seen
+        == Contents { ..old reader.seen, section: :header, properties: reader.seen.properties }
+  }
+
   var properties = List<Property>()
   loop {
+    invariant reader.whole() == (old reader).whole()
+    invariant reader.seen == Contents { ..old reader.seen, properties: reader.seen.properties }
+
     line = reader.next()
     if line.keyword == "ENDPROPERTIES" { break }
     if line.keyword is "CHARS" | "STARTCHAR" { fail line.unexpected("ENDPROPERTIES") }
@@ -156,10 +221,37 @@ fn read_properties(edit reader: Reader, start: Line) -> List<Property> {
   properties
 }
 
+// The reader has gone on from `before` to the end of that glyph.
+spec fn Reader.has_finished_entry(self, before: Reader) -> Bool {
+  @whole() == before.whole()
+    and @seen.section is :between_glyphs
+    and @seen.default_advance == before.seen.default_advance
+    and @seen.entries == before.seen.entries + [@seen.unfinished]
+}
+
 // Returns the glyph's ENCODING and the glyph.
 fn read_glyph(edit reader: Reader, start: Line, defaults: Advances) -> (Int, Glyph) {
+  proved require reader.seen.section is :measurements and reader.seen.unfinished.rows.size == 0
+  proved require is_advance(reader.seen.unfinished.advance, defaults.in_pixels)
+  claim if succeeds {
+    entry = reader.seen.unfinished
+    reader.has_finished_entry(old reader)
+      and entry.encoding.size > 0
+      and entry.encoding[0] == result.0
+      and entry.looks_like(result.1)
+  }
+
   var encoding: Int? = none, box: Rect? = none, advances = defaults, other_lines = List<Text>()
   loop {
+    spec entry = reader.seen.unfinished
+
+    invariant reader.whole() == (old reader).whole()
+    invariant reader.seen == Contents { ..old reader.seen, unfinished: entry }
+      and entry.rows.size == 0
+    invariant if encoding is some(code) { entry.encoding.size > 0 and entry.encoding[0] == code }
+    invariant if box is some(declared) { is_box(entry.box, declared) }
+    invariant is_advance(entry.advance, advances.in_pixels)
+
     line = reader.next()
     match line.keyword {
       "ENCODING" => encoding = line.numbers().first()
@@ -182,13 +274,30 @@ fn read_glyph(edit reader: Reader, start: Line, defaults: Advances) -> (Int, Gly
 }
 
 fn read_bitmap(edit reader: Reader, box: Rect) -> Bitmap {
+  proved require reader.seen.section is :bitmap and reader.seen.unfinished.rows.size == 0
+  proved require is_box(reader.seen.unfinished.box, box)
+  claim if succeeds {
+    entry = reader.seen.unfinished
+    reader.has_finished_entry(old reader)
+      and entry == Entry { ..old reader.seen.unfinished, rows: entry.rows }
+      and every pixel: Point { result.has(pixel) == entry.draws(pixel) }
+  }
+
+  spec start = reader.seen
   var rows = List<List<u8>>(), line = reader.next()
   while line.keyword != "ENDCHAR" {
+    invariant reader.whole() == (old reader).whole()
+    invariant reader.seen
+      == Contents { ..start, unfinished: Entry { ..start.unfinished, rows } }.after_line(
+        line.text.word_list()
+      )
+
     row = codec.from_hex(line.text) else fail line.unexpected("pairs of hex digits or ENDCHAR")
     if row.size * 8 < box.width {
       fail line.error("the row is too short for {box.width} pixels")
     }
 
+    proof words.one_word(line.text)
     rows.push(row)
     line = reader.next()
   }

@@ -13,7 +13,7 @@ pub spec fn has_shape(rows: [List<u8>], box: Rect) -> Bool {
   rows.size == box.height and every row in rows { row.size == (box.width + 7) / 8 }
 }
 
-spec fn has_bit(row: [u8], column: Int) -> Bool {
+pub spec fn has_bit(row: [u8], column: Int) -> Bool {
   0 <= column < row.size * 8 and ((row[column / 8] >> (7 - column % 8)) & 1) == 1
 }
 

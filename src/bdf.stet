@@ -1,0 +1,136 @@
+// What a BDF file says, read a line at a time. The reader and the writer are both proved against
+// this, so it must share no code with them. None of it is built into the program.
+import codec
+import ./bitmap { has_bit }
+import ./font { Glyph }
+import ./pixels { Point }
+
+// The lines from a STARTCHAR to its ENDCHAR. A word that isn't a number is none.
+pub spec data Entry {
+  encoding: List<Int?> = [],
+  advance: List<Int?> = [],
+  box: List<Int?> = [],
+  rows: List<List<u8>> = [],
+}
+
+pub spec type Section =
+  | header
+  | properties
+  | between_glyphs
+  | measurements
+  | bitmap
+  | ended
+  | damaged
+
+pub spec data Contents {
+  section: Section = :header,
+  box: List<Int?> = [],
+  default_advance: List<Int?> = [],
+  property_count: List<Int?> = [],
+  properties: List<List<List<u8>>> = [],  // the words of each
+  glyph_count: List<Int?> = [],
+  entries: List<Entry> = [],
+  unfinished: Entry = Entry {},
+}
+
+pub spec fn contents_of(file: [u8]) -> Contents { Contents {}.after(file) }
+
+pub spec fn Contents.after(self, text: [u8]) -> Contents {
+  decreases text.size
+
+  if text.size == 0 { return self }
+  (line, rest) = text.cut('\n')
+  @after_line(line.word_list()).after(rest else [])
+}
+
+pub spec fn Contents.after_line(self, words: [List<u8>]) -> Contents {
+  opaque
+  if words.size == 0 or words[0] == "COMMENT" { return self }
+  keyword = words[0]
+  numbers = words[1..].map(word => parsed_int(word))
+  var next = self
+  match @section {
+    :header => {
+      if keyword == "FONTBOUNDINGBOX" { next.box = numbers }
+      if keyword == "DWIDTH" { next.default_advance = numbers }
+      if keyword == "STARTPROPERTIES" {
+        next = Contents { ..self, section: :properties, property_count: numbers }
+      }
+
+      if keyword == "CHARS" {
+        next = Contents { ..self, section: :between_glyphs, glyph_count: numbers }
+      }
+    }
+    :properties => if keyword == "ENDPROPERTIES" {
+      next.section = :header
+    } else {
+      next.properties = @properties + [words]
+    }
+    :between_glyphs => if keyword == "STARTCHAR" {
+      next = Contents {
+        ..self,
+        section: :measurements,
+        unfinished: Entry { advance: @default_advance },
+      }
+    } else {
+      next.section = if keyword == "ENDFONT" { :ended } else { :damaged }
+    }
+    :measurements => {
+      if keyword == "ENCODING" { next.unfinished.encoding = numbers }
+      if keyword == "DWIDTH" { next.unfinished.advance = numbers }
+      if keyword == "BBX" { next.unfinished.box = numbers }
+      if keyword == "BITMAP" { next.section = :bitmap }
+    }
+    :bitmap => if keyword == "ENDCHAR" {
+      next = Contents { ..self, section: :between_glyphs, entries: @entries + [@unfinished] }
+    } else if words.size == 1 and codec.hex_decoded(keyword) is some(row) {
+      next.unfinished.rows = @unfinished.rows + [row]
+    } else {
+      next.section = :damaged
+    }
+    :ended | :damaged => {}
+  }
+
+  next
+}
+
+pub spec fn Entry.has_code(self, code: Char) -> Bool {
+  @encoding.size > 0 and @encoding[0] == Int(code)
+}
+
+// The first row is the top one, and the high bit of its first byte is on the left.
+pub spec fn Entry.draws(self, pixel: Point) -> Bool {
+  [some(width), some(height), some(left), some(bottom)] = @box else return false
+  line = bottom + height - 1 - pixel.y
+  0 <= line < min(height, @rows.size)
+    and pixel.x - left < width
+    and has_bit(@rows[line], pixel.x - left)
+}
+
+// The entry has the glyph's width, and its pixels in their places.
+pub spec fn Entry.looks_like(self, glyph: Glyph) -> Bool {
+  opaque
+  @advance == [some(glyph.advance.x), some(glyph.advance.y)]
+    and every pixel: Point { @draws(pixel) == glyph.bitmap.has(pixel) }
+}
+
+// Each glyph has an entry, and each entry that has a character's code looks like that glyph.
+pub spec fn are_entries_of(entries: [Entry], glyphs: Map<Char, Glyph>) -> Bool {
+  opaque
+  (every code, _ in glyphs { entries.any(entry => entry.has_code(code)) })
+    and every entry in entries {
+      every code: Char {
+        if entry.has_code(code) { glyphs.get(code) is some(glyph) and entry.looks_like(glyph) }
+      }
+    }
+}
+
+pub spec fn Contents.holds(self, glyphs: Map<Char, Glyph>) -> Bool {
+  @section is :ended and are_entries_of(@entries, glyphs)
+}
+
+// Whatever follows ENDFONT is ignored.
+pub proof fn stays_ended(contents: Contents, text: [u8]) {
+  require contents.section is :ended
+  claim contents.after(text) == contents
+}
