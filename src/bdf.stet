@@ -134,3 +134,20 @@ pub proof fn stays_ended(contents: Contents, text: [u8]) {
   require contents.section is :ended
   claim contents.after(text) == contents
 }
+
+pub proof fn one_more_line(start: Contents, text: [u8], line: [u8]) {
+  require text.size == 0 or text[text.size - 1] == '\n', not line.has('\n')
+  claim start.after(text + line + ['\n']) == start.after(text).after_line(line.word_list())
+  decreases text.size
+
+  whole = text + line + ['\n']
+  if text.size == 0 {
+    prove whole.find('\n') == line.size
+    prove whole[..line.size] == line
+  } else {
+    end = text.find('\n') else 0
+    prove text.find('\n') == end and whole.find('\n') == end
+    prove whole[..end] == text[..end] and whole[end + 1..] == text[end + 1..] + line + ['\n']
+    one_more_line(start.after_line(text[..end].word_list()), text[end + 1..], line)
+  }
+}

@@ -2,7 +2,7 @@
 import codec
 import ./bdf { Contents, Entry, are_entries_of, contents_of }
 import ./bitmap { Bitmap, cropped }
-import ./font { Font, Glyph, Property, char_of, fits_metrics, is_metric }
+import ./font { Comment, Font, Glyph, GlyphLine, Property, char_of, fits_metrics, is_metric }
 import ./pixels { Point, Rect }
 import ./words { cut_keyword }
 
@@ -60,7 +60,7 @@ spec fn is_box(numbers: [Int?], box: Rect) -> Bool {
 type Reader {
   rest: Str,
   line_number: Int = 0,
-  comments: List<Text> = [],
+  comments: List<Comment> = [],
   seen: ProofOnly<Contents> = proof_only(Contents {}),  // what the lines so far have said
 }
 
@@ -241,7 +241,7 @@ fn read_glyph(edit reader: Reader, start: Line, defaults: Advances) -> (Int, Gly
       and entry.looks_like(result.1)
   }
 
-  var encoding: Int? = none, box: Rect? = none, advances = defaults, other_lines = List<Text>()
+  var encoding: Int? = none, box: Rect? = none, advances = defaults, other_lines = List<GlyphLine>()
   loop {
     spec entry = reader.seen.unfinished
 

@@ -1,32 +1,236 @@
 // Writes a font in BDF. Each count and box is worked out from the very things that follow it.
 import codec
-import ./font { Font, Glyph }
-import ./pixels { Rect }
+import ./bdf { Contents, Entry, contents_of }
+import ./font { Font, Glyph, Property }
+import ./pixels { Point, Rect }
+import ./words { is_word }
 
 pub fn write(font: Font) -> Text {
-  var out = "STARTFONT {font.version}\n"
-  for line in font.comments { out.add("{line}\n") }
-  out.add("FONT {font.name}\nSIZE {font.size}\n")
-  out.add("FONTBOUNDINGBOX {box_fields(font.bounding_box())}\n")
-  for line in font.other_lines { out.add("{line}\n") }
+  claim any box: Rect {
+    font.is_bounded_by(box) and is_written(contents_of(result), font, box)
+  }
 
-  out.add("STARTPROPERTIES {font.properties.size}\n")
-  for property in font.properties { out.add("{property.name} {property.value}\n") }
-  out.add("ENDPROPERTIES\n")
+  var out = Output {}
+  box = font.bounding_box()
+  out.add_text("STARTFONT", font.version)
+  for line in font.comments {
+    invariant out.says() == Contents {}
 
-  out.add("CHARS {font.glyphs.size}\n")
-  for code in font.glyphs.keys().sorted() { write_glyph(edit out, code, font.glyphs[code]) }
-  out + "ENDFONT\n"
+    out.add_line(line)
+  }
+
+  out.add_text("FONT", font.name)
+  out.add_text("SIZE", font.size)
+  out.add_box("FONTBOUNDINGBOX", box)
+  for line in font.other_lines {
+    invariant out.says() == Contents { box: fields_of(box) }
+
+    out.add_line(line)
+  }
+
+  write_properties(edit out, font.properties)
+  write_glyphs(edit out, font.glyphs)
+  out.text
 }
 
-fn write_glyph(edit out: Text, code: Char, glyph: Glyph) {
-  out.add("STARTCHAR {glyph.name}\nENCODING {Int(code)}\n")
-  if glyph.scalable_advance is some(advance) { out.add("SWIDTH {advance.x} {advance.y}\n") }
-  out.add("DWIDTH {glyph.advance.x} {glyph.advance.y}\n")
-  for line in glyph.other_lines { out.add("{line}\n") }
-  out.add("BBX {box_fields(glyph.bitmap.box)}\nBITMAP\n")
-  for row in glyph.bitmap.rows { out.add("{codec.hex(row).upper_ascii()}\n") }
-  out.add("ENDCHAR\n")
+spec fn is_written(contents: Contents, font: Font, box: Rect) -> Bool {
+  contents.section is :ended
+    and contents.box == fields_of(box)
+    and contents.property_count == [some(font.properties.size)]
+    and contents.properties == font.properties.map(property => words_of(property))
+    and contents.glyph_count == [some(font.glyphs.size)]
+    and are_written(contents.entries, font.glyphs)
 }
 
-fn box_fields(box: Rect) -> Text { "{box.width} {box.height} {box.x} {box.y}" }
+spec fn fields_of(box: Rect) -> List<Int?> {
+  [some(box.width), some(box.height), some(box.x), some(box.y)]
+}
+
+spec fn words_of(property: Property) -> List<List<u8>> {
+  [property.name.bytes] + property.value.word_list()
+}
+
+spec fn entry_of(code: Char, glyph: Glyph) -> Entry {
+  Entry {
+    encoding: [some(Int(code))],
+    advance: [some(glyph.advance.x), some(glyph.advance.y)],
+    box: fields_of(glyph.bitmap.box),
+    rows: glyph.bitmap.rows,
+  }
+}
+
+spec fn is_entry_for(entry: Entry, code: Char, glyphs: Map<Char, Glyph>) -> Bool {
+  glyphs.get(code) is some(glyph) and entry == entry_of(code, glyph)
+}
+
+spec fn are_written(entries: [Entry], glyphs: Map<Char, Glyph>) -> Bool {
+  entries.size == glyphs.size
+    and (every j in 0..entries.size {
+      every i in 0..j { entries[i].encoding != entries[j].encoding }
+    })
+    and (every code, glyph in glyphs { entries.has(entry_of(code, glyph)) })
+    and every entry in entries {
+      any code, glyph in glyphs { entry == entry_of(code, glyph) }
+    }
+}
+
+fn write_properties(edit out: Output, properties: [Property]) {
+  proved require out.says().section is :header and out.says().properties.size == 0
+  claim out.says() == Contents {
+    ..(old out).says(),
+    property_count: [some(properties.size)],
+    properties: properties.map(property => words_of(property)),
+  }
+
+  out.add_numbers("STARTPROPERTIES", [properties.size])
+  spec start = out.says()
+  for at, property in properties {
+    invariant out.says()
+      == Contents { ..start, properties: properties[..at].map(done => words_of(done)) }
+
+    out.add_text(property.name, property.value)
+  }
+
+  out.add_word("ENDPROPERTIES")
+}
+
+fn write_glyphs(edit out: Output, glyphs: Map<Char, Glyph>) {
+  proved require out.says().section is :header and out.says().entries.size == 0
+  claim out.says() == Contents {
+    ..(old out).says(),
+    section: :ended,
+    glyph_count: [some(glyphs.size)],
+    entries: out.says().entries,
+    unfinished: out.says().unfinished,
+  }
+
+  claim are_written(out.says().entries, glyphs)
+
+  out.add_numbers("CHARS", [glyphs.size])
+  spec start = out.says()
+  codes = glyphs.keys().sorted()
+  for at, code in codes {
+    spec now = out.says()
+
+    invariant now == Contents { ..start, entries: now.entries, unfinished: now.unfinished }
+    invariant now.entries.size == at
+      and every i in 0..at { is_entry_for(now.entries[i], codes[i], glyphs) }
+
+    write_glyph(edit out, code, glyphs[code])
+  }
+
+  out.add_word("ENDFONT")
+}
+
+fn write_glyph(edit out: Output, code: Char, glyph: Glyph) {
+  proved require out.says().section is :between_glyphs
+  claim out.says() == Contents {
+    ..(old out).says(),
+    entries: (old out).says().entries + [entry_of(code, glyph)],
+    unfinished: entry_of(code, glyph),
+  }
+
+  out.add_text("STARTCHAR", glyph.name)
+  out.add_numbers("ENCODING", [Int(code)])
+  if glyph.scalable_advance is some(advance) { out.add_numbers("SWIDTH", [advance.x, advance.y]) }
+  out.add_numbers("DWIDTH", [glyph.advance.x, glyph.advance.y])
+  spec measured = out.says()
+  for line in glyph.other_lines {
+    invariant out.says() == measured
+
+    out.add_line(line)
+  }
+
+  out.add_box("BBX", glyph.bitmap.box)
+  out.add_word("BITMAP")
+  spec start = out.says()
+  for at, row in glyph.bitmap.rows {
+    invariant out.says() == Contents {
+      ..start,
+      unfinished: Entry { ..start.unfinished, rows: glyph.bitmap.rows[..at] },
+    }
+
+    out.add_word(hex_row(row))
+  }
+
+  out.add_word("ENDCHAR")
+}
+
+fn hex_row(row: [u8]) -> Text {
+  claim if row.size > 0 { is_word(result) }
+  claim codec.hex_decoded(result) == row and result != "COMMENT" and result != "ENDCHAR"
+
+  lower = codec.hex(row)
+  upper = lower.upper_ascii()
+  proof case_is_ignored(lower, upper)
+  upper
+}
+
+proof fn case_is_ignored(a: [u8], b: [u8]) {
+  require a.size == b.size, every i in 0..a.size { digit_of(a[i]) == digit_of(b[i]) }
+  claim codec.hex_decoded(a) == codec.hex_decoded(b)
+  decreases a.size
+
+  if a.size >= 2 {
+    case_is_ignored(a[2..], b[2..])
+    case_is_ignored(a[..a.size - 2], b[..a.size - 2])
+  }
+}
+
+// Whole lines of BDF. Each method says what its line means.
+type Output { text: Text = "" }
+  claim @text.is_empty() or @text[@text.size - 1] == '\n'
+
+spec fn Output.says(self) -> Contents {
+  opaque
+  contents_of(@text)
+}
+
+fn Output.add_line(edit self, line: Str) {
+  proved require not line.has('\n')
+  claim @says() == (old self).says().after_line(line.word_list())
+
+  proof bdf.one_more_line(Contents {}, @text, line)
+  @text.add(line)
+  @text.push('\n')
+}
+
+fn Output.add_word(edit self, word: Str) {
+  proved require is_word(word)
+  claim @says() == (old self).says().after_line([word.bytes])
+
+  proof words.one_word(word)
+  @add_line(word)
+}
+
+fn Output.add_text(edit self, keyword: Str, value: Str) {
+  proved require is_word(keyword) and not value.has('\n')
+  claim @says() == (old self).says().after_line([keyword.bytes] + value.word_list())
+
+  proof words.one_word(keyword)
+  proof words.words_join(keyword, ' ', value)
+  @add_line("{keyword} {value}")
+}
+
+fn Output.add_numbers(edit self, keyword: Str, numbers: [Int]) {
+  proved require is_word(keyword)
+  claim @says()
+    == (old self).says().after_line([keyword.bytes] + numbers.map(number => signed_decimal(number)))
+
+  var line: Text = keyword
+  proof words.one_word(keyword)
+  for at, number in numbers {
+    invariant not line.has('\n')
+      and line.word_list() == [keyword.bytes] + numbers[..at].map(done => signed_decimal(done))
+
+    proof words.one_word(signed_decimal(number))
+    proof words.words_join(line, ' ', signed_decimal(number))
+    line.add(" {number}")
+  }
+
+  @add_line(line)
+}
+
+inline fn Output.add_box(edit self, keyword: Str, box: Rect) {
+  @add_numbers(keyword, [box.width, box.height, box.x, box.y])
+}

@@ -1,6 +1,7 @@
 // A font in memory. It stores no counts and no overall box, so they can't go stale.
 import ./bitmap { Bitmap }
 import ./pixels { Point, Rect, enclosing }
+import ./words { is_line_of, is_one_word }
 
 pub fn char_of(code: Int) -> Char? { Char.of(try u32.of(code)) }
 
@@ -16,23 +17,33 @@ pub fn fits_metrics(box: Rect) -> Bool {
     and is_metric(box.top())
 }
 
+// Text that's copied from the source. None of it can be taken for a count, a box or a glyph.
+pub type OneLine = Text where not it.has('\n')
+pub type Comment = Text where is_line_of(it, ["COMMENT"])
+
+pub type HeaderLine = Text
+  where is_line_of(it, ["CONTENTVERSION", "METRICSSET", "SWIDTH1", "DWIDTH1", "VVECTOR"])
+
+pub type GlyphLine = Text where is_line_of(it, ["SWIDTH1", "DWIDTH1", "VVECTOR", "ATTRIBUTES"])
+pub type PropertyName = Text where is_one_word(it) and it is not "COMMENT" | "ENDPROPERTIES"
+
 pub data Glyph {
-  name: Text,
-  advance: Point,                   // DWIDTH, in pixels
-  scalable_advance: Point? = none,  // SWIDTH, in thousandths of the point size
-  other_lines: List<Text> = [],     // such as the metrics for vertical writing
+  name: OneLine,
+  advance: Point,                     // DWIDTH, in pixels
+  scalable_advance: Point? = none,    // SWIDTH, in thousandths of the point size
+  other_lines: List<GlyphLine> = [],  // such as the metrics for vertical writing
   bitmap: Bitmap,
 }
 
 // The value is as it's written in the file, so a string has its quotes.
-pub data Property { name: Text, value: Text }
+pub data Property { name: PropertyName, value: OneLine }
 
 pub data Font {
-  version: Text = "2.1",
-  name: Text,
-  size: Text,
-  comments: List<Text> = [],  // whole lines, which often hold the license
-  other_lines: List<Text> = [],
+  version: OneLine = "2.1",
+  name: OneLine,
+  size: OneLine,
+  comments: List<Comment> = [],  // whole lines, which often hold the license
+  other_lines: List<HeaderLine> = [],
   properties: List<Property> = [],
   glyphs: Map<Char, Glyph> = Map(),
 }
@@ -41,26 +52,24 @@ pub spec fn Font.has_ink_at(self, pixel: Point) -> Bool {
   any _, glyph in @glyphs { glyph.bitmap.has(pixel) }
 }
 
-// The smallest box that holds the ink of every glyph.
-pub fn Font.bounding_box(self) -> Rect {
-  claim every _, glyph in @glyphs {
-    every pixel: Point {
-      if glyph.bitmap.has(pixel) { pixels.is_inside(pixel, result) }
-    }
+// The box is the smallest that holds the ink of every glyph.
+pub spec fn Font.is_bounded_by(self, box: Rect) -> Bool {
+  opaque
+  if every _, glyph in @glyphs { glyph.bitmap.is_blank() } {
+    return box == Rect { x: 0, y: 0, width: 0, height: 0 }
   }
 
-  claim if every _, glyph in @glyphs { glyph.bitmap.is_blank() } {
-    result == Rect { x: 0, y: 0, width: 0, height: 0 }
-  } else {
-    (any pixel: Point { @has_ink_at(pixel) and pixel.x == result.x })
-      and (any pixel: Point { @has_ink_at(pixel) and pixel.y == result.y })
-      and (any pixel: Point {
-        @has_ink_at(pixel) and pixel.x == result.x + result.width - 1
-      })
-      and (any pixel: Point {
-        @has_ink_at(pixel) and pixel.y == result.y + result.height - 1
-      })
-  }
+  (every pixel: Point {
+    if @has_ink_at(pixel) { pixels.is_inside(pixel, box) }
+  })
+    and (any pixel: Point { @has_ink_at(pixel) and pixel.x == box.x })
+    and (any pixel: Point { @has_ink_at(pixel) and pixel.y == box.y })
+    and (any pixel: Point { @has_ink_at(pixel) and pixel.x == box.x + box.width - 1 })
+    and (any pixel: Point { @has_ink_at(pixel) and pixel.y == box.y + box.height - 1 })
+}
+
+pub fn Font.bounding_box(self) -> Rect {
+  claim @is_bounded_by(result)
 
   boxes = @glyphs.map((_, glyph) => glyph.bitmap.box)
   prove every _, glyph in @glyphs { glyph.bitmap.is_blank() == glyph.bitmap.box.is_empty() }

@@ -22,6 +22,26 @@ pub fn cut_keyword(line: Str) -> (Str, Str) {
   (text[..end], text[end..].trim())
 }
 
+// Whether this is a single line that starts with one of the keywords.
+pub fn is_line_of(text: Str, keywords: [Str]) -> Bool {
+  claim if result { starts_line(text, keywords) }
+
+  keyword = cut_keyword(text).0
+  not text.has('\n') and not keyword.is_empty() and keywords.has(keyword)
+}
+
+pub spec fn starts_line(text: [u8], keywords: [Str]) -> Bool {
+  not text.has('\n')
+    and text.word_list().size > 0
+    and keywords.any(keyword => keyword == text.word_list()[0])
+}
+
+pub fn is_one_word(text: Str) -> Bool {
+  claim result == is_word(text)
+
+  not text.is_empty() and text.find_in(blanks) is none
+}
+
 pub proof fn one_word(text: [u8]) {
   require is_word(text)
   claim text.word_list() == [text]
