@@ -129,6 +129,81 @@ pub spec fn Contents.holds(self, glyphs: Map<Char, Glyph>) -> Bool {
   @section is :ended and are_entries_of(@entries, glyphs)
 }
 
+// ## What the declarations of a sound file say
+
+pub spec fn Contents.has_exact_counts(self) -> Bool {
+  @glyph_count == [some(@entries.size)]
+    and @property_count == [some(@properties.size)]
+    and every j in 0..@entries.size {
+      every i in 0..j { @entries[i].encoding != @entries[j].encoding }
+    }
+}
+
+pub spec fn Contents.has_exact_boxes(self) -> Bool {
+  opaque
+  is_exact_box(@box, @entries)
+    and every entry in @entries { entry.fills_its_box() and is_exact_box(entry.box, [entry]) }
+}
+
+// It has as many rows and bytes as its BBX says, and no bit is set past the width.
+pub spec fn Entry.fills_its_box(self) -> Bool {
+  [some(width), some(height), _, _] = @box else return false
+  @rows.size == height and every row in @rows {
+    row.size == (width + 7) / 8 and every column: Int {
+      if has_bit(row, column) { column < width }
+    }
+  }
+}
+
+pub spec fn has_ink_at(entries: [Entry], pixel: Point) -> Bool {
+  entries.any(entry => entry.draws(pixel))
+}
+
+// The box holds all of the entries' ink, and there's ink on each of its edges.
+pub spec fn is_exact_box(box: [Int?], entries: [Entry]) -> Bool {
+  opaque
+  [some(width), some(height), some(left), some(bottom)] = box else return false
+  if not any pixel: Point { has_ink_at(entries, pixel) } {
+    return width == 0 and height == 0 and left == 0 and bottom == 0
+  }
+
+  (every pixel: Point {
+    if has_ink_at(entries, pixel) {
+      left <= pixel.x < left + width and bottom <= pixel.y < bottom + height
+    }
+  })
+    and (any pixel: Point { has_ink_at(entries, pixel) and pixel.x == left })
+    and (any pixel: Point { has_ink_at(entries, pixel) and pixel.y == bottom })
+    and (any pixel: Point { has_ink_at(entries, pixel) and pixel.x == left + width - 1 })
+    and (any pixel: Point {
+      has_ink_at(entries, pixel) and pixel.y == bottom + height - 1
+    })
+}
+
+// The file has this property, and wherever it does, its value is this number.
+pub spec fn Contents.declares(self, name: Str, number: Int) -> Bool {
+  opaque
+  @properties.has([name.bytes, signed_decimal(number)]) and every words in @properties {
+    if words.first() == name.bytes { words == [name.bytes, signed_decimal(number)] }
+  }
+}
+
+// A renderer that clips to the line loses no ink.
+pub spec fn Contents.line_holds_ink(self) -> Bool {
+  opaque
+  any ascent: Int {
+    any descent: Int {
+      @declares("FONT_ASCENT", ascent)
+        and @declares("FONT_DESCENT", descent)
+        and every pixel: Point {
+          if has_ink_at(@entries, pixel) { -descent <= pixel.y < ascent }
+        }
+    }
+  }
+}
+
+// ## Lemmas
+
 // Whatever follows ENDFONT is ignored.
 pub proof fn stays_ended(contents: Contents, text: [u8]) {
   require contents.section is :ended

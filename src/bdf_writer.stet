@@ -1,14 +1,18 @@
 // Writes a font in BDF. Each count and box is worked out from the very things that follow it.
+part proofs/bdf_writer
+
 import codec
-import ./bdf { Contents, Entry, contents_of }
+import ./bdf { Contents, Entry, contents_of, has_ink_at, is_exact_box }
 import ./font { Font, Glyph, Property }
+import ./header
 import ./pixels { Point, Rect }
 import ./words { is_word }
 
 pub fn write(font: Font) -> Text {
-  claim any box: Rect {
-    font.is_bounded_by(box) and is_written(contents_of(result), font, box)
-  }
+  claim contents_of(result).holds(font.glyphs)
+  claim contents_of(result).has_exact_counts()
+  claim contents_of(result).has_exact_boxes()
+  claim if header.line_holds_ink(font) { contents_of(result).line_holds_ink() }
 
   var out = Output {}
   box = font.bounding_box()
@@ -30,48 +34,8 @@ pub fn write(font: Font) -> Text {
 
   write_properties(edit out, font.properties)
   write_glyphs(edit out, font.glyphs)
+  proof written_font_is_sound(out.says(), font, box)
   out.text
-}
-
-spec fn is_written(contents: Contents, font: Font, box: Rect) -> Bool {
-  contents.section is :ended
-    and contents.box == fields_of(box)
-    and contents.property_count == [some(font.properties.size)]
-    and contents.properties == font.properties.map(property => words_of(property))
-    and contents.glyph_count == [some(font.glyphs.size)]
-    and are_written(contents.entries, font.glyphs)
-}
-
-spec fn fields_of(box: Rect) -> List<Int?> {
-  [some(box.width), some(box.height), some(box.x), some(box.y)]
-}
-
-spec fn words_of(property: Property) -> List<List<u8>> {
-  [property.name.bytes] + property.value.word_list()
-}
-
-spec fn entry_of(code: Char, glyph: Glyph) -> Entry {
-  Entry {
-    encoding: [some(Int(code))],
-    advance: [some(glyph.advance.x), some(glyph.advance.y)],
-    box: fields_of(glyph.bitmap.box),
-    rows: glyph.bitmap.rows,
-  }
-}
-
-spec fn is_entry_for(entry: Entry, code: Char, glyphs: Map<Char, Glyph>) -> Bool {
-  glyphs.get(code) is some(glyph) and entry == entry_of(code, glyph)
-}
-
-spec fn are_written(entries: [Entry], glyphs: Map<Char, Glyph>) -> Bool {
-  entries.size == glyphs.size
-    and (every j in 0..entries.size {
-      every i in 0..j { entries[i].encoding != entries[j].encoding }
-    })
-    and (every code, glyph in glyphs { entries.has(entry_of(code, glyph)) })
-    and every entry in entries {
-      any code, glyph in glyphs { entry == entry_of(code, glyph) }
-    }
 }
 
 fn write_properties(edit out: Output, properties: [Property]) {
@@ -164,17 +128,6 @@ fn hex_row(row: [u8]) -> Text {
   upper = lower.upper_ascii()
   proof case_is_ignored(lower, upper)
   upper
-}
-
-proof fn case_is_ignored(a: [u8], b: [u8]) {
-  require a.size == b.size, every i in 0..a.size { digit_of(a[i]) == digit_of(b[i]) }
-  claim codec.hex_decoded(a) == codec.hex_decoded(b)
-  decreases a.size
-
-  if a.size >= 2 {
-    case_is_ignored(a[2..], b[2..])
-    case_is_ignored(a[..a.size - 2], b[..a.size - 2])
-  }
 }
 
 // Whole lines of BDF. Each method says what its line means.

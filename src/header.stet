@@ -53,6 +53,7 @@ pub fn default_char(font: Font) -> Char? {
 
 // The font declares an ascent and a descent, and all of its ink is between them.
 pub spec fn line_holds_ink(font: Font) -> Bool {
+  opaque
   (any ascent: Int {
     font.declares("FONT_ASCENT", ascent) and every pixel: Point {
       if font.has_ink_at(pixel) { pixel.y < ascent }
