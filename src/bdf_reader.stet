@@ -132,7 +132,7 @@ pub fn read(file: [u8]) -> Font {
 }
 
 // Older fonts have Latin-1 in their notices, most often a copyright sign.
-fn decode(file: [u8]) -> Text {
+pub fn decode(file: [u8]) -> Text {
   claim if is_utf8(file) { file == result or file == "\u{feff}" + result }
   claim if not is_utf8(file) { utf8_chars(result) == file.map(byte => Int(byte)) }
 

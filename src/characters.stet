@@ -105,6 +105,10 @@ pub spec fn has_text(found: Map<Text, Place>, text: Str) -> Bool {
 
 pub fn collect(edit first_uses: Map<Text, Place>, file: Str, text: Str) {
   claim has_text(first_uses, text)
+  claim every earlier: Text {
+    if has_text(old first_uses, earlier) { has_text(first_uses, earlier) }
+  }
+
   claim every character, _ in old first_uses { first_uses.has(character) }
   claim every character, _ in first_uses {
     (old first_uses).has(character) or is_character(codes_of(character))

@@ -4,13 +4,13 @@
 import cli
 import io
 import system
+import ./bdf
 import ./bdf_reader
-import ./bdf_writer
-import ./characters { Place }
+import ./characters { Place, codes_of, has_text, is_character }
+import ./cutting { cut_down }
 import ./font { Font }
 import ./header
 import ./preview
-import ./subset
 import ./tables
 
 type TextFiles = List<cli.File> where it.size > 0
@@ -40,6 +40,12 @@ const preview_file = "preview.txt"
 const output_files: List<Text> = [font_file, combinations_file, missing_file, preview_file]
 
 fn read_font(file: cli.File) -> Font {
+  claim if succeeds {
+    any io.Reader.read_all returned bytes {
+      bdf.contents_of(bdf_reader.decode(bytes)).holds(result.glyphs)
+    }
+  }
+
   bytes = io.reader(file.path()).read_all() catch e { fail Failure.bad_input("{e}") }
   bdf_reader.read(bytes) catch e {
     fail Failure.bad_input("{file.text()}:{e.line_number}: {e.problem}")
@@ -66,34 +72,62 @@ fn refuse_to_overwrite(input: cli.File, folder: Path) {
 // An app would show wrong letters if it had one run's font and another's table. So the old font
 // goes first and the new one comes last, and a folder that has a font always has the files that
 // match it.
-fn save(folder: Path, font: Font, save_the_rest: fn() fails io.Error) {
+fn save(folder: Path, font: Str, save_the_rest: fn() fails io.Error) {
   io.make_folders(folder)
   _lock = io.lock("{folder}/")
   io.remove("{folder}/{font_file}")
   save_the_rest()
-  io.save("{folder}/{font_file}", bdf_writer.write(font))
+  io.save("{folder}/{font_file}", font)
 }
 
 // Returns whether the new font can show all of the text.
 fn run(options: Options) -> Bool {
+  // What's cut down is the font that was read, for every character of every text.
+  claim before cut_down(font, found, gap) {
+    gap == options.gap
+      and (any read_font(_) returned read { identical(read, font) })
+      and read_text.calls.size == options.texts.size
+      and every read_text(_) returned text { has_text(found, text) }
+  }
+
+  // That font is the last file saved, and the run only counts as complete if nothing is missing.
+  claim if succeeds {
+    any cut_down(_, _, _) returned cut {
+      result == cut.subset.missing.is_empty()
+        and last io.save(_, saved, _) returned _
+        and saved == cut.font_file
+    }
+  }
+
   source = read_font(options.font)
   if not options.assume_unicode and header.foreign_charset(source) is some(charset) {
     advice = "if its codes are Unicode's after all, pass --assume-unicode"
     fail Failure.bad_input("{options.font.text()}: the font's character set is {charset}; {advice}")
   }
 
-  texts = options.texts.map(read_text)
+  var texts = List<Text>()
+  for at, file in options.texts {
+    invariant read_text.calls.size == at and texts.size == at
+    invariant every read_text(_) returned text { texts.has(text) }
+
+    texts.push(read_text(file))
+  }
+
   var first_uses = Map<Text, Place>()
-  for at, file in options.texts { characters.collect(edit first_uses, file.text(), texts[at]) }
+  for at, file in options.texts {
+    invariant every character, _ in first_uses { is_character(codes_of(character)) }
+    invariant every text in texts[..at] { has_text(first_uses, text) }
+
+    characters.collect(edit first_uses, file.text(), texts[at])
+  }
 
   folder = options.out.path()
   refuse_to_overwrite(options.font, folder)
   for file in options.texts { refuse_to_overwrite(file, folder) }
 
-  var wanted = first_uses.keys()
-  if header.default_char(source) is some(code) { wanted.push("{code}") }
-  chosen = subset.make(source.glyphs, wanted, options.gap)
-  save(folder, header.with_glyphs(source, chosen.glyphs), () => {
+  cut = cut_down(source, first_uses, options.gap)
+  chosen = cut.subset
+  save(folder, cut.font_file, () => {
     io.save("{folder}/{combinations_file}", tables.combinations(chosen))
     io.save("{folder}/{missing_file}", tables.missing(chosen, first_uses))
     io.save_with("{folder}/{preview_file}", add => preview.write(chosen, texts, options.width, add))

@@ -16,16 +16,16 @@ pub type Subset {
   claim every _, code in @codes { @glyphs.has(code) }
 
 // Whatever has one of the source's codes is the source's glyph, untouched.
-spec fn is_faithful(glyphs: Map<Char, Glyph>, source: Map<Char, Glyph>) -> Bool {
+pub spec fn is_faithful(glyphs: Map<Char, Glyph>, source: Map<Char, Glyph>) -> Bool {
   every code, glyph in glyphs { not source.has(code) or source.get(code) == glyph }
 }
 
-spec fn Subset.accounts_for(self, character: Text) -> Bool {
+pub spec fn Subset.accounts_for(self, character: Text) -> Bool {
   @codes.has(character) or @missing.has(character)
 }
 
 // If the source has the character as it's spelled, it's shown by the glyph with its own code.
-spec fn Subset.keeps(self, character: Text, source: Map<Char, Glyph>) -> Bool {
+pub spec fn Subset.keeps(self, character: Text, source: Map<Char, Glyph>) -> Bool {
   if single_code(character) is some(code) and source.has(code) {
     @codes.get(character) == code
   } else {

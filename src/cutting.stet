@@ -1,0 +1,96 @@
+// Goes from the source font and the text's characters to the new font's file, and gathers what's
+// promised of that.
+import ./bdf { Contents, Entry, contents_of }
+import ./bdf_writer
+import ./characters { Place, codes_of, is_character }
+import ./font { Font, Glyph }
+import ./header
+import ./pixels { Point }
+import ./subset { Subset }
+
+pub data Cut { subset: Subset, font_file: Text }
+
+pub fn cut_down(source: Font, found: Map<Text, Place>, gap: Size) -> Cut {
+  proved require every character, _ in found { is_character(codes_of(character)) }
+  spec written = contents_of(result.font_file)
+  spec chosen = result.subset
+
+  // The file has just the chosen glyphs, under exact declarations.
+  claim written.holds(chosen.glyphs)
+  claim written.has_exact_counts() and written.has_exact_boxes() and written.line_holds_ink()
+
+  // Each character is kept if the source has it, and otherwise has a glyph or is missing.
+  claim subset.is_faithful(chosen.glyphs, source.glyphs)
+  claim every character, _ in found {
+    chosen.accounts_for(character) and chosen.keeps(character, source.glyphs)
+  }
+
+  claim every file: List<u8> {
+    if contents_of(file).holds(source.glyphs) { keeps_glyphs_of(contents_of(file), written, found) }
+  }
+
+  // No glyph is the wrong letter, and the proofs in drawing.stet apply.
+  claim chosen.has_right_letters(source.glyphs, gap)
+  claim chosen.has_right_codes(source.glyphs, found.keys(), gap)
+  claim chosen.has_only_characters()
+
+  var wanted = found.keys()
+  if header.default_char(source) is some(code) {
+    prove codes_of("{code}") == [code]
+    wanted.push("{code}")
+  }
+
+  made = subset.make(source.glyphs, wanted, gap)
+  font_file = bdf_writer.write(header.with_glyphs(source, made.glyphs))
+  prove every file: List<u8> {
+    if contents_of(file).holds(source.glyphs) {
+      keeps_glyphs_of(contents_of(file), contents_of(font_file), found)
+    }
+  } by {
+    kept_from_file_to_file(contents_of(file), source.glyphs, made, contents_of(font_file), found)
+  }
+
+  Cut { subset: made, font_file }
+}
+
+// From file to file: if the source has a code that the text uses, so does the new font. And a code
+// that's in both has the same width and the same pixels in each.
+spec fn is_kept(original: Entry, code: Char, written: Contents, found: Map<Text, Place>) -> Bool {
+  is_used = any character, _ in found { character == "{code}" }
+  (not is_used or written.entries.any(entry => entry.has_code(code)))
+    and every entry in written.entries {
+      if entry.has_code(code) {
+        entry.advance == original.advance
+          and every pixel: Point { entry.draws(pixel) == original.draws(pixel) }
+      }
+    }
+}
+
+spec fn keeps_glyphs_of(read: Contents, written: Contents, found: Map<Text, Place>) -> Bool {
+  opaque
+  every original in read.entries {
+    every code: Char {
+      if original.has_code(code) { is_kept(original, code, written, found) }
+    }
+  }
+}
+
+proof fn kept_from_file_to_file(
+  read: Contents,
+  source: Map<Char, Glyph>,
+  chosen: Subset,
+  written: Contents,
+  found: Map<Text, Place>,
+) {
+  require read.holds(source),
+    written.holds(chosen.glyphs),
+    subset.is_faithful(chosen.glyphs, source)
+  require every character, _ in found { chosen.keeps(character, source) }
+  claim keeps_glyphs_of(read, written, found)
+
+  prove every code, _ in source {
+    every character, _ in found {
+      if character == "{code}" { chosen.glyphs.has(code) }
+    }
+  }
+}
