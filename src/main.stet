@@ -39,6 +39,8 @@ const missing_file = "missing.tsv"
 const preview_file = "preview.txt"
 const output_files: List<Text> = [font_file, combinations_file, missing_file, preview_file]
 
+fn path_in(folder: Path, name: Str) -> Path { "{folder}/{name}" }
+
 fn read_font(file: cli.File) -> Font {
   claim if succeeds {
     any io.Reader.read_all returned bytes {
@@ -57,9 +59,22 @@ fn read_text(file: cli.File) -> Text {
   bytes.into_text() else fail Failure.bad_input("{file.text()}: the text isn't UTF-8")
 }
 
+// The file was found to be none of those that are written to the folder.
+spec fn is_apart(input: cli.File, folder: Path) -> Bool {
+  every name in output_files { is_apart_from(input, path_in(folder, name)) }
+}
+
+spec fn is_apart_from(input: cli.File, output: Path) -> Bool {
+  any io.is_same_file(first, second) returned is_same {
+    not is_same and first == input.path() and second == output
+  }
+}
+
 fn refuse_to_overwrite(input: cli.File, folder: Path) {
+  claim if succeeds { is_apart(input, folder) }
+
   for name in output_files {
-    is_same = io.is_same_file(input.path(), "{folder}/{name}") catch e {
+    is_same = io.is_same_file(input.path(), path_in(folder, name)) catch e {
       fail Failure.write_failed("{e}")
     }
 
@@ -75,9 +90,13 @@ fn refuse_to_overwrite(input: cli.File, folder: Path) {
 fn save(folder: Path, font: Str, save_the_rest: fn() fails io.Error) {
   io.make_folders(folder)
   _lock = io.lock("{folder}/")
-  io.remove("{folder}/{font_file}")
+  io.remove(path_in(folder, font_file))
   save_the_rest()
-  io.save("{folder}/{font_file}", font)
+  io.save(path_in(folder, font_file), font)
+}
+
+spec fn is_no_input(path: Path, options: Options) -> Bool {
+  is_apart_from(options.font, path) and every file in options.texts { is_apart_from(file, path) }
 }
 
 // Returns whether the new font can show all of the text.
@@ -89,6 +108,19 @@ fn run(options: Options) -> Bool {
       and read_text.calls.size == options.texts.size
       and every read_text(_) returned text { has_text(found, text) }
   }
+
+  // No file is replaced or removed unless it was found to be neither the font nor a text.
+  claim before io.save(path, _, _) { is_no_input(path, options) }
+  claim before io.save_with(path, _, _) { is_no_input(path, options) }
+  claim before io.remove(path, _) { is_no_input(path, options) }
+  claim never uses files except [
+    files.read,
+    io.make_folders,
+    io.lock,
+    io.remove,
+    io.save,
+    io.save_with,
+  ]
 
   // That font is the last file saved, and the run only counts as complete if nothing is missing.
   claim if succeeds {
@@ -128,9 +160,12 @@ fn run(options: Options) -> Bool {
   cut = cut_down(source, first_uses, options.gap)
   chosen = cut.subset
   save(folder, cut.font_file, () => {
-    io.save("{folder}/{combinations_file}", tables.combinations(chosen))
-    io.save("{folder}/{missing_file}", tables.missing(chosen, first_uses))
-    io.save_with("{folder}/{preview_file}", add => preview.write(chosen, texts, options.width, add))
+    io.save(path_in(folder, combinations_file), tables.combinations(chosen))
+    io.save(path_in(folder, missing_file), tables.missing(chosen, first_uses))
+    io.save_with(
+      path_in(folder, preview_file),
+      add => preview.write(chosen, texts, options.width, add),
+    )
   }) catch e {
     fail Failure.write_failed("{e}")
   }

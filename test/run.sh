@@ -22,6 +22,10 @@ ln -s kept/font.bdf link.bdf
 expect_exit 2 link.bdf "$examples/app.txt" --out kept
 cmp kept/font.bdf "$examples/tiny.bdf"
 
+# Nor is one in a folder that --out only names once another has been made.
+expect_exit 3 kept/font.bdf "$examples/app.txt" --out kept/new/..
+cmp kept/font.bdf "$examples/tiny.bdf"
+
 # Nothing is written through a link that leads out of the folder.
 mkdir linked
 ln -s ../kept/font.bdf linked/font.bdf
