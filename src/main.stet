@@ -99,6 +99,12 @@ spec fn is_no_input(path: Path, options: Options) -> Bool {
   is_apart_from(options.font, path) and every file in options.texts { is_apart_from(file, path) }
 }
 
+spec fn was_saved(options: Options, name: Str, text: Str) -> Bool {
+  any io.save(path, saved, _) returned _ {
+    path == path_in(options.out.path(), name) and saved == text
+  }
+}
+
 // Returns whether the new font can show all of the text.
 fn run(options: Options) -> Bool {
   // What's cut down is the font that was read, for every character of every text.
@@ -122,14 +128,23 @@ fn run(options: Options) -> Bool {
     io.save_with,
   ]
 
-  // That font is the last file saved, and the run only counts as complete if nothing is missing.
+  // It saves that font and its tables, and only counts as complete if nothing is missing.
   claim if succeeds {
-    any cut_down(_, _, _) returned cut {
+    any cut_down(_, found, _) returned cut {
       result == cut.subset.missing.is_empty()
-        and last io.save(_, saved, _) returned _
-        and saved == cut.font_file
+        and was_saved(options, font_file, cut.font_file)
+        and (any tables.combinations(of) returned table {
+          identical(of, cut.subset) and was_saved(options, combinations_file, table)
+        })
+        and any tables.missing(of, uses) returned table {
+          identical(of, cut.subset)
+            and identical(uses, found)
+            and was_saved(options, missing_file, table)
+        }
     }
   }
+
+  claim io.save.calls.size <= 3
 
   source = read_font(options.font)
   if not options.assume_unicode and header.foreign_charset(source) is some(charset) {

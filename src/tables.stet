@@ -1,6 +1,6 @@
 // The tab-separated tables that go with the new font.
 import unicode
-import ./builder { Ingredients }
+import ./builder { Ingredients, Reason }
 import ./characters { Place, label, labels }
 import ./subset { Subset }
 
@@ -24,14 +24,20 @@ pub fn rows_of(subset: Subset) -> List<Row> {
     .filter(row => subset.built.has(row.code) or row.character != "{row.code}")
 }
 
+const combinations_heading = "character\tcode_points\tglyph\tmade_from\n"
+
 pub fn combinations(subset: Subset) -> Text {
-  var out = "character\tcode_points\tglyph\tmade_from\n"
-  for row in rows_of(subset) {
-    made_from = subset.built.get(row.code).map(describe) else "kept"
-    out.add("{printable(row.character)}\t{labels(row.character)}\t{label(row.code)}\t{made_from}\n")
+  claim any rows: List<Row> {
+    is_table_of(rows, subset)
+      and result == combinations_heading + rows.map(row => combination_line(row, subset)).join("")
   }
 
-  out
+  combinations_heading + rows_of(subset).map(row => combination_line(row, subset)).join("")
+}
+
+fn combination_line(row: Row, subset: Subset) -> Text {
+  made_from = subset.built.get(row.code).map(describe) else "kept"
+  "{printable(row.character)}\t{labels(row.character)}\t{label(row.code)}\t{made_from}\n"
 }
 
 fn describe(ingredients: Ingredients) -> Text {
@@ -40,14 +46,25 @@ fn describe(ingredients: Ingredients) -> Text {
 }
 
 pub fn missing(subset: Subset, first_uses: Map<Text, Place>) -> Text {
+  // Each character of the text that's missing has its line.
+  claim every character, place in first_uses {
+    if subset.missing.get(character) is some(reason) {
+      result.contains(missing_line(character, place, reason))
+    }
+  }
+
   var out = "character\tcode_points\tfirst_use\treason\n"
   for character, place in first_uses {
     reason = subset.missing.get(character) else continue
-    out.add("{printable(character)}\t{labels(character)}\t")
-    out.add("{printable(place.file)}:{place.line_number}\t{reason.message()}\n")
+    out.add(missing_line(character, place, reason))
   }
 
   out
+}
+
+fn missing_line(character: Str, place: Place, reason: Reason) -> Text {
+  first_use = "{printable(place.file)}:{place.line_number}"
+  "{printable(character)}\t{labels(character)}\t{first_use}\t{reason.message()}\n"
 }
 
 // Replaces whatever could break a table's rows or upset a terminal.
