@@ -10,24 +10,53 @@ import unicodedata
 from pathlib import Path
 
 ABOVE, BELOW, ATTACHED = 230, 220, 202  # Unicode's combining classes
-STAND_INS = {"\u0300": "`", "\u0301": "\u00b4", "\u0304": "\u00af", "\u0307": "\u0323.", "\u0323": "\u0307."}
+
+# For each mark, the characters that have its shape. They're named, so that a reader can check them.
+SHAPE_NAMES = {
+    "GRAVE ACCENT": "GRAVE ACCENT, MODIFIER LETTER GRAVE ACCENT",
+    "ACUTE ACCENT": "ACUTE ACCENT, MODIFIER LETTER ACUTE ACCENT",
+    "CIRCUMFLEX ACCENT": "CIRCUMFLEX ACCENT, MODIFIER LETTER CIRCUMFLEX ACCENT",
+    "TILDE": "TILDE, SMALL TILDE",
+    "MACRON": "MACRON, MODIFIER LETTER MACRON, HYPHEN-MINUS",
+    "BREVE": "BREVE",
+    "DOT ABOVE": "DOT ABOVE, COMBINING DOT BELOW, MIDDLE DOT, FULL STOP",
+    "DIAERESIS": "DIAERESIS",
+    "RING ABOVE": "RING ABOVE, DEGREE SIGN",
+    "DOUBLE ACUTE ACCENT": "DOUBLE ACUTE ACCENT",
+    "CARON": "CARON",
+    "VERTICAL LINE ABOVE": "MODIFIER LETTER VERTICAL LINE, MODIFIER LETTER LOW VERTICAL LINE, "
+    "COMBINING VERTICAL LINE BELOW",
+    "DOT BELOW": "DOT ABOVE, COMBINING DOT ABOVE, MIDDLE DOT, FULL STOP",
+    "CEDILLA": "CEDILLA",
+    "OGONEK": "OGONEK",
+    "VERTICAL LINE BELOW": "MODIFIER LETTER VERTICAL LINE, MODIFIER LETTER LOW VERTICAL LINE, "
+    "COMBINING VERTICAL LINE ABOVE",
+    "MACRON BELOW": "MACRON, MODIFIER LETTER MACRON, MODIFIER LETTER LOW MACRON, COMBINING MACRON, "
+    "HYPHEN-MINUS",
+}
+STAND_INS = {
+    unicodedata.lookup(f"COMBINING {mark}"): "".join(map(unicodedata.lookup, shapes.split(", ")))
+    for mark, shapes in SHAPE_NAMES.items()
+}
+DOTTED = {"ı": "i\u0456", "ȷ": "j\u0458"}  # Each is Latin or Cyrillic.
 
 
 def nfd(text):
     return unicodedata.normalize("NFD", text)
 
 
-def make_font(rng, characters, size):
+def make_font(rng, characters, size, offset=4):
     """Returns a font of random glyphs, in boxes that have blank edges and stray padding bits."""
     lines = ["STARTFONT 2.1", "FONT Random", "SIZE 8 75 75", "FONTBOUNDINGBOX 1 1 0 0"]
     lines.append(f"CHARS {len(characters)}")
     for character in characters:
         width, height = rng.randint(1, size), rng.randint(1, size)
+        left, bottom = rng.randint(-offset, offset), rng.randint(-offset, offset)
         row_bytes = (width + 7) // 8
         rows = [rng.choice([0, 1, 1]) * rng.getrandbits(8 * row_bytes) for _ in range(height)]
         rows[rng.randrange(height)] |= 1 << (8 * row_bytes - 1 - rng.randrange(width))
         lines += ["STARTCHAR c", f"ENCODING {ord(character)}", f"DWIDTH {rng.randint(1, size)} 0"]
-        lines += [f"BBX {width} {height} {rng.randint(-4, 4)} {rng.randint(-4, 4)}", "BITMAP"]
+        lines += [f"BBX {width} {height} {left} {bottom}", "BITMAP"]
         lines += [f"{row:0{2 * row_bytes}x}" for row in rows] + ["ENDCHAR"]
     return "\n".join(lines + ["ENDFONT\n"])
 
@@ -84,18 +113,30 @@ def remove_part(ink, part, bottom):
     return band
 
 
+def has_loose_top(ink):
+    """Whether the top piece is apart from the body, which is the tallest and then the lowest."""
+    rows = {y for _, y in ink}
+    pieces = "".join("#" if y in rows else " " for y in range(min(rows), max(rows) + 1)).split()
+    return any(len(piece) >= len(pieces[-1]) for piece in pieces[:-1])
+
+
 def check_built(character, block, made_from, source, gap):
     letter_part, *shape_parts = made_from.split(" + ")
     letter = from_labels(letter_part.split()[0])
     marks = list(nfd(character))
-    for part in nfd({"ı": "i"}.get(letter, letter)):
+    stands_for = marks[0] if marks[0] in DOTTED.get(letter, "") else letter
+    for part in nfd(stands_for):
         marks.remove(part)
-    assert nfd({"ı": "i"}.get(letter, letter) + "".join(marks)) == nfd(character)
+    assert nfd(stands_for + "".join(marks)) == nfd(character)
     assert len(marks) == len(shape_parts)
 
     ink, letter_ink = ink_of(block), ink_of(source[letter])
-    if letter_part.endswith("without its dot"):
-        assert nfd(letter)[0] == "i" and ABOVE in map(unicodedata.combining, marks)
+    is_under_mark = ABOVE in map(unicodedata.combining, marks)
+    assert stands_for == letter or is_under_mark
+    has_dot = nfd(letter)[0] in "".join(DOTTED.values()) and ABOVE not in map(unicodedata.combining, nfd(letter))
+    loses_dot = letter_part.endswith("without its dot")
+    assert loses_dot == (has_dot and is_under_mark and has_loose_top(letter_ink))
+    if loses_dot:
         top = max(y for _, y in ink) + 1
         for mark, shape in zip(marks, shape_parts):
             if unicodedata.combining(mark) == ABOVE:
@@ -215,6 +256,29 @@ def check_small_fonts():
         check(font, text, gap=rng.randint(0, 2))
 
 
+def check_tall_stacks():
+    """Has larger glyphs, further from their origins, with more marks and wider gaps."""
+    letters, marks = "cejz\u0456\u0458\u03b1", "".join(STAND_INS)
+    for seed in range(40):
+        print("tall seed", seed)
+        rng = random.Random(seed)
+        offered = sorted(set(letters + marks + "".join(STAND_INS.values()) + "ıȷêěĉčžĵǰ"))
+        font = make_font(rng, [each for each in offered if rng.random() < 0.8], size=40, offset=300)
+        text = [rng.choice(letters) + "".join(rng.choices(marks, k=size % 10)) for size in range(30)]
+        text += [unicodedata.normalize("NFC", spelling) for spelling in text]
+        text += [" ", rng.choice(marks), rng.choice(marks)]  # These marks have no letter.
+        check(font, text, gap=rng.choice([0, 1, 7, 100]))
+
+
+def check_every_stand_in():
+    """Offers one shape at a time, so a mark is built just when that shape is its own."""
+    marks = [chr(code) for code in range(0x300, 0x340)]
+    others = map(chr, [*range(0x21, 0x7F), *range(0xA1, 0xC0), *range(0x2B9, 0x300)])
+    for shape in marks + [other for other in others if not other.isalnum() or other > "\u02b8"]:
+        print("shape", ascii(shape))
+        check(make_font(random.Random(0), ["q", shape], size=5), ["q" + mark for mark in marks])
+
+
 def check_every_mark():
     marks = [chr(code) for code in range(0x20000) if unicodedata.combining(chr(code))]
     marks = [mark for mark in marks if unicodedata.category(mark) == "Mn" and nfd(mark) == mark]
@@ -232,5 +296,7 @@ def check_large_font():
 
 
 check_small_fonts()
+check_tall_stacks()
+check_every_stand_in()
 check_every_mark()
 check_large_font()
