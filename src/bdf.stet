@@ -218,11 +218,9 @@ pub proof fn one_more_line(start: Contents, text: [u8], line: [u8]) {
   whole = text + line + ['\n']
   if text.size == 0 {
     prove whole.find('\n') == line.size
-    prove whole[..line.size] == line
   } else {
     end = text.find('\n') else 0
     prove text.find('\n') == end and whole.find('\n') == end
-    prove whole[..end] == text[..end] and whole[end + 1..] == text[end + 1..] + line + ['\n']
     one_more_line(start.after_line(text[..end].word_list()), text[end + 1..], line)
   }
 }

@@ -208,7 +208,6 @@ fn read_properties(edit reader: Reader, start: Line) -> List<Property> {
 
   var properties = List<Property>()
   loop {
-    invariant reader.whole() == (old reader).whole()
     invariant reader.seen == Contents { ..old reader.seen, properties: reader.seen.properties }
 
     line = reader.next()

@@ -152,7 +152,6 @@ fn Output.add_word(edit self, word: Str) {
   proved require is_word(word)
   claim @says() == (old self).says().after_line([word.bytes])
 
-  proof words.one_word(word)
   @add_line(word)
 }
 
@@ -160,8 +159,6 @@ fn Output.add_text(edit self, keyword: Str, value: Str) {
   proved require is_word(keyword) and not value.has('\n')
   claim @says() == (old self).says().after_line([keyword.bytes] + value.word_list())
 
-  proof words.one_word(keyword)
-  proof words.words_join(keyword, ' ', value)
   @add_line("{keyword} {value}")
 }
 
@@ -171,12 +168,10 @@ fn Output.add_numbers(edit self, keyword: Str, numbers: [Int]) {
     == (old self).says().after_line([keyword.bytes] + numbers.map(number => signed_decimal(number)))
 
   var line: Text = keyword
-  proof words.one_word(keyword)
   for at, number in numbers {
     invariant not line.has('\n')
       and line.word_list() == [keyword.bytes] + numbers[..at].map(done => signed_decimal(done))
 
-    proof words.one_word(signed_decimal(number))
     proof words.words_join(line, ' ', signed_decimal(number))
     line.add(" {number}")
   }

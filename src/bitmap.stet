@@ -133,20 +133,6 @@ pub fn Bitmap.is_line_blank(self, line: Size) -> Bool {
 
   spec row = @rows[line]
   spec y = @box.y + @box.height - 1 - line
-  prove every at in 0..row.size {
-    row[at] == 0 or any column in 8 * at..8 * at + 8 { has_bit(row, column) }
-  } by {
-    prove row[at] == 0
-      or has_bit(row, 8 * at)
-      or has_bit(row, 8 * at + 1)
-      or has_bit(row, 8 * at + 2)
-      or has_bit(row, 8 * at + 3)
-      or has_bit(row, 8 * at + 4)
-      or has_bit(row, 8 * at + 5)
-      or has_bit(row, 8 * at + 6)
-      or has_bit(row, 8 * at + 7)
-  }
-
   prove every column in 0..@box.width {
     if has_bit(row, column) { @has(Point { x: @box.x + column, y }) }
   }

@@ -37,7 +37,9 @@ pub proof fn draws_character(
   own = codes_of(character)
   text = own + rest
   prove is_character(own)
-  prove every row in rows { is_character(codes_of(row.character)) }
+
+  // No row runs past the character, since it would need a mark there, which the character would
+  // have.
   prove every row in rows {
     if codes_of(row.character).is_prefix_of(text) { codes_of(row.character).size <= own.size }
   } by {
@@ -46,20 +48,12 @@ pub proof fn draws_character(
     }
   }
 
-  prove own.is_prefix_of(text)
-  prove if character == "{code}" { own == [code] }
+  // So a row that matches is the character's own.
   if longest_match(rows, text) is some(row) {
-    prove rows.has(row)
     prove codes_of(row.character).size == own.size
-    prove codes_of(row.character) == own
     prove row.character.char_list() == character.char_list()
     utf8_back(row.character, character)
-    prove row.character == character
-  } else {
-    prove character == "{code}"
   }
-
-  prove text[own.size..] == rest
 }
 
 // So a text with nothing missing is drawn with one glyph for each character, which is its own.
@@ -83,7 +77,6 @@ proof fn draws_pieces(rows: [Row], subset: Subset, pieces: [Text]) {
     rest = pieces[1..].flat_map(piece => codes_of(piece))
     prove pieces.flat_map(piece => codes_of(piece)) == codes_of(pieces[0]) + rest
     if pieces.size > 1 {
-      prove is_character(codes_of(pieces[1]))
       prove rest == codes_of(pieces[1]) + pieces[2..].flat_map(piece => codes_of(piece))
     }
 

@@ -153,8 +153,7 @@ fn run(options: Options) -> Bool {
   }
 
   var texts = List<Text>()
-  for at, file in options.texts {
-    invariant read_text.calls.size == at and texts.size == at
+  for file in options.texts {
     invariant every read_text(_) returned text { texts.has(text) }
 
     texts.push(read_text(file))
@@ -162,7 +161,6 @@ fn run(options: Options) -> Bool {
 
   var first_uses = Map<Text, Place>()
   for at, file in options.texts {
-    invariant every character, _ in first_uses { is_character(codes_of(character)) }
     invariant every text in texts[..at] { has_text(first_uses, text) }
 
     characters.collect(edit first_uses, file.text(), texts[at])

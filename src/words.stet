@@ -17,7 +17,6 @@ pub fn cut_keyword(line: Str) -> (Str, Str) {
   text = line.trim()
   end = text.find_in(blanks) else text.size
   proof trimming_keeps_words(line)
-  proof trimming_keeps_words(text[end..])
   prove text.size == 0 or (text.bytes.word_start(0) == 0 and text.bytes.word_end(1) == end)
   (text[..end], text[end..].trim())
 }
@@ -45,9 +44,6 @@ pub fn is_one_word(text: Str) -> Bool {
 pub proof fn one_word(text: [u8]) {
   require is_word(text)
   claim text.word_list() == [text]
-
-  prove text.word_start(0) == 0
-  prove text.word_end(1) == text.size
 }
 
 pub proof fn words_join(left: [u8], blank: u8, right: [u8]) {
@@ -55,39 +51,10 @@ pub proof fn words_join(left: [u8], blank: u8, right: [u8]) {
   claim (left + [blank] + right).word_list() == left.word_list() + right.word_list()
   decreases left.size
 
-  whole = left + [blank] + right
-  if left.size == 0 {
-    skips_blank(whole)
-    prove whole[1..] == right
-  } else if is_blank(left[0]) {
-    skips_blank(whole)
-    skips_blank(left)
-    prove whole[1..] == left[1..] + [blank] + right
-    words_join(left[1..], blank, right)
-  } else {
-    end = left.word_end(1)
-    prove left.word_start(0) == 0 and whole.word_start(0) == 0
-    prove is_blank(whole[end])
-    prove every i in 1..end { not is_blank(whole[i]) }
-    prove whole.word_end(1) == end
-    prove whole[..end] == left[..end] and whole[end..] == left[end..] + [blank] + right
+  // Take a blank or a whole word off the front.
+  if left.size > 0 {
+    end = if is_blank(left[0]) { 1 } else { left.word_end(1) }
     words_join(left[end..], blank, right)
-  }
-}
-
-proof fn skips_blank(text: [u8]) {
-  require text.size > 0, is_blank(text[0])
-  claim text.word_list() == text[1..].word_list()
-
-  rest = text[1..]
-  start = rest.word_start(0)
-  prove every i in 0..start + 1 { is_blank(text[i]) }
-  prove text.word_start(0) == start + 1
-  if start < rest.size {
-    end = rest.word_end(start + 1)
-    prove every i in start + 2..end + 1 { not is_blank(text[i]) }
-    prove text.word_end(start + 2) == end + 1
-    prove text[start + 1..end + 1] == rest[start..end] and text[end + 1..] == rest[end..]
   }
 }
 
@@ -96,8 +63,6 @@ pub proof fn trimming_keeps_words(text: [u8]) {
 
   start = text.word_start(0)
   end = start + text.trim().size
-  prove end <= text.size and text.trim() == text[start..end]
-  prove every i in end..text.size { is_blank(text[i]) }
   drops_blanks(text, start, end)
 }
 
@@ -108,15 +73,11 @@ proof fn drops_blanks(text: [u8], start: Int, end: Int) {
   decreases text.size
 
   if start > 0 {
-    skips_blank(text)
     drops_blanks(text[1..], start - 1, end - 1)
-    prove text[1..][start - 1..end - 1] == text[start..end]
   } else if end < text.size {
     last = text.size - 1
     words_join(text[..last], text[last], [])
-    prove text == text[..last] + [text[last]] + []
     drops_blanks(text[..last], start, end)
-    prove text[..last][start..end] == text[start..end]
   }
 }
 

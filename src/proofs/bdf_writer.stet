@@ -70,7 +70,6 @@ proof fn entry_is_sound(code: Char, glyph: Glyph) {
   claim is_sound(entry_of(code, glyph), glyph)
 
   entry = entry_of(code, glyph)
-  prove every pixel: Point { entry.draws(pixel) == glyph.bitmap.has(pixel) }
   prove every pixel: Point { has_ink_at([entry], pixel) == glyph.bitmap.has(pixel) }
 }
 
@@ -89,8 +88,6 @@ proof fn same_property(contents: Contents, font: Font, name: Text, number: Int) 
   require font.declares(name, number),
     contents.properties == font.properties.map(property => words_of(property))
   claim contents.declares(name, number)
-
-  words.one_word(signed_decimal(number))
 }
 
 proof fn case_is_ignored(a: [u8], b: [u8]) {
