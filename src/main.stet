@@ -59,6 +59,25 @@ fn read_text(file: cli.File) -> Text {
   bytes.into_text() else fail Failure.bad_input("{file.text()}: the text isn't UTF-8")
 }
 
+fn read_texts(files: [cli.File]) -> List<Text> {
+  claim if succeeds {
+    result.size == files.size and every i, file in files { was_read(file, result[i]) }
+  }
+
+  var texts = List<Text>()
+  for at, file in files {
+    invariant texts.size == at and every i in 0..at { was_read(files[i], texts[i]) }
+
+    texts.push(read_text(file))
+  }
+
+  texts
+}
+
+spec fn was_read(file: cli.File, text: Text) -> Bool {
+  any read_text(from) returned read { from.path() == file.path() and read == text }
+}
+
 // The file was found to be none of those that are written to the folder.
 spec fn is_apart(input: cli.File, folder: Path) -> Bool {
   every name in output_files { is_apart_from(input, path_in(folder, name)) }
@@ -84,6 +103,23 @@ fn refuse_to_overwrite(input: cli.File, folder: Path) {
   }
 }
 
+spec fn is_no_input(path: Path, options: Options) -> Bool {
+  is_apart_from(options.font, path) and every file in options.texts { is_apart_from(file, path) }
+}
+
+fn protect_inputs(options: Options, folder: Path) {
+  claim if succeeds {
+    every name in output_files { is_no_input(path_in(folder, name), options) }
+  }
+
+  refuse_to_overwrite(options.font, folder)
+  for at, file in options.texts {
+    invariant every done in options.texts[..at] { is_apart(done, folder) }
+
+    refuse_to_overwrite(file, folder)
+  }
+}
+
 // An app would show wrong letters if it had one run's font and another's table. So the old font
 // goes first and the new one comes last, and a folder that has a font always has the files that
 // match it.
@@ -93,10 +129,6 @@ fn save(folder: Path, font: Str, save_the_rest: fn() fails io.Error) {
   io.remove(path_in(folder, font_file))
   save_the_rest()
   io.save(path_in(folder, font_file), font)
-}
-
-spec fn is_no_input(path: Path, options: Options) -> Bool {
-  is_apart_from(options.font, path) and every file in options.texts { is_apart_from(file, path) }
 }
 
 spec fn was_saved(options: Options, name: Str, text: Str) -> Bool {
@@ -110,9 +142,12 @@ fn run(options: Options) -> Bool {
   // What's cut down is the font that was read, for every character of every text.
   claim before cut_down(font, found, gap) {
     gap == options.gap
-      and (any read_font(_) returned read { identical(read, font) })
-      and read_text.calls.size == options.texts.size
-      and every read_text(_) returned text { has_text(found, text) }
+      and (any read_font(from) returned read {
+        from.path() == options.font.path() and identical(read, font)
+      })
+      and every file in options.texts {
+        any read_text(from) returned text { from.path() == file.path() and has_text(found, text) }
+      }
   }
 
   // No file is replaced or removed unless it was found to be neither the font nor a text.
@@ -152,13 +187,7 @@ fn run(options: Options) -> Bool {
     fail Failure.bad_input("{options.font.text()}: the font's character set is {charset}; {advice}")
   }
 
-  var texts = List<Text>()
-  for file in options.texts {
-    invariant every read_text(_) returned text { texts.has(text) }
-
-    texts.push(read_text(file))
-  }
-
+  texts = read_texts(options.texts)
   var first_uses = Map<Text, Place>()
   for at, file in options.texts {
     invariant every text in texts[..at] { has_text(first_uses, text) }
@@ -167,8 +196,7 @@ fn run(options: Options) -> Bool {
   }
 
   folder = options.out.path()
-  refuse_to_overwrite(options.font, folder)
-  for file in options.texts { refuse_to_overwrite(file, folder) }
+  protect_inputs(options, folder)
 
   cut = cut_down(source, first_uses, options.gap)
   chosen = cut.subset
