@@ -23,6 +23,8 @@ Text
 - A mark at the start of a line, or after a space, is a character by itself.
 - A letter or mark that's only used as an ingredient isn't kept. The font's DEFAULT_CHAR always is,
   and so are the parts of a combination that can't be built.
+- The table has no row for a combination that's listed as missing. An app draws whichever of its parts
+  the new font has, so it may see ẹ where ẹ́ was meant.
 
 Building
 - A letter that the font has under any equivalent spelling is kept, and not built.

@@ -48,18 +48,42 @@ private one, which can change when the text does, so always ship the font with i
 NOTES.md says how letters and marks are chosen and placed.
 
 ## What's proved, and what's tested
-Proved, of the font in memory:
-- Cropping a glyph keeps exactly its pixels, in their places, and its box is the smallest that holds
-  them. The font's box, and the ascent and descent that are worked out for it, hold every pixel.
-- A character that the source has, as it's spelled, is kept under its own code with the source's glyph.
-- When marks are stacked, the result has exactly the pixels of the letter and the marks. No mark
-  shares a pixel with the letter or another mark, or leaves the character's width.
-- Each character that was found in the text has a glyph in the new font or is recorded as missing.
+The proofs are about the bytes of the font that's read and of the font.bdf that's saved. src/bdf.stet
+says what they take a BDF file to mean. Proved, for every run that finishes writing:
+- **Kept characters.** If the source has a character as your text spells it, the new font has it under
+  the same code. A code that's in both fonts has the same pixels, in the same places, and the same
+  DWIDTH.
+- **Built characters.** Each has exactly the pixels of a letter from the source and of all the marks
+  that it lacked. Each mark is on its side, in order, and within the character's width, and shares no
+  pixel with the letter or another mark. All that can be cut is the top piece of an i or a j that has
+  no accent above, when a mark goes there.
+- **Declarations.** CHARS and STARTPROPERTIES are the true counts, and no code is there twice. Each BBX
+  and the FONTBOUNDINGBOX is the smallest box that holds its ink. FONT_ASCENT and FONT_DESCENT hold
+  every pixel.
+- **Nothing is left out.** Each character of each text has a glyph in the new font or a line in
+  missing.tsv.
+- **The right letter.** Each row of the table leads to the source's glyph for that character, or to
+  one that's built from a letter and marks that spell it, going by Unicode's NFD. Drawing by the
+  longest match gives each character that isn't missing its own glyph (src/drawing.stet). A private
+  code is never one that your text uses.
 
-Checked on every run: a built glyph never takes the code of another glyph, in either font.
+Also proved, even of a run that fails: a file is only replaced or removed after the system has said
+that it's neither your font nor one of your texts. That doesn't cover another program that moves files
+during the run.
 
-Only tested: reading and writing BDF's text, including its counts; that the font's box is no larger
-than it has to be; finding the characters; choosing the right letter, marks and sides; taking the dot
-off an i; that whatever can be built is; the tables and the preview; and that inputs are never
-overwritten and two runs' files never mix, even after a crash. test/rules.py checks the written files
-with a reader of its own, on 200 random fonts and on one of 62,000 glyphs.
+The proofs take these as given, so they're only tested: which code points are marks, which side a
+mark goes on, and which characters can stand in for its shape.
+
+Checked on every run: a built glyph never takes the code of another glyph, in either font, and a line
+that's copied from the source can't be taken for a count, a box or a glyph.
+
+Only tested:
+- That a sound font is accepted, a damaged one is refused, and whatever can be built is built.
+- That a letter which the font has under another spelling is kept, and that nothing unneeded is.
+- Which letter is the best to start from, how a mark is centered, and that a loose dot does come off.
+- How a line of a table is written, such as U+1ECD for a code. The proofs stop at which lines there are.
+- Reading a text file as UTF-8, SWIDTH, the rest of the header, the preview and the exit codes.
+- That two runs' files never mix, even after a crash.
+
+test/rules.py checks the written files with a reader of its own, and draws each text by the longest
+match. It tries 240 random fonts, every stand-in for a mark, and a font of 62,000 glyphs.
