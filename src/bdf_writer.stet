@@ -172,7 +172,6 @@ fn Output.add_numbers(edit self, keyword: Str, numbers: [Int]) {
     invariant not line.has('\n')
       and line.word_list() == [keyword.bytes] + numbers[..at].map(done => signed_decimal(done))
 
-    proof words.words_join(line, ' ', signed_decimal(number))
     line.add(" {number}")
   }
 

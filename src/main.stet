@@ -65,11 +65,7 @@ fn read_texts(files: [cli.File]) -> List<Text> {
   }
 
   var texts = List<Text>()
-  for at, file in files {
-    invariant texts.size == at and every i in 0..at { was_read(files[i], texts[i]) }
-
-    texts.push(read_text(file))
-  }
+  for file in files { texts.push(read_text(file)) }
 
   texts
 }
@@ -189,11 +185,7 @@ fn run(options: Options) -> Bool {
 
   texts = read_texts(options.texts)
   var first_uses = Map<Text, Place>()
-  for at, file in options.texts {
-    invariant every text in texts[..at] { has_text(first_uses, text) }
-
-    characters.collect(edit first_uses, file.text(), texts[at])
-  }
+  for at, file in options.texts { characters.collect(edit first_uses, file.text(), texts[at]) }
 
   folder = options.out.path()
   protect_inputs(options, folder)

@@ -17,7 +17,6 @@ pub fn cut_keyword(line: Str) -> (Str, Str) {
   text = line.trim()
   end = text.find_in(blanks) else text.size
   proof trimming_keeps_words(line)
-  prove text.size == 0 or (text.bytes.word_start(0) == 0 and text.bytes.word_end(1) == end)
   (text[..end], text[end..].trim())
 }
 

@@ -66,12 +66,7 @@ spec fn is_sound(entry: Entry, glyph: Glyph) -> Bool {
   entry.looks_like(glyph) and entry.fills_its_box() and is_exact_box(entry.box, [entry])
 }
 
-proof fn entry_is_sound(code: Char, glyph: Glyph) {
-  claim is_sound(entry_of(code, glyph), glyph)
-
-  entry = entry_of(code, glyph)
-  prove every pixel: Point { has_ink_at([entry], pixel) == glyph.bitmap.has(pixel) }
-}
+proof fn entry_is_sound(code: Char, glyph: Glyph) { claim is_sound(entry_of(code, glyph), glyph) }
 
 proof fn same_ink(entries: [Entry], font: Font) {
   require are_written(entries, font.glyphs)
