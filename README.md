@@ -63,9 +63,9 @@ says what they take a BDF file to mean. Proved, for every run that finishes writ
 - **Nothing is left out.** Each character of each text has a glyph in the new font or a line in
   missing.tsv.
 - **The right letter.** Each row of the table leads to the source's glyph for that character, or to
-  one that's built from a letter and marks that spell it, going by Unicode's NFD. Drawing by the
-  longest match gives each character that isn't missing its own glyph (src/drawing.stet). A private
-  code is never one that your text uses.
+  one that's built from a letter and marks that spell it, going by Unicode's NFD. (Under a mark, ı
+  and ȷ count as i and j.) Drawing by the longest match gives each character that isn't missing its
+  own glyph (src/drawing.stet). A built glyph's private code is never one that your text uses.
 
 Also proved, even of a run that fails: a file is only replaced or removed after the system has said
 that it's neither your font nor one of your texts. That doesn't cover another program that moves files
