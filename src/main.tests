@@ -88,6 +88,16 @@ test "the font's default character is kept" with scenarios {
   })
 }
 
+test "a font that declares no ascent or descent keeps the line that its box gives" with scenarios {
+  with_text("a", () => {
+    bare = tiny.replace("FONT_ASCENT 8\nFONT_DESCENT 2\n", "")
+    write_file("bare.bdf", bare.replace("STARTPROPERTIES 7", "STARTPROPERTIES 5"))
+    expect run_command("bare.bdf app.txt -o out").exit_code == 0
+    font = bdf_reader.read(output("font.bdf"))
+    expect (font.number("FONT_ASCENT"), font.number("FONT_DESCENT")) == (8, 2)
+  })
+}
+
 test "a font in another character set is refused, unless its user knows better" with scenarios {
   with_text("a", () => {
     write_file("odd.bdf", tiny.replace("ISO10646", "FontSpecific"))
