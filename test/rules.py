@@ -45,10 +45,21 @@ def nfd(text):
     return unicodedata.normalize("NFD", text)
 
 
+def make_header(rng, size):
+    """Each of the lines that say how tall a row of text is may be left out."""
+    lines = ["STARTFONT 2.1", "FONT Random", "SIZE 8 75 75"]
+    if rng.random() < 0.8:
+        lines.append(f"FONTBOUNDINGBOX {size} {rng.randint(0, 8 * size)} 0 {rng.randint(-4 * size, 2)}")
+    names = [name for name in ("FONT_ASCENT", "FONT_DESCENT") if rng.random() < 0.5]
+    if names:
+        properties = [f"{name} {rng.randint(0, 4 * size)}" for name in names]
+        lines += [f"STARTPROPERTIES {len(names)}", *properties, "ENDPROPERTIES"]
+    return lines
+
+
 def make_font(rng, characters, size, offset=4):
     """Returns a font of random glyphs, in boxes that have blank edges and stray padding bits."""
-    lines = ["STARTFONT 2.1", "FONT Random", "SIZE 8 75 75", "FONTBOUNDINGBOX 1 1 0 0"]
-    lines.append(f"CHARS {len(characters)}")
+    lines = make_header(rng, size) + [f"CHARS {len(characters)}"]
     for character in characters:
         width, height = rng.randint(1, size), rng.randint(1, size)
         left, bottom = rng.randint(-offset, offset), rng.randint(-offset, offset)
@@ -101,6 +112,28 @@ def check_declarations(font):
     assert numbers(font, "FONTBOUNDINGBOX") == bounds(all_ink)
     [ascent], [descent] = numbers(font, "FONT_ASCENT"), numbers(font, "FONT_DESCENT")
     assert all(-descent <= y < ascent for _, y in all_ink)
+
+
+def box_of(font):
+    if "\nFONTBOUNDINGBOX " in font:
+        return numbers(font, "FONTBOUNDINGBOX")
+    return bounds(set().union(*map(ink_of, glyph_blocks(font).values())))
+
+
+def line_of(font):
+    """The ascent and descent that a renderer gives the font. Its box stands in for a property."""
+    _, height, _, bottom = box_of(font)
+    return [
+        numbers(font, name)[0] if f"\n{name} " in font else max(from_box, 0)
+        for name, from_box in [("FONT_ASCENT", bottom + height), ("FONT_DESCENT", -bottom)]
+    ]
+
+
+def check_line(font, source_font):
+    """The line is the source's, grown by just as much as the new font's ink needs."""
+    _, height, _, bottom = box_of(font)
+    ascent, descent = line_of(source_font)
+    assert line_of(font) == [max(ascent, bottom + height), max(descent, -bottom)]
 
 
 def remove_part(ink, part, bottom):
@@ -202,6 +235,7 @@ def check(source_font, characters, gap=1):
     table, missing = read_table("combinations.tsv"), read_table("missing.tsv")
     assert run.returncode == (1 if missing else 0)
     check_declarations(font)
+    check_line(font, source_font)
 
     source, blocks = glyph_blocks(source_font), glyph_blocks(font)
     for code in blocks.keys() & source.keys():
