@@ -48,7 +48,8 @@ Fonts
 - Glyphs with no code are dropped, and bits past a glyph's declared width are ignored.
 - The header's comments and properties are kept, in UTF-8, apart from a list of the source's codes
   and a DEFAULT_CHAR that names no glyph. FONT_ASCENT and FONT_DESCENT grow to hold stacked marks, so
-  lines may be taller than in the source.
+  lines may be taller than in the source, but never shorter. If the source lacks either, it's taken
+  from the source's FONTBOUNDINGBOX, or failing that from all of its glyphs.
 
 Files
 - A run that fails or is killed while writing may leave the folder with no font.bdf, but never with

@@ -172,7 +172,8 @@ fn read_header(edit reader: Reader) -> Header {
     match line.keyword {
       "FONT" => font.name = line.value
       "SIZE" => font.size = read_size(line)
-      "FONTBOUNDINGBOX" => {}  // It's worked out again from the glyphs.
+      // The new font's is worked out from its glyphs, so a bad one is no reason to refuse this one.
+      "FONTBOUNDINGBOX" => font.box_as_read = line.box() catch _ { none }
       "STARTPROPERTIES" => font.properties += read_properties(edit reader, line)
       "DWIDTH" => advances.in_pixels = line.vector()
       "SWIDTH" => advances.scalable = line.vector()

@@ -41,6 +41,7 @@ test "reads a font, and crops its glyphs where they stand" {
 
   expect read(sample) == Font {
     ..font_of([('a', glyph)]),
+    box_as_read: Rect { x: 0, y: -2, width: 8, height: 8 },
     comments: ["COMMENT Free to use"],
     properties: [Property { name: "FOUNDRY", value: `"Two  spaces"` }],
   }
@@ -67,6 +68,11 @@ test "other ways to write the same font" {
 
 test "a notice can be in Latin-1" {
   expect read(sample.bytes.replace("Free", [0xa9])).comments == ["COMMENT © to use"]
+}
+
+test "a font whose own box makes no sense is still read" {
+  damaged = sample.replace("BOX 8 8 0 -2", each("BOX 8 8", "BOX 8 -8 0 0", "BOX 8 99999 0 0"))
+  expect read(damaged) == Font { ..read(sample), box_as_read: none }
 }
 
 fn complaint(before: Str, after: Str) -> Text {
@@ -115,5 +121,5 @@ test "what's written reads back the same" (drawings: List<(Char, i16, List<(i8, 
     }
   }
 
-  expect read(bdf_writer.write(font)) == font
+  expect read(bdf_writer.write(font)) == Font { ..font, box_as_read: font.bounding_box() }
 }

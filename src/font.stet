@@ -1,4 +1,5 @@
-// A font in memory. It stores no counts and no overall box, so they can't go stale.
+// A font in memory. The counts and the overall box that are written are worked out from it, so they
+// can't go stale.
 import ./bitmap { Bitmap }
 import ./pixels { Point, Rect, enclosing }
 import ./words { is_line_of, is_one_word }
@@ -42,6 +43,7 @@ pub data Font {
   version: OneLine = "2.1",
   name: OneLine,
   size: OneLine,
+  box_as_read: Rect? = none,     // FONTBOUNDINGBOX, which may be all that says how tall a line is
   comments: List<Comment> = [],  // whole lines, which often hold the license
   other_lines: List<HeaderLine> = [],
   properties: List<Property> = [],

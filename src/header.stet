@@ -72,16 +72,16 @@ pub fn with_glyphs(source: Font, take glyphs: Map<Char, Glyph>) -> Font {
   claim line_holds_ink(result)
 
   // The line is never shorter than the source's.
-  claim if source.number("FONT_ASCENT") is some(was) {
+  claim if (source.number("FONT_ASCENT") else source.box_as_read?.top()) is some(was) {
     any ascent: Int { result.declares("FONT_ASCENT", ascent) and ascent >= was }
   }
 
-  claim if source.number("FONT_DESCENT") is some(was) {
+  claim if (source.number("FONT_DESCENT") else source.box_as_read.map(box => -box.y)) is some(was) {
     any descent: Int { result.declares("FONT_DESCENT", descent) and descent >= was }
   }
 
   var font = Font { ..source, glyphs }
-  line = line_extent(font)
+  line = grown(line_of(source), font)
   font.set_property("FONT_ASCENT", "{line.ascent}")
   font.set_property("FONT_DESCENT", "{line.descent}")
   set_field(edit font, :registry, "ISO10646")
@@ -98,8 +98,17 @@ pub fn with_glyphs(source: Font, take glyphs: Map<Char, Glyph>) -> Font {
 
 data LineExtent { ascent: Int, descent: Int }
 
+// Both properties are optional. A renderer such as FreeType then goes by the font's box.
+fn line_of(font: Font) -> LineExtent {
+  box = font.box_as_read else font.bounding_box()
+  LineExtent {
+    ascent: font.number("FONT_ASCENT") else max(box.top(), 0),
+    descent: font.number("FONT_DESCENT") else max(-box.y, 0),
+  }
+}
+
 // Renderers clip to the line, so it grows to hold stacked marks. It never shrinks.
-fn line_extent(font: Font) -> LineExtent {
+fn grown(line: LineExtent, font: Font) -> LineExtent {
   claim every _, glyph in font.glyphs {
     every pixel: Point {
       if glyph.bitmap.has(pixel) { -result.descent <= pixel.y < result.ascent }
@@ -107,10 +116,7 @@ fn line_extent(font: Font) -> LineExtent {
   }
 
   box = font.bounding_box()
-  LineExtent {
-    ascent: max(font.number("FONT_ASCENT") else 0, box.top()),
-    descent: max(font.number("FONT_DESCENT") else 0, -box.y),
-  }
+  LineExtent { ascent: max(line.ascent, box.top()), descent: max(line.descent, -box.y) }
 }
 
 // A combining mark has no width even in a monospaced font.
