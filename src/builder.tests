@@ -8,7 +8,10 @@ fn source() -> Map<Char, Glyph> {
     ('i', Glyph { ..sketch_glyph("#/./#/#"), scalable_advance: Point { x: 200, y: 0 } }),
     ('o', sketch_glyph("###/#.#/###")),
     ('ó', sketch_glyph("...")),
+    ('ạ', sketch_glyph(".##/###/.../.#.", y: -2)),
+    ('a', sketch_glyph(".##/###")),
     ('x', sketch_glyph("...")),
+    ('¸', sketch_glyph(".#./##.")),
     ('.', sketch_glyph("#")),
     ('\u{301}', sketch_glyph(".#/#.", x: -3, y: 7)),
     ('\u{304}', sketch_glyph("####", x: -4, y: 7)),
@@ -28,6 +31,10 @@ test "adds a dot to the font's own accented letter" {
 
 test "goes on to the next recipe if the best one's letter is blank" {
   expect built("ọ\u{301}").ingredients.letter == 'o'
+}
+
+test "a cedilla hangs from the letter, and not from its dot" {
+  expect built("ạ\u{327}").glyph.bitmap == sketch(".##/###/.#./##./.../.#.", y: -4)
 }
 
 test "an accent takes the place of an i's dot" {
