@@ -11,16 +11,26 @@ pub data Recipe { letter: Char, marks: List<Char>, must_lose_dot: Bool = false }
 // Following the recipe gives the character that has this form, and no other.
 pub spec fn Recipe.spells(self, form: [Int]) -> Bool {
   opaque
-  if form_of([@letter] + @marks) == form {
-    not @must_lose_dot or (has_its_dot(form_of([@letter])) and goes_above(@marks))
-  } else {
-    // A dotless letter stands for the dotted one, but only under a mark.
-    form.size > 0
-      and ((@letter == 'ı' and is_i(form[0])) or (@letter == 'ȷ' and is_j(form[0])))
-      and form[1..] == @marks.map(mark => Int(u32(mark)))
-      and goes_above(@marks)
-      and not @must_lose_dot
-  }
+  starts_from_itself = form_of([@letter] + @marks) == form
+    and hanging(form_of([@letter]) + @marks.map(mark => Int(u32(mark)))) == hanging(form)
+    and (not @must_lose_dot or (has_its_dot(form_of([@letter])) and goes_above(@marks)))
+
+  // A dotless letter stands for the dotted one, but only under a mark.
+  starts_from_dotless = form.size > 0
+    and ((@letter == 'ı' and is_i(form[0])) or (@letter == 'ȷ' and is_j(form[0])))
+    and form[1..] == @marks.map(mark => Int(u32(mark)))
+    and goes_above(@marks)
+    and not @must_lose_dot
+
+  starts_from_itself or starts_from_dotless
+}
+
+// The marks under a letter, from the nearest outward. Unicode lets a cedilla and a dot be spelled
+// in either order, but there's only one way to draw them.
+spec fn hanging(parts: [Int]) -> List<Int> {
+  parts.filter(part => any mark: Char {
+    Int(u32(mark)) == part and marks.side_of(mark) is :attached | :below
+  })
 }
 
 // Each is Latin or Cyrillic.

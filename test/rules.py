@@ -153,6 +153,10 @@ def has_loose_top(ink):
     return any(len(piece) >= len(pieces[-1]) for piece in pieces[:-1])
 
 
+def hanging(parts):
+    return [part for part in parts if unicodedata.combining(part) in (ATTACHED, BELOW)]
+
+
 def check_built(character, block, made_from, source, gap):
     letter_part, *shape_parts = made_from.split(" + ")
     letter = from_labels(letter_part.split()[0])
@@ -162,6 +166,7 @@ def check_built(character, block, made_from, source, gap):
         marks.remove(part)
     assert nfd(stands_for + "".join(marks)) == nfd(character)
     assert len(marks) == len(shape_parts)
+    assert hanging(nfd(letter) + "".join(marks)) == hanging(nfd(character)), "the marks are in order"
 
     ink, letter_ink = ink_of(block), ink_of(source[letter])
     is_under_mark = ABOVE in map(unicodedata.combining, marks)
