@@ -35,8 +35,8 @@ Building
   touches the stem.
 - A mark is centered on the letter's body, and moved sideways if it would leave the letter's width.
   If it's wider than that, the character is widened, and a monospaced font becomes proportional.
-- A cedilla or an ogonek hangs with no gap. Marks that go through, around or beside a letter aren't
-  built.
+- A cedilla or an ogonek hangs from the letter with no gap, and any other mark below goes under it. So
+  it's never added to a letter such as ẹ. Marks that go through, around or beside a letter aren't built.
 - Private codes start at U+E000, and skip any that the source font or the text uses.
 
 Fonts

@@ -98,7 +98,8 @@ pub fn Index.recipes(self, character: Str) -> List<Recipe> {
 }
 
 // Returns none unless the letter and some further marks spell the same character as `parts`. Marks
-// on one side can't change places, so é isn't a start for an e with a macron under its acute.
+// on one side can't change places, so é isn't a start for an e with a macron under its acute, nor ẹ
+// for one with a cedilla above its dot.
 fn starting_from(letter: Char, parts: [Char]) -> Recipe? {
   claim if result is some(recipe) { recipe.spells(parts.map(code => Int(u32(code)))) }
 
@@ -114,10 +115,16 @@ fn starting_from(letter: Char, parts: [Char]) -> Recipe? {
     spelling.push_char(mark)
   }
 
-  if decompose(spelling) != parts { return none }
+  if decompose(spelling) != parts or under(drawn + lacking) != under(parts) { return none }
 
   has_dot = dotless_form(drawn[0]) is not none and count_above(drawn) == 0
   Recipe { letter, marks: lacking, must_lose_dot: has_dot and count_above(lacking) > 0 }
+}
+
+fn under(parts: [Char]) -> List<Char> {
+  claim result.map(code => Int(u32(code))) == hanging(parts.map(code => Int(u32(code))))
+
+  parts.filter(part => marks.side_of(part) is :attached | :below)
 }
 
 fn count_above(parts: [Char]) -> Int {

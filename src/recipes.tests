@@ -18,6 +18,8 @@ test recipes_in {
   "eẹèé", "e\u{301}\u{323}" => "é+323 ẹ+301 e+323+301"
   "eé", "e\u{304}\u{301}"   => "e+304+301"
   "eé", "e\u{301}\u{301}"   => "é+301 e+301+301"
+  "eẹę", "ę\u{323}"         => "ę+323 e+328+323"
+  "ẹ", "ę\u{323}"           => ""
   "\u{2126}", "\u{3a9}"     => "\u{2126}"
   "\u{1100}", "\u{ac00}"    => ""
 }
