@@ -98,6 +98,14 @@ test "a font that declares no ascent or descent keeps the line that its box give
   })
 }
 
+test "a glyph's ATTRIBUTES stay between its BBX and its BITMAP" with scenarios {
+  with_text(" ", () => {
+    write_file("has.bdf", tiny.replace("\nBITMAP\n", "\nATTRIBUTES 01C0\nBITMAP\n"))
+    expect run_command("has.bdf app.txt -o out").exit_code == 0
+    expect output("font.bdf").contains("\nDWIDTH 3 0\nBBX 0 0 0 0\nATTRIBUTES 01C0\nBITMAP\n")
+  })
+}
+
 test "a font in another character set is refused, unless its user knows better" with scenarios {
   with_text("a", () => {
     write_file("odd.bdf", tiny.replace("ISO10646", "FontSpecific"))
