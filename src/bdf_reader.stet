@@ -2,7 +2,9 @@
 import codec
 import ./bdf { Contents, Entry, are_entries_of, contents_of }
 import ./bitmap { Bitmap, cropped }
-import ./font { Comment, Font, Glyph, GlyphLine, Property, char_of, fits_metrics, is_metric }
+import ./font {
+  Comment, Font, Glyph, GlyphLine, OneLine, Property, char_of, fits_metrics, is_metric,
+}
 import ./pixels { Point, Rect }
 import ./words { cut_keyword }
 
@@ -170,6 +172,7 @@ fn read_header(edit reader: Reader) -> Header {
 
     line = reader.next()
     match line.keyword {
+      "CONTENTVERSION" => font.content_version = line.value
       "FONT" => font.name = line.value
       "SIZE" => font.size = read_size(line)
       // The new font's is worked out from its glyphs, so a bad one is no reason to refuse this one.
@@ -177,8 +180,7 @@ fn read_header(edit reader: Reader) -> Header {
       "STARTPROPERTIES" => font.properties += read_properties(edit reader, line)
       "DWIDTH" => advances.in_pixels = line.vector()
       "SWIDTH" => advances.scalable = line.vector()
-      "CONTENTVERSION" | "METRICSSET" | "SWIDTH1" | "DWIDTH1" | "VVECTOR" =>
-        font.other_lines.push(line.text)
+      "METRICSSET" | "SWIDTH1" | "DWIDTH1" | "VVECTOR" => font.other_lines.push(line.text)
       "CHARS" => {
         if font.name.is_empty() { fail line.error("the header has no FONT name") }
         if font.size.is_empty() { fail line.error("the header has no SIZE") }
@@ -241,7 +243,8 @@ fn read_glyph(edit reader: Reader, start: Line, defaults: Advances) -> (Int, Gly
       and entry.looks_like(result.1)
   }
 
-  var encoding: Int? = none, box: Rect? = none, advances = defaults, other_lines = List<GlyphLine>()
+  var encoding: Int? = none, box: Rect? = none, advances = defaults
+  var other_lines = List<GlyphLine>(), attributes: OneLine? = none
   loop {
     spec entry = reader.seen.unfinished
 
@@ -258,7 +261,8 @@ fn read_glyph(edit reader: Reader, start: Line, defaults: Advances) -> (Int, Gly
       "DWIDTH" => advances.in_pixels = line.vector()
       "SWIDTH" => advances.scalable = line.vector()
       "BBX" => box = line.box()
-      "SWIDTH1" | "DWIDTH1" | "VVECTOR" | "ATTRIBUTES" => other_lines.push(line.text)
+      "SWIDTH1" | "DWIDTH1" | "VVECTOR" => other_lines.push(line.text)
+      "ATTRIBUTES" => attributes = line.value
       "BITMAP" => break
       else => fail line.unexpected("a glyph's measurements or BITMAP")
     }
@@ -267,10 +271,8 @@ fn read_glyph(edit reader: Reader, start: Line, defaults: Advances) -> (Int, Gly
   code = encoding else fail start.error("the glyph has no ENCODING")
   advance = advances.in_pixels else fail start.error("the glyph has no DWIDTH")
   bitmap = read_bitmap(edit reader, box else fail start.error("the glyph has no BBX"))
-  (
-    code,
-    Glyph { name: start.value, advance, scalable_advance: advances.scalable, other_lines, bitmap },
-  )
+  scalable_advance = advances.scalable
+  (code, Glyph { name: start.value, advance, scalable_advance, other_lines, attributes, bitmap })
 }
 
 fn read_bitmap(edit reader: Reader, box: Rect) -> Bitmap {

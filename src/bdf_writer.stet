@@ -23,6 +23,7 @@ pub fn write(font: Font) -> Text {
     out.add_line(line)
   }
 
+  if font.content_version is some(number) { out.add_text("CONTENTVERSION", number) }
   out.add_text("FONT", font.name)
   out.add_text("SIZE", font.size)
   out.add_box("FONTBOUNDINGBOX", box)
@@ -106,6 +107,7 @@ fn write_glyph(edit out: Output, code: Char, glyph: Glyph) {
   }
 
   out.add_box("BBX", glyph.bitmap.box)
+  if glyph.attributes is some(bits) { out.add_text("ATTRIBUTES", bits) }
   out.add_word("BITMAP")
   spec start = out.says()
   for at, row in glyph.bitmap.rows {

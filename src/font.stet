@@ -21,18 +21,16 @@ pub fn fits_metrics(box: Rect) -> Bool {
 // Text that's copied from the source. None of it can be taken for a count, a box or a glyph.
 pub type OneLine = Text where not it.has('\n')
 pub type Comment = Text where is_line_of(it, ["COMMENT"])
-
-pub type HeaderLine = Text
-  where is_line_of(it, ["CONTENTVERSION", "METRICSSET", "SWIDTH1", "DWIDTH1", "VVECTOR"])
-
-pub type GlyphLine = Text where is_line_of(it, ["SWIDTH1", "DWIDTH1", "VVECTOR", "ATTRIBUTES"])
+pub type HeaderLine = Text where is_line_of(it, ["METRICSSET", "SWIDTH1", "DWIDTH1", "VVECTOR"])
+pub type GlyphLine = Text where is_line_of(it, ["SWIDTH1", "DWIDTH1", "VVECTOR"])
 pub type PropertyName = Text where is_one_word(it) and it is not "COMMENT" | "ENDPROPERTIES"
 
 pub data Glyph {
   name: OneLine,
   advance: Point,                     // DWIDTH, in pixels
   scalable_advance: Point? = none,    // SWIDTH, in thousandths of the point size
-  other_lines: List<GlyphLine> = [],  // such as the metrics for vertical writing
+  other_lines: List<GlyphLine> = [],  // the metrics for vertical writing
+  attributes: OneLine? = none,
   bitmap: Bitmap,
 }
 
@@ -41,6 +39,7 @@ pub data Property { name: PropertyName, value: OneLine }
 
 pub data Font {
   version: OneLine = "2.1",
+  content_version: OneLine? = none,
   name: OneLine,
   size: OneLine,
   box_as_read: Rect? = none,     // FONTBOUNDINGBOX, which may be all that says how tall a line is
