@@ -5,7 +5,18 @@
   are cropped from every BBX, and each pixel stays where it was, measured from the origin.
 - **How does an app ask for a letter that Unicode has no single code for,** such as ẹ́? It gets a
   private-use code, and the table of combinations says which.
-- **Is taking the dot off an i "clipping"?** Taken as no, since í is written without one.
+- **Is taking the dot off an i "clipping"?** Taken as no, since í is written without one. A dot
+  that touches its stem stays under the accent, as does that of any other letter, such as ɨ. Those
+  could be listed as missing instead.
+- **Should escapes in the text be decoded?** Taken as no. So a JSON file that writes ẹ as `\u1eb9`
+  gets a font with no ẹ, and the run exits with 0. The command could warn, or be told the file's format.
+- **Is a blank glyph a character that the font has?** Taken as yes. So a font's empty placeholder for é
+  is kept, the letter can't be seen, and the run exits with 0. It could be built or listed instead.
+- **What should an app draw for a combination that's missing?** The table has no row for it, so the app
+  draws whichever of its parts the new font has. It may show ẹ where ẹ́ was meant, which can be another
+  word. A row that leads to a "missing" glyph would make that plain.
+- **Should a text with no characters be refused?** Taken as no. So if a step that extracts the text
+  fails, the old font is replaced by an empty one, and the run exits with 0.
 
 ## Rules that must always hold
 1. A character that I keep looks exactly as it did, pixel for pixel, and is as wide as it was.
@@ -19,12 +30,11 @@
 ## Other rules
 Text
 - All of a text file counts, so JSON's or XML's own punctuation is kept, and escapes such as `\u1eb9`
-  aren't decoded. Line ends, tabs and a byte-order mark aren't characters.
+  aren't decoded. LF, CR LF, tabs and a byte-order mark at a file's start aren't characters. A CR by
+  itself, or a byte-order mark further on, is one like any other.
 - A mark at the start of a line, or after a space, is a character by itself.
 - A letter or mark that's only used as an ingredient isn't kept. The font's DEFAULT_CHAR always is,
-  and so are the parts of a combination that can't be built.
-- The table has no row for a combination that's listed as missing. An app draws whichever of its parts
-  the new font has, so it may see ẹ where ẹ́ was meant.
+  and so is any code point that the source has and the text spells a missing combination with.
 
 Building
 - A letter that the font has under any equivalent spelling is kept, and not built.
@@ -36,7 +46,8 @@ Building
 - A mark is centered on the letter's body, and moved sideways if it would leave the letter's width.
   If it's wider than that, the character is widened, and a monospaced font becomes proportional.
 - A cedilla or an ogonek hangs from the letter with no gap, and any other mark below goes under it. So
-  it's never added to a letter such as ẹ. Marks that go through, around or beside a letter aren't built.
+  it's never added to a letter such as ẹ. Marks that go through, around or beside a letter aren't
+  built, and nor are the vowel marks of Arabic and Hebrew.
 - Private codes start at U+E000, and skip any that the source font or the text uses.
 
 Fonts

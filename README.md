@@ -6,7 +6,8 @@ lacks, such as Yoruba's ẹ́ and Igbo's ṅ, are built by stacking marks on its
     stet release -o out/bdf-subset
     out/bdf-subset examples/tiny.bdf examples/app.txt --out tmp/subset
 
-That prints `22 kept, 15 built, 0 missing`. Name as many UTF-8 text files as you like.
+That prints `22 kept, 15 built, 0 missing`. Name as many UTF-8 text files as you like. Escapes such as
+`\u1eb9` aren't decoded, so the files have to hold the letters themselves.
 
 | Option | Meaning |
 |-|-|
@@ -24,7 +25,8 @@ still written), 2 for bad input or options, and 3 if it couldn't write.
 - `missing.tsv` lists each character that couldn't be built, where it's first used, and why.
 - `preview.txt` draws each built letter, and then the whole text. A missing character is a hollow box.
 
-A row of the table, and that letter's preview:
+The tables' fields are never quoted, and one may begin with `"`, so turn quoting off in whatever reads
+them. A row of the table, and that letter's preview:
 
     character  code_points    glyph   made_from
     ọ̀          U+1ECD U+0300  U+E001  U+006F + U+0323 + U+0300
@@ -64,8 +66,8 @@ says what they take a BDF file to mean. Proved, for every run that finishes writ
   missing.tsv.
 - **The right letter.** Each row of the table leads to the source's glyph for that character, or to
   one that's built from a letter and marks that spell it, going by Unicode's NFD. (Under a mark, ı
-  and ȷ count as i and j.) Drawing by the longest match gives each character that isn't missing its
-  own glyph (src/drawing.stet). A built glyph's private code is never one that your text uses.
+  and ȷ count as i and j.) If nothing is missing, drawing by the longest match gives each character
+  its own glyph (src/drawing.stet). A built glyph's private code is never one that your text uses.
 
 Also proved, even of a run that fails: a file is only replaced or removed after the system has said
 that it's neither your font nor one of your texts. That doesn't cover another program that moves files
@@ -80,9 +82,13 @@ that's copied from the source can't be taken for a count, a box or a glyph.
 Only tested:
 - That a sound font is accepted, a damaged one is refused, and whatever can be built is built.
 - That a letter which the font has under another spelling is kept, and that nothing unneeded is.
-- Which letter is the best to start from, how a mark is centered, and that a loose dot does come off.
+- Which letter is the best to start from, how a mark is centered, that it's no further off than the
+  gap, and that a loose dot does come off.
+- That the longest match draws the right glyphs after a character that's missing.
+- That a line of text is as tall as the source's, and only grows to hold the ink.
 - How a line of a table is written, such as U+1ECD for a code. The proofs stop at which lines there are.
-- Reading a text file as UTF-8, SWIDTH, the rest of the header, the preview and the exit codes.
+- Reading a text file as UTF-8, SWIDTH, the rest of the header, the order of the font's lines, the
+  preview and the exit codes.
 - That two runs' files never mix, even after a crash.
 
 test/rules.py checks the written files with a reader of its own, and draws each text by the longest
