@@ -1,22 +1,7 @@
 # Notes
 
 ## Open questions about the spec
-- **Does "bounding boxes are exact" cover kept characters?** Taken as yes. Blank rows and columns
-  are cropped from every BBX, and each pixel stays where it was, measured from the origin.
-- **How does an app ask for a letter that Unicode has no single code for,** such as ẹ́? It gets a
-  private-use code, and the table of combinations says which.
-- **Is taking the dot off an i "clipping"?** Taken as no, since í is written without one. A dot
-  that touches its stem stays under the accent, as does that of any other letter, such as ɨ. Those
-  could be listed as missing instead.
-- **Should escapes in the text be decoded?** Taken as no. So a JSON file that writes ẹ as `\u1eb9`
-  gets a font with no ẹ, and the run exits with 0. The command could warn, or be told the file's format.
-- **Is a blank glyph a character that the font has?** Taken as yes. So a font's empty placeholder for é
-  is kept, the letter can't be seen, and the run exits with 0. It could be built or listed instead.
-- **What should an app draw for a combination that's missing?** The table has no row for it, so the app
-  draws whichever of its parts the new font has. It may show ẹ where ẹ́ was meant, which can be another
-  word. A row that leads to a "missing" glyph would make that plain.
-- **Should a text with no characters be refused?** Taken as no. So if a step that extracts the text
-  fails, the old font is replaced by an empty one, and the run exits with 0.
+None.
 
 ## Rules that must always hold
 1. A character that I keep looks exactly as it did, pixel for pixel, and is as wide as it was.
@@ -32,6 +17,10 @@ Text
 - All of a text file counts, so JSON's or XML's own punctuation is kept, and escapes such as `\u1eb9`
   aren't decoded. LF, CR LF, tabs and a byte-order mark at a file's start aren't characters. A CR by
   itself, or a byte-order mark further on, is one like any other.
+- If the text files have no characters between them, the run exits with 2, and creates or changes
+  nothing. An empty file beside one that has characters is fine.
+- Each text file that holds an escape gets one warning, with the line of its first, and nothing else
+  changes. An escape counts wherever it stands, even after another backslash.
 - A mark at the start of a line, or after a space, is a character by itself.
 - A letter or mark that's only used as an ingredient isn't kept. The font's DEFAULT_CHAR always is,
   and so is any code point that the source has and the text spells a missing combination with.
@@ -42,7 +31,7 @@ Building
 - A mark that the font lacks is drawn with a character of the same shape, such as ´ for an acute or
   a period for a dot. src/marks.stet lists them. No shape is ever invented.
 - Under a mark, i and j become ı and ȷ if the font has those. Otherwise the dot is cut off, unless it
-  touches the stem.
+  touches the stem. Any other letter, such as ɨ, keeps its dot.
 - A mark is centered on the letter's body, and moved sideways if it would leave the letter's width.
   If it's wider than that, the character is widened, and a monospaced font becomes proportional.
 - A cedilla or an ogonek hangs from the letter with no gap, and any other mark below goes under it. So
@@ -57,11 +46,15 @@ Fonts
   glyph's measurement doesn't fit in 16 bits, which is all that X11 and FreeType hold. A stack that's
   too tall for that is listed as missing.
 - Glyphs with no code are dropped, and bits past a glyph's declared width are ignored.
+- Blank rows and columns are cropped from every BBX, even a kept character's. Each pixel stays where
+  it was, measured from the origin.
 - The header's comments and properties are kept, in UTF-8, apart from a list of the source's codes
   and a DEFAULT_CHAR that names no glyph. FONT_ASCENT and FONT_DESCENT grow to hold stacked marks, so
   lines may be taller than in the source, but never shorter. If the source lacks either, it's taken
   from the source's FONTBOUNDINGBOX, or failing that from all of its glyphs.
 
 Files
+- Both tables show `"` as U+FFFD, as they do control characters, and that goes for a file's name too.
+  The preview's captions keep their quote marks.
 - A run that fails or is killed while writing may leave the folder with no font.bdf, but never with
   one that doesn't match the other files. A link that leads out of the folder is refused.
