@@ -79,6 +79,34 @@ test "lists what's missing, and still writes the font" with scenarios {
   })
 }
 
+// The sample font, without the glyphs for these codes. One whose ENCODING is -1 is dropped.
+fn tiny_without(codes: Str) -> List<u8> {
+  var font = copy tiny
+  for code in codes.chars {
+    font = font.replace("ENCODING {Int(code)}\n", "ENCODING -1\n")
+  }
+
+  font
+}
+
+test "a missing combination is drawn as a box, and not as another word" with scenarios {
+  with_text("fẹ fẹ\u{301} fe\u{323}\u{301}\n", () => {
+    write_file("f.bdf", tiny_without("\u{301}"))
+    ran = run_command("f.bdf app.txt -o out")
+    expect output("combinations.tsv").lines()[1..] == [
+      "ẹ\tU+1EB9\tU+1EB9\tU+0065 + U+0323",
+      "ẹ\u{301}\tU+1EB9 U+0301\tU+FFFD\tmissing",
+      "e\u{323}\u{301}\tU+0065 U+0323 U+0301\tU+FFFD\tmissing",
+    ]
+
+    glyphs = bdf_reader.read(output("font.bdf")).glyphs
+    expect glyphs.keys() == [' ', 'f', 'ẹ', '\u{fffd}']
+    expect glyphs['\u{fffd}'].bitmap == sketch("####/#..#/#..#/#..#/#..#/####")
+    expect glyphs['\u{fffd}'].advance.x == 5
+    expect (ran.exit_code, ran.stdout) == (1, "2 kept, 1 built, 2 missing\n")
+  })
+}
+
 test "the font's default character is kept" with scenarios {
   with_text("a", () => {
     write_file("has.bdf", tiny.replace("PIXEL_SIZE 9", "DEFAULT_CHAR 63"))
