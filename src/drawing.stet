@@ -56,11 +56,22 @@ pub proof fn draws_character(
   }
 }
 
-// So a text with nothing missing is drawn with one glyph for each character, which is its own.
+// So a text is drawn with one glyph for each character, which is in the font. That's U+FFFD if the
+// character is listed as missing, and otherwise its own.
 pub proof fn draws_text(rows: [Row], subset: Subset, pieces: [Text], text: Str) {
   require is_table_of(rows, subset), subset.has_only_characters()
-  require is_split_of(pieces, text), every piece in pieces { subset.codes.has(piece) }
-  claim drawn(rows, codes_of(text)) == pieces.filter_map(piece => subset.codes.get(piece))
+  require is_split_of(pieces, text), every piece in pieces { subset.accounts_for(piece) }
+
+  spec codes = drawn(rows, codes_of(text))
+
+  claim codes.size == pieces.size and every i, piece in pieces {
+    subset.glyphs.has(codes[i])
+      and if subset.missing.has(piece) {
+        codes[i] == '\u{fffd}'
+      } else {
+        subset.codes.get(piece) == codes[i]
+      }
+  }
 
   draws_pieces(rows, subset, pieces)
 }

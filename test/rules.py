@@ -39,6 +39,8 @@ STAND_INS = {
     for mark, shapes in SHAPE_NAMES.items()
 }
 DOTTED = {"ı": "i\u0456", "ȷ": "j\u0458"}  # Each is Latin or Cyrillic.
+REPLACEMENT = "\ufffd"
+HOLLOW_BOX = {(x, y) for x in range(4) for y in range(6) if x in (0, 3) or y in (0, 5)}
 
 
 def nfd(text):
@@ -210,13 +212,13 @@ def read_table(name):
 
 
 def draw(text, table):
-    """Reads the table as README.md tells an app to. Returns the glyph drawn at each position."""
-    drawn, at, longest = {}, 0, max(map(len, table), default=0)
+    """Reads the table as README.md tells an app to. Returns each match and its glyph's code."""
+    drawn, at, longest = [], 0, max(map(len, table), default=0)
     while at < len(text):
         starts = (text[at : at + size] for size in range(longest, 0, -1))
         match = next((start for start in starts if start in table), None)
-        drawn[at] = (match, from_labels(table[match][0])) if match else (text[at], text[at])
-        at += len(drawn[at][0])
+        drawn.append((match, from_labels(table[match][0])) if match else (text[at], text[at]))
+        at += len(drawn[-1][0])
     return drawn
 
 
@@ -247,38 +249,30 @@ def check(source_font, characters, gap=1):
         assert ink_of(blocks[code]) == ink_of(source[code])
         assert numbers(blocks[code], "DWIDTH") == numbers(source[code], "DWIDTH")
 
-    needed = set()
+    shown_by = {}
     for character in set(characters):
-        if character in missing:
-            assert character not in table and character not in blocks and character not in source
-            assert not can_be_built(character, source)
-            needed |= set(character) & source.keys()
-            continue
         label, made_from = table.get(character, (None, "kept"))
-        code = from_labels(label) if label else character
-        needed.add(code)
-        if made_from == "kept":
+        code = shown_by[character] = from_labels(label) if label else character
+        if character in missing:
+            assert (code, made_from) == (REPLACEMENT, "missing")
+            assert character == REPLACEMENT or character not in blocks
+            assert character not in source and not can_be_built(character, source)
+        elif made_from == "kept":
             assert code in source and nfd(code) == nfd(character)
         else:
             assert code not in source
             check_built(character, blocks[code], made_from, source, gap)
-    assert blocks.keys() == needed
+    assert table.keys() | missing.keys() <= shown_by.keys()
+    assert blocks.keys() == set(shown_by.values())
 
-    # The glyphs checked above are the ones that an app draws, even next to a missing character.
-    drawn, at = draw("".join(characters), table), 0
-    for character in characters:
-        if character not in missing:
-            code = from_labels(table[character][0]) if character in table else character
-            assert drawn[at] == (character, code)
-        at += len(character)
+    # The glyphs checked above are the ones that an app draws, whatever is missing.
+    assert draw("".join(characters), table) == [(each, shown_by[each]) for each in characters]
 
-    # A part of a missing character is drawn as itself, or not at all.
-    spellings = {(nfd(character), from_labels(row[0])) for character, row in table.items()}
-    for part, code in set(drawn.values()):
-        if code in blocks and code not in source and unicodedata.category(code) == "Co":
-            assert (nfd(part), code) in spellings
-        else:
-            assert nfd(code) == nfd(part)
+    kept, built = blocks.keys() & source.keys(), blocks.keys() - source.keys() - {REPLACEMENT}
+    assert run.stdout.decode() == f"{len(kept)} kept, {len(built)} built, {len(missing)} missing\n"
+    if missing and REPLACEMENT not in source:
+        assert ink_of(blocks[REPLACEMENT]) == HOLLOW_BOX
+        assert numbers(blocks[REPLACEMENT], "DWIDTH") == [5, 0]
 
 
 def check_small_fonts():
@@ -286,11 +280,12 @@ def check_small_fonts():
     for seed in range(200):
         print("seed", seed)
         rng = random.Random(seed)
-        offered = letters + marks + "ıèéíóẹịọṣṅçÓ`\u00b4\u00af.\ue000"
+        offered = letters + marks + "ıèéíóẹịọṣṅçÓ`\u00b4\u00af.\ue000" + REPLACEMENT
         font = make_font(rng, [each for each in offered if rng.random() < 0.7], size=11)
         text = []
         for _ in range(40):
-            spelling = rng.choice(letters + "\ue001") + "".join(rng.choices(marks, k=rng.randint(0, 3)))
+            spelling = rng.choice(letters + "\ue001" + REPLACEMENT)
+            spelling += "".join(rng.choices(marks, k=rng.randint(0, 3)))
             text.append(rng.choice([spelling, unicodedata.normalize("NFC", spelling)]))
         check(font, text, gap=rng.randint(0, 2))
 
