@@ -9,7 +9,9 @@ None.
 3. Nothing is clipped: a built character has every pixel of its letter and of its marks.
 4. The counts and bounding boxes that the new font declares are exact.
 5. Every character in my text is either in the new font or listed as missing.
-6. The table never gives me the wrong letter, however my text spells it.
+6. The table never gives me the wrong letter, however my text spells it. Drawing by the longest match
+   gives each character of my text its own glyph, or U+FFFD if it's listed as missing, whatever else
+   is missing.
 7. My font and my text are never overwritten.
 
 ## Other rules
@@ -22,8 +24,8 @@ Text
 - Each text file that holds an escape gets one warning, with the line of its first, and nothing else
   changes. An escape counts wherever it stands, even after another backslash.
 - A mark at the start of a line, or after a space, is a character by itself.
-- A letter or mark that's only used as an ingredient isn't kept. The font's DEFAULT_CHAR always is,
-  and so is any code point that the source has and the text spells a missing combination with.
+- A letter or mark that's only used as an ingredient isn't kept, and nor are the parts of a missing
+  combination. The font's DEFAULT_CHAR always is.
 
 Building
 - A letter that the font has under any equivalent spelling is kept, and not built.
@@ -52,6 +54,10 @@ Fonts
   and a DEFAULT_CHAR that names no glyph. FONT_ASCENT and FONT_DESCENT grow to hold stacked marks, so
   lines may be taller than in the source, but never shorter. If the source lacks either, it's taken
   from the source's FONTBOUNDINGBOX, or failing that from all of its glyphs.
+- The hollow box is 4 by 6 pixels, at the origin, with DWIDTH 5. Like any glyph, it can make the line
+  taller, or a monospaced font proportional. Its SWIDTH is scaled from the source's widest glyph's, if
+  there is one. Nothing is built on it, and if the text itself has a U+FFFD that the source lacks,
+  that's listed as missing.
 
 Files
 - Both tables show `"` as U+FFFD, as they do control characters, and that goes for a file's name too.

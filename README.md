@@ -22,8 +22,12 @@ still written), 2 for bad input or options, and 3 if it couldn't write.
 ## What it writes
 - `font.bdf` is the smaller font.
 - `combinations.tsv` says which glyph shows each combination, and what it was made from.
+  Each spelling that's missing has a row too, with the `glyph` U+FFFD and the `made_from` `missing`.
 - `missing.tsv` lists each character that couldn't be built, where it's first used, and why.
-- `preview.txt` draws each built letter, and then the whole text. A missing character is a hollow box.
+- `preview.txt` draws each built letter, and then the whole text, with the new font's glyphs.
+
+Whenever anything is missing, the new font has U+FFFD to show in its place. That's the source's glyph,
+which counts as kept. If the source has none, it's a hollow box, which counts as neither kept nor built.
 
 The tables' fields are never quoted, and one may begin with `"`, so turn quoting off in whatever reads
 them. A row of the table, and that letter's preview:
@@ -66,8 +70,11 @@ says what they take a BDF file to mean. Proved, for every run that finishes writ
   missing.tsv.
 - **The right letter.** Each row of the table leads to the source's glyph for that character, or to
   one that's built from a letter and marks that spell it, going by Unicode's NFD. (Under a mark, ı
-  and ȷ count as i and j.) If nothing is missing, drawing by the longest match gives each character
-  its own glyph (src/drawing.stet). A built glyph's private code is never one that your text uses.
+  and ȷ count as i and j.) Only the row of a missing character doesn't, and each of those has one
+  that leads to U+FFFD. A built glyph's private code is never one that your text uses.
+- **Drawing.** The longest match gives each character of your text one glyph of the new font, whatever
+  else is missing. It's U+FFFD if the character is listed as missing, and otherwise its own
+  (src/drawing.stet).
 
 Also proved, even of a run that fails: a file is only replaced or removed after the system has said
 that it's neither your font nor one of your texts. That doesn't cover another program that moves files
@@ -84,7 +91,7 @@ Only tested:
 - That a letter which the font has under another spelling is kept, and that nothing unneeded is.
 - Which letter is the best to start from, how a mark is centered, that it's no further off than the
   gap, and that a loose dot does come off.
-- That the longest match draws the right glyphs after a character that's missing.
+- What the hollow box looks like, and the summary's three numbers.
 - That a line of text is as tall as the source's, and only grows to hold the ink.
 - How a line of a table is written, such as U+1ECD for a code. The proofs stop at which lines there are.
 - Reading a text file as UTF-8, SWIDTH, the rest of the header, the order of the font's lines, the

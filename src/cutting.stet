@@ -19,10 +19,10 @@ pub fn cut_down(source: Font, found: Map<Text, Place>, gap: Size) -> Cut {
   claim written.holds(chosen.glyphs)
   claim written.has_exact_counts() and written.has_exact_boxes() and written.line_holds_ink()
 
-  // Each character is kept if the source has it, and otherwise has a glyph or is missing.
+  // Each character is kept if the source has it, and leads to a glyph even if it's missing.
   claim subset.is_faithful(chosen.glyphs, source.glyphs)
   claim every character, _ in found {
-    chosen.accounts_for(character) and chosen.keeps(character, source.glyphs)
+    chosen.codes.has(character) and chosen.keeps(character, source.glyphs)
   }
 
   claim every file: List<u8> {

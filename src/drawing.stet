@@ -22,7 +22,7 @@ pub spec fn drawn(rows: [Row], text: [Char]) -> List<Char> {
   }
 }
 
-// Wherever a character that isn't missing stands, the app draws its glyph and goes on after it.
+// Wherever a character stands, the app draws its glyph and goes on after it.
 pub proof fn draws_character(
   rows: [Row],
   subset: Subset,
@@ -60,7 +60,7 @@ pub proof fn draws_character(
 // character is listed as missing, and otherwise its own.
 pub proof fn draws_text(rows: [Row], subset: Subset, pieces: [Text], text: Str) {
   require is_table_of(rows, subset), subset.has_only_characters()
-  require is_split_of(pieces, text), every piece in pieces { subset.accounts_for(piece) }
+  require is_split_of(pieces, text), every piece in pieces { subset.codes.has(piece) }
 
   spec codes = drawn(rows, codes_of(text))
 

@@ -203,7 +203,7 @@ fn run(options: Options) -> Bool {
     fail Failure.write_failed("{e}")
   }
 
-  kept = chosen.glyphs.size - chosen.built.size
+  kept = chosen.kept_count()
   Console.print("{kept} kept, {chosen.built.size} built, {chosen.missing.size} missing")
   if not chosen.missing.is_empty() {
     io.print_error(

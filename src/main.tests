@@ -75,7 +75,7 @@ test "lists what's missing, and still writes the font" with scenarios {
       "₦\tU+20A6\tapp.txt:2\tthe font has no glyph for it",
       "\u{fffd}\tU+0007\tapp.txt:2\tthe font has no glyph for it",
     ]
-    expect output("font.bdf").contains("\nCHARS 1\n")
+    expect bdf_reader.read(output("font.bdf")).glyphs.keys() == ['a', '\u{fffd}']
   })
 }
 
@@ -104,6 +104,37 @@ test "a missing combination is drawn as a box, and not as another word" with sce
     expect glyphs['\u{fffd}'].bitmap == sketch("####/#..#/#..#/#..#/#..#/####")
     expect glyphs['\u{fffd}'].advance.x == 5
     expect (ran.exit_code, ran.stdout) == (1, "2 kept, 1 built, 2 missing\n")
+  })
+}
+
+// The sample font, with its ? as U+FFFD.
+fn tiny_with_replacement() -> List<u8> {
+  tiny_without("\u{301}").replace("ENCODING 63\n", "ENCODING 65533\n")
+}
+
+test "the source's U+FFFD shows what's missing, in the font and in the preview" with scenarios {
+  with_text("fẹ \"fẹ\u{301}\"\n", () => {
+    write_file("f.bdf", tiny_with_replacement())
+    ran = run_command("f.bdf app.txt -o out")
+    expect (ran.exit_code, ran.stdout) == (1, "3 kept, 1 built, 2 missing\n")
+    expect bdf_reader.read(output("font.bdf")).glyphs['\u{fffd}']
+      == bdf_reader.read(tiny).glyphs['?']
+
+    write_file("app.txt", "a₦a")
+    _ = run_command("f.bdf app.txt -o out")
+    missing = output("preview.txt")
+    write_file("app.txt", "a?a")
+    _ = run_command("tiny.bdf app.txt -o out")
+    expect missing == output("preview.txt").replace("?", "₦")
+  })
+}
+
+test "U+FFFD isn't kept if nothing is missing" with scenarios {
+  with_text("fẹ\n", () => {
+    write_file("f.bdf", tiny_with_replacement())
+    expect run_command("f.bdf app.txt -o out")
+      == CommandResult { stdout: "1 kept, 1 built, 0 missing\n" }
+    expect bdf_reader.read(output("font.bdf")).glyphs.keys() == ['f', 'ẹ']
   })
 }
 

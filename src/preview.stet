@@ -1,6 +1,7 @@
 // Draws the built letters and the app's text in plain text, with a # for each pixel.
 import ./bitmap { Bitmap }
 import ./characters { label, phrases }
+import ./font { Glyph }
 import ./pixels { Point, Rect, bounds }
 import ./subset { Subset }
 import ./tables { printable }
@@ -36,27 +37,7 @@ fn close_up(bitmap: Bitmap) -> Text {
   out
 }
 
-// A missing character is drawn as a hollow box.
-const hollow_box = Rect { x: 0, y: 0, width: 4, height: 6 }
-
-fn ink_of(character: Str, subset: Subset) -> List<Point> {
-  if subset.codes.get(character) is some(code) { return subset.glyphs[code].bitmap.ink() }
-  var ink = List<Point>()
-  for y in 0..hollow_box.height {
-    for x in 0..hollow_box.width {
-      if x == 0 or y == 0 or x == hollow_box.width - 1 or y == hollow_box.height - 1 {
-        ink.push(Point { x, y })
-      }
-    }
-  }
-
-  ink
-}
-
-fn advance_of(character: Str, subset: Subset) -> Int {
-  code = subset.codes.get(character) else return hollow_box.width + 1
-  subset.glyphs[code].advance.x
-}
+fn glyph_of(character: Str, subset: Subset) -> read Glyph { subset.glyphs[subset.codes[character]] }
 
 // Breaks a phrase into rows of at most `width` pixels, after a space if there is one.
 fn wrap(phrase: [Text], subset: Subset, width: Int) -> List<[Text]> {
@@ -64,7 +45,7 @@ fn wrap(phrase: [Text], subset: Subset, width: Int) -> List<[Text]> {
   while start < phrase.size {
     var end = start, used = 0, after_space: Int? = none
     while end < phrase.size {
-      used += advance_of(phrase[end], subset).abs()
+      used += glyph_of(phrase[end], subset).advance.x.abs()
       if phrase[end] == " " {
         after_space = end + 1
       } else if used > width and end > start {
@@ -85,8 +66,9 @@ fn wrap(phrase: [Text], subset: Subset, width: Int) -> List<[Text]> {
 fn draw(row: [Text], subset: Subset) -> Text {
   var ink = List<Point>(), pen = 0
   for character in row {
-    for pixel in ink_of(character, subset) { ink.push(Point { ..pixel, x: pen + pixel.x }) }
-    pen += advance_of(character, subset)
+    glyph = glyph_of(character, subset)
+    for pixel in glyph.bitmap.ink() { ink.push(Point { ..pixel, x: pen + pixel.x }) }
+    pen += glyph.advance.x
   }
 
   picture(ink, bounds(ink)).map(line => "{line}\n").join("")

@@ -5,29 +5,33 @@ import ./characters { codes_of, form_of, form_of_text, is_character, single_code
 import ./font { Glyph }
 import ./private_codes { PrivateCodes, is_private }
 import ./recipes { Index }
+import ./replacement { hollow_box, replacement_code }
 
 pub type Subset {
   pub readonly glyphs: Map<Char, Glyph> = Map(),
   pub readonly codes: Map<Text, Char> = Map(),  // the glyph for each spelling in the text
   pub readonly built: Map<Char, Ingredients> = Map(),
   pub readonly missing: Map<Text, Reason> = Map(),
+  has_hollow_box: Bool = false,
 }
   // No spelling leads to a glyph that isn't there.
   claim every _, code in @codes { @glyphs.has(code) }
+  claim every character, _ in @missing { @codes.get(character) == replacement_code }
+
+// The hollow box is neither kept nor built.
+pub fn Subset.kept_count(self) -> Int {
+  @glyphs.size - @built.size - if @has_hollow_box { 1 } else { 0 }
+}
 
 // Whatever has one of the source's codes is the source's glyph, untouched.
 pub spec fn is_faithful(glyphs: Map<Char, Glyph>, source: Map<Char, Glyph>) -> Bool {
   every code, glyph in glyphs { not source.has(code) or source.get(code) == glyph }
 }
 
-pub spec fn Subset.accounts_for(self, character: Text) -> Bool {
-  @codes.has(character) or @missing.has(character)
-}
-
 // If the source has the character as it's spelled, it's shown by the glyph with its own code.
 pub spec fn Subset.keeps(self, character: Text, source: Map<Char, Glyph>) -> Bool {
   if single_code(character) is some(code) and source.has(code) {
-    @codes.get(character) == code
+    @codes.get(character) == code and not @missing.has(character)
   } else {
     true
   }
@@ -50,13 +54,15 @@ pub spec fn Subset.shows(
   }
 }
 
-// No spelling leads to the wrong letter.
+// Each spelling leads to its own letter, unless it's listed as missing.
 pub spec fn Subset.has_right_letters(self, source: Map<Char, Glyph>, gap: Int) -> Bool {
-  every character, code in @codes { @shows(code, form_of_text(character), source, gap) }
+  every character, code in @codes {
+    @missing.has(character) or @shows(code, form_of_text(character), source, gap)
+  }
 }
 
-// Nor does a code point that's drawn without the table. Each glyph is what its code says, unless
-// that's a private one which the text doesn't use.
+// So does a code point that's drawn without the table. Each glyph is what its code says, unless
+// it's the hollow box, or has a private code which the text doesn't use.
 pub spec fn Subset.has_right_codes(
   self,
   source: Map<Char, Glyph>,
@@ -64,7 +70,9 @@ pub spec fn Subset.has_right_codes(
   gap: Int,
 ) -> Bool {
   every code, _ in @glyphs {
-    @shows(code, form_of([code]), source, gap) or is_spare(code, wanted)
+    @shows(code, form_of([code]), source, gap)
+      or is_spare(code, wanted)
+      or (code == replacement_code and @has_hollow_box)
   }
 }
 
@@ -79,7 +87,7 @@ pub spec fn Subset.has_only_characters(self) -> Bool {
 
 pub fn make(source: Map<Char, Glyph>, wanted: [Text], gap: Size) -> Subset {
   claim is_faithful(result.glyphs, source)
-  claim every character in wanted { result.accounts_for(character) }
+  claim every character in wanted { result.codes.has(character) }
   claim every character in wanted { result.keeps(character, source) }
   claim result.has_right_letters(source, gap)
   claim result.has_right_codes(source, wanted, gap)
@@ -99,10 +107,8 @@ pub fn make(source: Map<Char, Glyph>, wanted: [Text], gap: Size) -> Subset {
   // The order makes the private codes depend on which characters are used, and not on where.
   in_order = wanted.sorted_by(character => unicode.nfd(character))
   for at, character in in_order {
-    invariant every done in in_order[..at] {
-      subset.accounts_for(done) and subset.keeps(done, source)
-    }
-
+    invariant every done in in_order[..at] { subset.codes.has(done) }
+    invariant every done, _ in subset.codes { subset.keeps(done, source) }
     invariant supplier.gap == gap
     invariant every code: Char {
       if is_private(code) and not supplier.private.taken.has(code) { is_spare(code, wanted) }
@@ -116,12 +122,24 @@ pub fn make(source: Map<Char, Glyph>, wanted: [Text], gap: Size) -> Subset {
 
     invariant every done, _ in subset.codes { wanted.has(done) }
 
+    if subset.codes.has(character) { continue }
+
     spec before = subset
     supply = supplier.supply(character, source)
     subset.add(character, supply, source)
-    prove every done, code in before.codes { subset.shows(code, form_of_text(done), source, gap) }
+    prove every done, code in before.codes {
+      subset.codes.get(done) == code and subset.missing.has(done) == before.missing.has(done)
+    }
+
+    prove subset.keeps(character, source)
+    prove every done, code in before.codes {
+      before.missing.has(done) or subset.shows(code, form_of_text(done), source, gap)
+    }
+
     prove every code, _ in before.glyphs {
-      subset.shows(code, form_of([code]), source, gap) or is_spare(code, wanted)
+      subset.shows(code, form_of([code]), source, gap)
+        or is_spare(code, wanted)
+        or (code == replacement_code and subset.has_hollow_box)
     }
 
     prove if supply is :built(code, _) { subset.shows(code, form_of_text(character), source, gap) }
@@ -138,11 +156,13 @@ pub fn make(source: Map<Char, Glyph>, wanted: [Text], gap: Size) -> Subset {
 type Supply = kept(Char) | built(Char, Built) | built_earlier(Char) | missing(Reason)
 
 fn Subset.add(edit self, character: Text, supply: Supply, source: Map<Char, Glyph>) {
+  proved require not @codes.has(character)
   claim if is_faithful(old @glyphs, source) { is_faithful(@glyphs, source) }
-  claim @accounts_for(character)
+  claim @missing.has(character) == (supply is :missing(_))
+  claim @has_hollow_box or not old @has_hollow_box
   claim @codes.get(character) == match supply {
     :kept(code) | :built(code, _) | :built_earlier(code) => code
-    :missing(_) => (old @codes).get(character)
+    :missing(_) => replacement_code
   }
 
   // A built glyph is never replaced, and no glyph is removed.
@@ -160,15 +180,16 @@ fn Subset.add(edit self, character: Text, supply: Supply, source: Map<Char, Glyp
   }
 
   claim every code, _ in @glyphs {
-    (old @glyphs).has(code) or source.has(code) or (supply is :built(added, _) and added == code)
+    (old @glyphs).has(code)
+      or source.has(code)
+      or (supply is :built(added, _) and added == code)
+      or (code == replacement_code and @has_hollow_box)
   }
 
   claim every other: Text {
-    other == character or @codes.get(other) == (old @codes).get(other)
-  }
-
-  claim every other: Text {
-    if (old self).accounts_for(other) { @accounts_for(other) }
+    other == character
+      or (@codes.get(other) == (old @codes).get(other)
+        and @missing.has(other) == (old @missing).has(other))
   }
 
   match supply {
@@ -177,7 +198,10 @@ fn Subset.add(edit self, character: Text, supply: Supply, source: Map<Char, Glyp
       @codes[character] = code
     }
     :built(code, built) => {
-      if source.has(code) or @glyphs.has(code) { panic("a built glyph has a code of its own") }
+      if source.has(code) or @glyphs.has(code) or code == replacement_code {
+        panic("a built glyph has a code of its own")
+      }
+
       @glyphs[code] = built.glyph
       @built[code] = built.ingredients
       @codes[character] = code
@@ -187,12 +211,13 @@ fn Subset.add(edit self, character: Text, supply: Supply, source: Map<Char, Glyp
       @codes[character] = code
     }
     :missing(reason) => {
-      @missing[character] = reason
-
-      // With its parts, an app can still show something of a combination that couldn't be built.
-      for code in character.chars {
-        if source.get(code) is some(glyph) { @glyphs[code] = glyph }
+      if not @glyphs.has(replacement_code) {
+        @glyphs[replacement_code] = source.get(replacement_code) else hollow_box(source)
+        if not source.has(replacement_code) { @has_hollow_box = true }
       }
+
+      @codes[character] = replacement_code
+      @missing[character] = reason
     }
   }
 }

@@ -29,17 +29,27 @@ test "two codes for one letter each keep their own glyph" {
 
 test "a private code that the font or the text uses isn't given away" {
   made = subset_of("n\u{304}\u{e000}", "n\u{304}\u{e001}")
-  expect made.glyphs.keys() == ['\u{e002}'] and made.missing.keys() == ["\u{e001}"]
+  expect made.glyphs.keys() == ['\u{e002}', '\u{fffd}'] and made.missing.keys() == ["\u{e001}"]
 }
 
 test "private codes don't depend on the order of the text" {
   expect subset_of("mn\u{304}", "m\u{304}n\u{304}") == subset_of("mn\u{304}", "n\u{304}m\u{304}")
 }
 
-test "a combination that can't be built is listed, and its parts are kept" {
+test "a combination that can't be built is listed, and its parts aren't kept" {
   made = subset_of("ae\u{338}", "e\u{338}")
-  expect made.missing["e\u{338}"] == :cannot_stack('\u{338}') and made.codes.is_empty()
-  expect made.glyphs.keys() == ['e', '\u{338}']
+  expect made.missing["e\u{338}"] == :cannot_stack('\u{338}')
+  expect made.codes.values() == ['\u{fffd}'] and made.glyphs.keys() == ['\u{fffd}']
+}
+
+test "the source's U+FFFD is counted once, if the text uses it too" {
+  made = subset_of("\u{fffd}", each("a\u{fffd}", "\u{fffd}\u{1f600}"))
+  expect made.kept_count() == 1 and made.missing.size == 1
+}
+
+test "the hollow box isn't taken for a glyph of the source's" {
+  made = subset_of("\u{301}", "a\u{fffd}\u{fffd}\u{301}")
+  expect made.missing.size == 3 and made.kept_count() == 0 and made.built.is_empty()
 }
 
 test "a combination is listed when the private codes run out" {

@@ -7,11 +7,13 @@ import ./subset { Subset }
 // The columns of combinations.tsv that an app reads.
 pub data Row { character: Text, code: Char }
 
-// Each row is one of the subset's spellings, and a spelling lacks a row only if it's its own code.
+// Each row is one of the subset's spellings, and a spelling lacks a row only if it's its own code
+// and isn't missing.
 pub spec fn is_table_of(rows: [Row], subset: Subset) -> Bool {
   (every row in rows { subset.codes.get(row.character) == row.code })
     and every character, code in subset.codes {
-      character == "{code}" or rows.any(row => row.character == character)
+      (character == "{code}" and not subset.missing.has(character))
+        or rows.any(row => row.character == character)
     }
 }
 
@@ -19,9 +21,9 @@ pub spec fn is_table_of(rows: [Row], subset: Subset) -> Bool {
 pub fn rows_of(subset: Subset) -> List<Row> {
   claim is_table_of(result, subset)
 
-  subset.codes
-    .map((character, code) => Row { character, code })
-    .filter(row => subset.built.has(row.code) or row.character != "{row.code}")
+  subset.codes.map((character, code) => Row { character, code }).filter(row => {
+    row.character != "{row.code}" or subset.built.has(row.code) or subset.missing.has(row.character)
+  })
 }
 
 const combinations_heading = "character\tcode_points\tglyph\tmade_from\n"
@@ -36,7 +38,12 @@ pub fn combinations(subset: Subset) -> Text {
 }
 
 fn combination_line(row: Row, subset: Subset) -> Text {
-  made_from = subset.built.get(row.code).map(describe) else "kept"
+  made_from = if subset.missing.has(row.character) {
+    "missing"
+  } else {
+    subset.built.get(row.code).map(describe) else "kept"
+  }
+
   "{printable(row.character)}\t{labels(row.character)}\t{label(row.code)}\t{made_from}\n"
 }
 
