@@ -138,6 +138,29 @@ test "U+FFFD isn't kept if nothing is missing" with scenarios {
   })
 }
 
+// The sample font, with a glyph that has no ink for each of these codes.
+fn tiny_with_blanks(codes: Str) -> List<u8> {
+  var blanks = "CHARS {bdf_reader.read(tiny).glyphs.size + codes.char_count()}\n"
+  for code in codes.chars {
+    blanks.add("STARTCHAR blank\nENCODING {Int(code)}\nDWIDTH 6 0\nBBX 0 0 0 0\nBITMAP\nENDCHAR\n")
+  }
+
+  tiny.replace("CHARS 42\n", blanks)
+}
+
+test "a letter whose glyph is a blank placeholder is built or listed" with scenarios {
+  with_text("Sé ₦\n", () => {
+    write_file("f.bdf", tiny_with_blanks("é₦"))
+    ran = run_command("f.bdf app.txt -o out")
+    expect (ran.exit_code, ran.stdout) == (1, "2 kept, 1 built, 1 missing\n")
+    expect output("combinations.tsv").lines()[1..]
+      == ["é\tU+00E9\tU+00E9\tU+0065 + U+0301", "₦\tU+20A6\tU+FFFD\tmissing"]
+    expect output("missing.tsv").lines()[1..]
+      == ["₦\tU+20A6\tapp.txt:1\tthe font has no glyph for it"]
+    expect bdf_reader.read(output("font.bdf")).glyphs.keys() == [' ', 'S', 'é', '\u{fffd}']
+  })
+}
+
 test "the font's default character is kept" with scenarios {
   with_text("a", () => {
     write_file("has.bdf", tiny.replace("PIXEL_SIZE 9", "DEFAULT_CHAR 63"))
