@@ -6,6 +6,7 @@ import ./characters { Place, codes_of, is_character }
 import ./font { Font, Glyph }
 import ./header
 import ./pixels { Point }
+import ./placeholders { needs_ink }
 import ./subset { Subset }
 
 pub data Cut { subset: Subset, font_file: Text }
@@ -18,6 +19,9 @@ pub fn cut_down(source: Font, found: Map<Text, Place>, gap: Size) -> Cut {
   // The file has just the chosen glyphs, under exact declarations.
   claim written.holds(chosen.glyphs)
   claim written.has_exact_counts() and written.has_exact_boxes() and written.line_holds_ink()
+
+  // No letter is invisible, whether it's kept or built.
+  claim every entry in written.entries { not is_placeholder_entry(entry) }
 
   // Each character is kept if the source has it, and leads to a glyph even if it's missing.
   claim subset.is_faithful(chosen.glyphs, source.glyphs)
@@ -51,6 +55,11 @@ pub fn cut_down(source: Font, found: Map<Text, Place>, gap: Size) -> Cut {
   }
 
   Cut { subset: made, font_file }
+}
+
+spec fn is_placeholder_entry(entry: Entry) -> Bool {
+  (any code: Char { entry.has_code(code) and needs_ink(code) })
+    and not any pixel: Point { entry.draws(pixel) }
 }
 
 // From file to file: if the source has a code that the text uses, so does the new font. And a code

@@ -42,32 +42,40 @@ DOTTED = {"ı": "i\u0456", "ȷ": "j\u0458"}  # Each is Latin or Cyrillic.
 REPLACEMENT = "\ufffd"
 HOLLOW_BOX = {(x, y) for x in range(4) for y in range(6) if x in (0, 3) or y in (0, 5)}
 
+# The blank Braille pattern, and the letters and marks that Unicode lists as default-ignorable.
+INVISIBLE = {0x2800, 0x34F, 0x115F, 0x1160, 0x17B4, 0x17B5, 0x180B, 0x180C, 0x180D, 0x180F, 0x3164}
+INVISIBLE |= {0xFFA0, *range(0xFE00, 0xFE10), *range(0xE0100, 0xE01F0)}
+
 
 def nfd(text):
     return unicodedata.normalize("NFD", text)
 
 
-def make_header(rng, size):
+def make_header(rng, size, default_char):
     """Each of the lines that say how tall a row of text is may be left out."""
     lines = ["STARTFONT 2.1", "FONT Random", "SIZE 8 75 75"]
     if rng.random() < 0.8:
         lines.append(f"FONTBOUNDINGBOX {size} {rng.randint(0, 8 * size)} 0 {rng.randint(-4 * size, 2)}")
     names = [name for name in ("FONT_ASCENT", "FONT_DESCENT") if rng.random() < 0.5]
-    if names:
-        properties = [f"{name} {rng.randint(0, 4 * size)}" for name in names]
-        lines += [f"STARTPROPERTIES {len(names)}", *properties, "ENDPROPERTIES"]
+    properties = [f"{name} {rng.randint(0, 4 * size)}" for name in names]
+    if default_char:
+        properties.append(f"DEFAULT_CHAR {ord(default_char)}")
+    if properties:
+        lines += [f"STARTPROPERTIES {len(properties)}", *properties, "ENDPROPERTIES"]
     return lines
 
 
-def make_font(rng, characters, size, offset=4):
+def make_font(rng, characters, size, offset=4, blank=(), default_char=None):
     """Returns a font of random glyphs, in boxes that have blank edges and stray padding bits."""
-    lines = make_header(rng, size) + [f"CHARS {len(characters)}"]
+    lines = make_header(rng, size, default_char) + [f"CHARS {len(characters)}"]
     for character in characters:
         width, height = rng.randint(1, size), rng.randint(1, size)
         left, bottom = rng.randint(-offset, offset), rng.randint(-offset, offset)
         row_bytes = (width + 7) // 8
         rows = [rng.choice([0, 1, 1]) * rng.getrandbits(8 * row_bytes) for _ in range(height)]
         rows[rng.randrange(height)] |= 1 << (8 * row_bytes - 1 - rng.randrange(width))
+        if character in blank:
+            rows = [row % (1 << (8 * row_bytes - width)) for row in rows]
         lines += ["STARTCHAR c", f"ENCODING {ord(character)}", f"DWIDTH {rng.randint(1, size)} 0"]
         lines += [f"BBX {width} {height} {left} {bottom}", "BITMAP"]
         lines += [f"{row:0{2 * row_bytes}x}" for row in rows] + ["ENDCHAR"]
@@ -99,6 +107,14 @@ def ink_of(block):
         for column, bit in enumerate(f"{int(row, 16):0{4 * len(row)}b}"[:width])
         if bit == "1"
     }
+
+
+def is_placeholder(code, block):
+    return unicodedata.category(code)[0] in "LMNPS" and ord(code) not in INVISIBLE and not ink_of(block)
+
+
+def default_char(font):
+    return {chr(numbers(font, "DEFAULT_CHAR")[0])} if "\nDEFAULT_CHAR " in font else set()
 
 
 def check_declarations(font):
@@ -245,6 +261,9 @@ def check(source_font, characters, gap=1):
     check_line(font, source_font)
 
     source, blocks = glyph_blocks(source_font), glyph_blocks(font)
+    assert not any(is_placeholder(*glyph) for glyph in blocks.items())
+    source = {code: block for code, block in source.items() if not is_placeholder(code, block)}
+    assert default_char(font) == default_char(source_font) & source.keys()
     for code in blocks.keys() & source.keys():
         assert ink_of(blocks[code]) == ink_of(source[code])
         assert numbers(blocks[code], "DWIDTH") == numbers(source[code], "DWIDTH")
@@ -263,7 +282,7 @@ def check(source_font, characters, gap=1):
             assert code not in source
             check_built(character, blocks[code], made_from, source, gap)
     assert table.keys() | missing.keys() <= shown_by.keys()
-    assert blocks.keys() == set(shown_by.values())
+    assert blocks.keys() == set(shown_by.values()) | default_char(font)
 
     # The glyphs checked above are the ones that an app draws, whatever is missing.
     assert draw("".join(characters), table) == [(each, shown_by[each]) for each in characters]
@@ -281,7 +300,10 @@ def check_small_fonts():
         print("seed", seed)
         rng = random.Random(seed)
         offered = letters + marks + "ıèéíóẹịọṣṅçÓ`\u00b4\u00af.\ue000" + REPLACEMENT
-        font = make_font(rng, [each for each in offered if rng.random() < 0.7], size=11)
+        present = [each for each in offered if rng.random() < 0.7]
+        blank = [each for each in offered if each not in present and rng.random() < 0.5]
+        default = rng.choice([None, REPLACEMENT, rng.choice(offered)])
+        font = make_font(rng, present + blank, size=11, blank=blank, default_char=default)
         text = []
         for _ in range(40):
             spelling = rng.choice(letters + "\ue001" + REPLACEMENT)
@@ -319,6 +341,14 @@ def check_every_mark():
     check(make_font(random.Random(0), ["q"] + marks, size=5), ["q" + mark for mark in marks])
 
 
+def check_every_blank():
+    """Every character has a blank glyph. A space goes before each, so that a mark stands alone."""
+    codes = [chr(code) for code in range(0xF0000) if chr(code) not in "\t\n"]
+    codes = [code for code in codes if unicodedata.category(code) not in ("Cs", "Cn")]
+    font = make_font(random.Random(0), codes, size=1, blank=set(codes))
+    check(font, [each for code in codes for each in (" ", code)])
+
+
 def check_large_font():
     """The font is the size of GNU Unifont, and the text is longer than a large app's."""
     rng = random.Random(0)
@@ -333,4 +363,5 @@ check_small_fonts()
 check_tall_stacks()
 check_every_stand_in()
 check_every_mark()
+check_every_blank()
 check_large_font()
