@@ -13,6 +13,7 @@ None.
    gives each character of my text its own glyph, or U+FFFD if it's listed as missing, whatever else
    is missing.
 7. My font and my text are never overwritten.
+8. No placeholder is ever in the new font. README.md says what one is.
 
 ## Other rules
 Text
@@ -25,7 +26,7 @@ Text
   changes. An escape counts wherever it stands, even after another backslash.
 - A mark at the start of a line, or after a space, is a character by itself.
 - A letter or mark that's only used as an ingredient isn't kept, and nor are the parts of a missing
-  combination. The font's DEFAULT_CHAR always is.
+  combination. The font's DEFAULT_CHAR is, unless it's a placeholder.
 
 Building
 - A letter that the font has under any equivalent spelling is kept, and not built.
@@ -51,9 +52,10 @@ Fonts
 - Blank rows and columns are cropped from every BBX, even a kept character's. Each pixel stays where
   it was, measured from the origin.
 - The header's comments and properties are kept, in UTF-8, apart from a list of the source's codes
-  and a DEFAULT_CHAR that names no glyph. FONT_ASCENT and FONT_DESCENT grow to hold stacked marks, so
-  lines may be taller than in the source, but never shorter. If the source lacks either, it's taken
-  from the source's FONTBOUNDINGBOX, or failing that from all of its glyphs.
+  and a DEFAULT_CHAR that names a placeholder or no glyph of the source's. FONT_ASCENT and
+  FONT_DESCENT grow to hold stacked marks, so lines may be taller than in the source, but never
+  shorter. If the source lacks either, it's taken from the source's FONTBOUNDINGBOX, or failing that
+  from all of its glyphs.
 - The hollow box is 4 by 6 pixels, at the origin, with DWIDTH 5. Like any glyph, it can make the line
   taller, or a monospaced font proportional. Its SWIDTH is scaled from the source's widest glyph's, if
   there is one. Nothing is built on it, and if the text itself has a U+FFFD that the source lacks,

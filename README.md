@@ -19,6 +19,10 @@ That prints `22 kept, 15 built, 0 missing`. Name as many UTF-8 text files as you
 It exits with 0 if the new font can show all of the text, 1 if something is missing (the files are
 still written), 2 for bad input or options, and 3 if it couldn't write.
 
+A *placeholder* is a glyph with no ink for a letter, mark, number, punctuation or symbol, apart from
+U+2800 and Unicode's default-ignorable code points. The font is treated as if it lacked that glyph, so
+the character is built or listed as missing. Other blank glyphs, such as spaces, are kept.
+
 ## What it writes
 - `font.bdf` is the smaller font.
 - `combinations.tsv` says which glyph shows each combination, and what it was made from.
@@ -58,7 +62,8 @@ The proofs are about the bytes of the font that's read and of the font.bdf that'
 says what they take a BDF file to mean. Proved, for every run that finishes writing:
 - **Kept characters.** If the source has a character as your text spells it, the new font has it under
   the same code. A code that's in both fonts has the same pixels, in the same places, and the same
-  DWIDTH.
+  DWIDTH. The source's placeholders are the only exception.
+- **No placeholder** is in the new font.
 - **Built characters.** Each has exactly the pixels of a letter from the source and of all the marks
   that it lacked. Each mark is on its side, in order, and within the character's width, and shares no
   pixel with the letter or another mark. All that can be cut is the top piece of an i or a j that has
@@ -80,11 +85,12 @@ Also proved, even of a run that fails: a file is only replaced or removed after 
 that it's neither your font nor one of your texts. That doesn't cover another program that moves files
 during the run.
 
-The proofs take these as given, so they're only tested: which code points are marks, which side a
-mark goes on, and which characters can stand in for its shape.
+The proofs take these as given, so they're only tested: which code points are marks, which ones need
+ink, which side a mark goes on, and which characters can stand in for its shape.
 
-Checked on every run: a built glyph never takes the code of another glyph, in either font, and a line
-that's copied from the source can't be taken for a count, a box or a glyph.
+Checked on every run: a built glyph never takes U+FFFD, or the code of another glyph in either font
+unless that's a placeholder. And a line that's copied from the source can't be taken for a count, a box
+or a glyph.
 
 Only tested:
 - That a sound font is accepted, a damaged one is refused, and whatever can be built is built.
@@ -99,4 +105,5 @@ Only tested:
 - That two runs' files never mix, even after a crash.
 
 test/rules.py checks the written files with a reader of its own, and draws each text by the longest
-match. It tries 240 random fonts, every stand-in for a mark, and a font of 62,000 glyphs.
+match. It tries 240 random fonts, every stand-in for a mark, a blank glyph for each character, and a
+font of 62,000 glyphs.

@@ -92,6 +92,7 @@ spec fn are_the_marks(
 
 // Follows the first recipe that works. If none does, it fails as the best one did.
 pub fn build(character: Str, options: [Recipe], source: Map<Char, Glyph>, gap: Size) -> Built {
+  claim if succeeds { not result.glyph.bitmap.is_blank() }
   claim if succeeds {
     any recipe in options {
       follows(result.glyph, result.ingredients, recipe, source, gap)
@@ -116,6 +117,7 @@ fn why_no_recipe(parts: [Char]) -> Reason {
 }
 
 fn follow(recipe: Recipe, source: Map<Char, Glyph>, gap: Size) -> Built {
+  claim if succeeds { not result.glyph.bitmap.is_blank() }
   claim if succeeds {
     follows(result.glyph, result.ingredients, recipe, source, gap)
   }

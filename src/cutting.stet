@@ -6,38 +6,46 @@ import ./characters { Place, codes_of, is_character }
 import ./font { Font, Glyph }
 import ./header
 import ./pixels { Point }
-import ./placeholders { needs_ink }
+import ./placeholders { is_placeholder, needs_ink, without_placeholders }
 import ./subset { Subset }
 
 pub data Cut { subset: Subset, font_file: Text }
 
-pub fn cut_down(source: Font, found: Map<Text, Place>, gap: Size) -> Cut {
+// The font is treated as if it lacked its placeholders.
+pub fn cut_down(take whole: Font, found: Map<Text, Place>, gap: Size) -> Cut {
   proved require every character, _ in found { is_character(codes_of(character)) }
   spec written = contents_of(result.font_file)
   spec chosen = result.subset
+  spec usable = without_placeholders(old whole).glyphs
 
   // The file has just the chosen glyphs, under exact declarations.
   claim written.holds(chosen.glyphs)
   claim written.has_exact_counts() and written.has_exact_boxes() and written.line_holds_ink()
 
   // No letter is invisible, whether it's kept or built.
-  claim every entry in written.entries { not is_placeholder_entry(entry) }
+  claim every entry in written.entries {
+    every code: Char { not is_placeholder_for(entry, code) }
+  }
 
   // Each character is kept if the source has it, and leads to a glyph even if it's missing.
-  claim subset.is_faithful(chosen.glyphs, source.glyphs)
+  claim subset.is_faithful(chosen.glyphs, usable)
   claim every character, _ in found {
-    chosen.codes.has(character) and chosen.keeps(character, source.glyphs)
+    chosen.codes.has(character) and chosen.keeps(character, usable)
   }
 
   claim every file: List<u8> {
-    if contents_of(file).holds(source.glyphs) { keeps_glyphs_of(contents_of(file), written, found) }
+    if contents_of(file).holds((old whole).glyphs) {
+      keeps_glyphs_of(contents_of(file), written, found)
+    }
   }
 
   // No glyph is the wrong letter, and the proofs in drawing.stet apply.
-  claim chosen.has_right_letters(source.glyphs, gap)
-  claim chosen.has_right_codes(source.glyphs, found.keys(), gap)
+  claim chosen.has_right_letters(usable, gap)
+  claim chosen.has_right_codes(usable, found.keys(), gap)
   claim chosen.has_only_characters()
 
+  spec all_glyphs = whole.glyphs
+  source = without_placeholders(whole)
   var wanted = found.keys()
   if header.default_char(source) is some(code) {
     prove codes_of("{code}") == [code]
@@ -47,19 +55,25 @@ pub fn cut_down(source: Font, found: Map<Text, Place>, gap: Size) -> Cut {
   made = subset.make(source.glyphs, wanted, gap)
   font_file = bdf_writer.write(header.with_glyphs(source, made.glyphs))
   prove every file: List<u8> {
-    if contents_of(file).holds(source.glyphs) {
+    if contents_of(file).holds(all_glyphs) {
       keeps_glyphs_of(contents_of(file), contents_of(font_file), found)
     }
   } by {
-    kept_from_file_to_file(contents_of(file), source.glyphs, made, contents_of(font_file), found)
+    kept_from_file_to_file(
+      contents_of(file),
+      all_glyphs,
+      source.glyphs,
+      made,
+      contents_of(font_file),
+      found,
+    )
   }
 
   Cut { subset: made, font_file }
 }
 
-spec fn is_placeholder_entry(entry: Entry) -> Bool {
-  (any code: Char { entry.has_code(code) and needs_ink(code) })
-    and not any pixel: Point { entry.draws(pixel) }
+spec fn is_placeholder_for(entry: Entry, code: Char) -> Bool {
+  entry.has_code(code) and needs_ink(code) and not any pixel: Point { entry.draws(pixel) }
 }
 
 // From file to file: if the source has a code that the text uses, so does the new font. And a code
@@ -79,19 +93,26 @@ spec fn keeps_glyphs_of(read: Contents, written: Contents, found: Map<Text, Plac
   opaque
   every original in read.entries {
     every code: Char {
-      if original.has_code(code) { is_kept(original, code, written, found) }
+      if original.has_code(code) and not is_placeholder_for(original, code) {
+        is_kept(original, code, written, found)
+      }
     }
   }
 }
 
 proof fn kept_from_file_to_file(
   read: Contents,
+  all_glyphs: Map<Char, Glyph>,
   source: Map<Char, Glyph>,
   chosen: Subset,
   written: Contents,
   found: Map<Text, Place>,
 ) {
-  require read.holds(source),
+  require every code, glyph in all_glyphs {
+    is_placeholder(code, glyph) or source.get(code) == glyph
+  }
+
+  require read.holds(all_glyphs),
     written.holds(chosen.glyphs),
     subset.is_faithful(chosen.glyphs, source)
   require every character, _ in found { chosen.keeps(character, source) }

@@ -161,6 +161,26 @@ test "a letter whose glyph is a blank placeholder is built or listed" with scena
   })
 }
 
+test "blanks that are meant to be invisible are kept, but not a blank DEFAULT_CHAR" with scenarios {
+  with_text("e\u{a0}\u{200d}\u{2800}\u{fe0f}\n", () => {
+    blanks = tiny_with_blanks("\u{a0}\u{200d}\u{2800}\u{fe0f}\u{fffd}")
+    write_file("f.bdf", blanks.replace("PIXEL_SIZE 9", "DEFAULT_CHAR 65533"))
+    expect run_command("f.bdf app.txt -o out")
+      == CommandResult { stdout: "5 kept, 0 built, 0 missing\n" }
+    font = bdf_reader.read(output("font.bdf"))
+    expect font.glyphs.keys() == "e\u{a0}\u{200d}\u{2800}\u{fe0f}".char_list()
+    expect font.property("DEFAULT_CHAR") is none
+  })
+}
+
+test "a blank U+FFFD gives way to the hollow box" with scenarios {
+  with_text("₦", () => {
+    write_file("f.bdf", tiny_with_blanks("\u{fffd}"))
+    expect run_command("f.bdf app.txt -o out").stdout == "0 kept, 0 built, 1 missing\n"
+    expect output("font.bdf").contains("\nENCODING 65533\nSWIDTH 533 0\nDWIDTH 5 0\nBBX 4 6 0 0\n")
+  })
+}
+
 test "the font's default character is kept" with scenarios {
   with_text("a", () => {
     write_file("has.bdf", tiny.replace("PIXEL_SIZE 9", "DEFAULT_CHAR 63"))

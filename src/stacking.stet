@@ -84,6 +84,7 @@ pub spec fn Stack.is_made_of(self, letter: Bitmap, advance: Int, marks: [Mark], 
 // Returns none if the result would be too large for a font to hold.
 pub fn stack(letter: Bitmap, advance: Size, marks: [Mark], gap: Size) -> Stack? {
   claim if result is some(made) { made.is_made_of(letter, advance, marks, gap) }
+  claim if result is some(made) { letter.is_blank() or not made.bitmap.is_blank() }
 
   room = room_for(marks, advance)
   shift = (room - advance) / 2
@@ -93,6 +94,10 @@ pub fn stack(letter: Bitmap, advance: Size, marks: [Mark], gap: Size) -> Stack? 
   if not fits_metrics(enclosing(mark_boxes + [letter_box])) { return none }
 
   var ink = letter.ink_at(letter_box)
+  prove every pixel: Point {
+    if letter.has(pixel) { ink.has(Point { ..pixel, x: pixel.x + shift }) }
+  }
+
   for at, mark in marks {
     invariant every pixel: Point {
       ink.has(pixel)

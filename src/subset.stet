@@ -92,6 +92,9 @@ pub fn make(source: Map<Char, Glyph>, wanted: [Text], gap: Size) -> Subset {
   claim result.has_right_letters(source, gap)
   claim result.has_right_codes(source, wanted, gap)
 
+  // A blank glyph can only come from the source.
+  claim every code, glyph in result.glyphs { source.has(code) or not glyph.bitmap.is_blank() }
+
   // The table has only the text's own spellings.
   claim every character, _ in result.codes { wanted.has(character) }
 
@@ -114,6 +117,7 @@ pub fn make(source: Map<Char, Glyph>, wanted: [Text], gap: Size) -> Subset {
       if is_private(code) and not supplier.private.taken.has(code) { is_spare(code, wanted) }
     }
 
+    invariant every code, glyph in subset.glyphs { source.has(code) or not glyph.bitmap.is_blank() }
     invariant subset.has_right_letters(source, gap)
     invariant subset.has_right_codes(source, wanted, gap)
     invariant every form, code in supplier.built_forms {
@@ -179,11 +183,11 @@ fn Subset.add(edit self, character: Text, supply: Supply, source: Map<Char, Glyp
       and @built.get(code) == built.ingredients
   }
 
-  claim every code, _ in @glyphs {
+  claim every code, glyph in @glyphs {
     (old @glyphs).has(code)
       or source.has(code)
       or (supply is :built(added, _) and added == code)
-      or (code == replacement_code and @has_hollow_box)
+      or (code == replacement_code and @has_hollow_box and not glyph.bitmap.is_blank())
   }
 
   claim every other: Text {
@@ -231,6 +235,7 @@ type Supplier {
 
 fn Supplier.supply(edit self, character: Str, source: Map<Char, Glyph>) -> Supply {
   claim if single_code(character) is some(code) and source.has(code) { result == :kept(code) }
+  claim if result is :built(_, built) { not built.glyph.bitmap.is_blank() }
   claim @gap == old @gap and identical(@private.taken, old @private.taken)
   claim match result {
     :kept(code) => form_of([code]) == form_of_text(character)
