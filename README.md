@@ -17,7 +17,8 @@ That prints `22 kept, 15 built, 0 missing`. Name as many UTF-8 text files as you
 | `--assume-unicode` | Read the font's codes as Unicode, though it names another character set. |
 
 It exits with 0 if the new font can show all of the text, 1 if something is missing (the files are
-still written), 2 for bad input or options, and 3 if it couldn't write.
+still written), 2 for bad input or options, and 3 if it couldn't write. A text with no characters is
+bad input, so it can't wipe out a good font.
 
 A *placeholder* is a glyph with no ink for a letter, mark, number, punctuation or symbol, apart from
 U+2800 and Unicode's default-ignorable code points. The font is treated as if it lacked that glyph, so
@@ -83,7 +84,8 @@ says what they take a BDF file to mean. Proved, for every run that finishes writ
 
 Also proved, even of a run that fails: a file is only replaced or removed after the system has said
 that it's neither your font nor one of your texts. That doesn't cover another program that moves files
-during the run.
+during the run. And no folder is made, or file saved or removed, unless a text has more than line ends,
+tabs and an opening byte-order mark.
 
 The proofs take these as given, so they're only tested: which code points are marks, which ones need
 ink, which side a mark goes on, and which characters can stand in for its shape.

@@ -74,6 +74,7 @@ pub fn split(text: Str) -> List<Text> {
 pub data Phrase { line_number: Int, text: Str }
 
 pub fn phrases(text: Str) -> List<Phrase> {
+  claim result.is_empty() or has_characters(text)
   claim every line in text.lines() {
     every part in line.split('\t') { part.is_empty() or result.any(phrase => phrase.text == part) }
   }
@@ -103,7 +104,16 @@ pub spec fn has_text(found: Map<Text, Place>, text: Str) -> Bool {
   }
 }
 
+// There's more to the text than line ends, tabs and an opening byte-order mark.
+pub spec fn has_characters(text: Str) -> Bool {
+  opaque
+  any line in text.lines() {
+    any part in line.split('\t') { not part.is_empty() }
+  }
+}
+
 pub fn collect(edit first_uses: Map<Text, Place>, file: Str, text: Str) {
+  claim has_characters(text) or first_uses.size == (old first_uses).size
   claim has_text(first_uses, text)
   claim every earlier: Text {
     if has_text(old first_uses, earlier) { has_text(first_uses, earlier) }

@@ -6,7 +6,7 @@ import io
 import system
 import ./bdf
 import ./bdf_reader
-import ./characters { Place, codes_of, has_text, is_character }
+import ./characters { Place, codes_of, has_characters, has_text, is_character }
 import ./cutting { cut_down }
 import ./font { Font }
 import ./header
@@ -72,6 +72,10 @@ fn read_texts(files: [cli.File]) -> List<Text> {
 
 spec fn was_read(file: cli.File, text: Text) -> Bool {
   any read_text(from) returned read { from.path() == file.path() and read == text }
+}
+
+spec fn has_read_characters() -> Bool {
+  any read_text(_) returned text { has_characters(text) }
 }
 
 // The file was found to be none of those that are written to the folder.
@@ -146,10 +150,12 @@ fn run(options: Options) -> Bool {
       }
   }
 
-  // No file is replaced or removed unless it was found to be neither the font nor a text.
-  claim before io.save(path, _, _) { is_no_input(path, options) }
-  claim before io.save_with(path, _, _) { is_no_input(path, options) }
-  claim before io.remove(path, _) { is_no_input(path, options) }
+  // No file is replaced or removed unless it was found to be neither the font nor a text. And a
+  // text with no characters changes nothing.
+  claim before io.make_folders(_, _) { has_read_characters() }
+  claim before io.save(path, _, _) { is_no_input(path, options) and has_read_characters() }
+  claim before io.save_with(path, _, _) { is_no_input(path, options) and has_read_characters() }
+  claim before io.remove(path, _) { is_no_input(path, options) and has_read_characters() }
   claim never uses files except [
     files.read,
     io.make_folders,
@@ -186,6 +192,9 @@ fn run(options: Options) -> Bool {
   texts = read_texts(options.texts)
   var first_uses = Map<Text, Place>()
   for at, file in options.texts { characters.collect(edit first_uses, file.text(), texts[at]) }
+
+  if first_uses.is_empty() { fail Failure.bad_input("the text has no characters") }
+  prove has_read_characters()
 
   folder = options.out.path()
   protect_inputs(options, folder)

@@ -233,6 +233,37 @@ test "bad input is refused before anything is written" with scenarios {
   })
 }
 
+test "a text with no characters creates nothing, and changes nothing" with scenarios {
+  layout = each("", "\n", "\u{feff}", "\u{feff}\t\r\n\n")
+  with_text("a", () => {
+    write_file("a.txt", "")
+    write_file("b.txt", layout)
+    refusal = CommandResult { exit_code: 2, stderr: "bdf-subset: the text has no characters\n" }
+    expect run_command("tiny.bdf a.txt b.txt -o out") == refusal
+    expect output_files.all(name => read_file("out/{name}") is none)
+
+    expect run_command("tiny.bdf app.txt -o out").exit_code == 0
+    good_files = output_files.map(output)
+    write_file("has.bdf", tiny.replace("PIXEL_SIZE 9", "DEFAULT_CHAR 63"))
+    expect run_command("has.bdf a.txt b.txt -o out") == refusal
+    expect output_files.map(output) == good_files
+  })
+}
+
+test "an empty file is fine beside one that has any character" with scenarios {
+  (text, summary) = each(
+    ("fe\n", "2 kept, 0 built, 0 missing\n"),
+    (" ", "1 kept, 0 built, 0 missing\n"),
+    ("\r", "0 kept, 0 built, 1 missing\n"),
+    ("\u{feff}\u{feff}", "0 kept, 0 built, 1 missing\n"),
+  )
+
+  with_text(text, () => {
+    write_file("empty.txt", "")
+    expect run_command("tiny.bdf empty.txt app.txt empty.txt -o out").stdout == summary
+  })
+}
+
 test "an input is never overwritten" with scenarios {
   name = output_files[each(0..output_files.size)]
   arguments = each("./{name} app.txt", "tiny.bdf app.txt ./{name}")

@@ -15,6 +15,10 @@ expect_exit() {
   [ "$code" = "$expected" ] || { echo "$*: expected exit code $expected, but got $code"; exit 1; }
 }
 
+# A text with no characters doesn't even make the folder.
+expect_exit 2 "$examples/tiny.bdf" /dev/null --out none
+[ ! -e none ]
+
 # An input that's a link to an output isn't overwritten.
 mkdir kept
 cp "$examples/tiny.bdf" kept/font.bdf
