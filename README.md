@@ -6,8 +6,11 @@ lacks, such as Yoruba's ẹ́ and Igbo's ṅ, are built by stacking marks on its
     stet release -o out/bdf-subset
     out/bdf-subset examples/tiny.bdf examples/app.txt --out tmp/subset
 
-That prints `22 kept, 15 built, 0 missing`. Name as many UTF-8 text files as you like. Escapes such as
-`\u1eb9` aren't decoded, so the files have to hold the letters themselves.
+That prints `22 kept, 15 built, 0 missing`. Name as many UTF-8 text files as you like.
+
+Escapes aren't decoded, so the files have to hold the letters themselves. A file that holds one gets a
+warning on standard error, with the line of its first. An escape is `\u` and four hexadecimal digits,
+as in `\u1eb9`, or a number written as in `&#7865;` or `&#x1eb9;`. No other form is noticed.
 
 | Option | Meaning |
 |-|-|
@@ -104,6 +107,7 @@ Only tested:
 - How a line of a table is written, such as U+1ECD for a code. The proofs stop at which lines there are.
 - Reading a text file as UTF-8, SWIDTH, the rest of the header, the order of the font's lines, the
   preview and the exit codes.
+- The warning about escapes.
 - That two runs' files never mix, even after a crash.
 
 test/rules.py checks the written files with a reader of its own, and draws each text by the longest

@@ -8,6 +8,7 @@ import ./bdf
 import ./bdf_reader
 import ./characters { Place, codes_of, has_characters, has_text, is_character }
 import ./cutting { cut_down }
+import ./escapes
 import ./font { Font }
 import ./header
 import ./preview
@@ -68,6 +69,12 @@ fn read_texts(files: [cli.File]) -> List<Text> {
   for file in files { texts.push(read_text(file)) }
 
   texts
+}
+
+fn warn_of_escapes(file: cli.File, text: Str) {
+  line_number = escapes.first_line(text) else return
+  place = system.unquoted_line("{file.text()}:{line_number}")
+  Log.line("bdf-subset: {place}: warning: an escape isn't decoded, so the font may lack its letter")
 }
 
 spec fn was_read(file: cli.File, text: Text) -> Bool {
@@ -191,7 +198,10 @@ fn run(options: Options) -> Bool {
 
   texts = read_texts(options.texts)
   var first_uses = Map<Text, Place>()
-  for at, file in options.texts { characters.collect(edit first_uses, file.text(), texts[at]) }
+  for at, file in options.texts {
+    characters.collect(edit first_uses, file.text(), texts[at])
+    warn_of_escapes(file, texts[at])
+  }
 
   if first_uses.is_empty() { fail Failure.bad_input("the text has no characters") }
   prove has_read_characters()

@@ -264,6 +264,27 @@ test "an empty file is fine beside one that has any character" with scenarios {
   })
 }
 
+test "each file that holds an escape gets one warning, and is taken as it stands" with scenarios {
+  with_text("fe\nf\\u1eb9\n\\u1eb9\n", () => {
+    write_file(
+      "f.bdf",
+      tiny
+        .replace("ENCODING 33\n", "ENCODING 49\n")
+        .replace("ENCODING 44\n", "ENCODING 57\n")
+        .replace("ENCODING 45\n", "ENCODING 92\n"),
+    )
+    write_file("plain.txt", "\\u1e")
+    write_file("more.txt", "\\ubebe")
+    warning = "warning: an escape isn't decoded, so the font may lack its letter"
+    expect run_command("f.bdf app.txt plain.txt more.txt -o out") == CommandResult {
+      stdout: "7 kept, 0 built, 0 missing\n",
+      stderr: "bdf-subset: app.txt:2: {warning}\nbdf-subset: more.txt:1: {warning}\n",
+    }
+
+    expect bdf_reader.read(output("font.bdf")).glyphs.keys() == `19\befu`.char_list()
+  })
+}
+
 test "an input is never overwritten" with scenarios {
   name = output_files[each(0..output_files.size)]
   arguments = each("./{name} app.txt", "tiny.bdf app.txt ./{name}")

@@ -19,6 +19,14 @@ expect_exit() {
 expect_exit 2 "$examples/tiny.bdf" /dev/null --out none
 [ ! -e none ]
 
+# A warning is one line whatever the file's name, and the run goes on if it can't be printed.
+odd_name=$(printf 'two\nlines.txt')
+printf '%s\n' '\ubebe' > "$odd_name"
+expect_exit 1 "$examples/tiny.bdf" "$odd_name" --out warned 2> warnings
+grep -q 'two.*lines.txt:1: .*escape' warnings
+expect_exit 1 "$examples/tiny.bdf" "$odd_name" --out unwarned 2> /dev/full
+cmp warned/font.bdf unwarned/font.bdf
+
 # An input that's a link to an output isn't overwritten.
 mkdir kept
 cp "$examples/tiny.bdf" kept/font.bdf

@@ -1,0 +1,38 @@
+test "each form is noticed, wherever it stands" {
+  escape = each(`\u1eb9`, `\uABCD`, "&#0;", "&#99999999999999999999999;", "&#xa;", "&#x1EB9;")
+  before = each("", "ẹ", `\`, `\u`, "&", "&#", "&#x1")
+  after = each("", "0", "\u{301}", ";")
+  expect first_line("{before}{escape}{after}") == 1
+}
+
+test "no other form is noticed" {
+  text = each(
+    "",
+    "ẹ",
+    `\u1eb`,
+    `\u1ebg`,
+    `\U00001eb9`,
+    `\u{1eb9}`,
+    `\xe9`,
+    "u1eb9",
+    "%E1%BA%B9",
+    "&#;",
+    "&#x;",
+    "&#7865",
+    "&#x1eb9",
+    "&#1eb9;",
+    "&#X1EB9;",
+    "&#-1;",
+    "&#٣;",
+    "&eacute;",
+  )
+
+  expect first_line(text) is none
+}
+
+test first_line {
+  "a\n\\u1eb9\n&#1;"   => 2
+  "\u{feff}\r\n\n&#1;" => 3
+  "a\r\t&#1;"          => 1
+  "\\u1e\nb9 &#1\n;"   => none
+}
