@@ -37,8 +37,8 @@ the character is built or listed as missing. Other blank glyphs, such as spaces,
 Whenever anything is missing, the new font has U+FFFD to show in its place. That's the source's glyph,
 which counts as kept. If the source has none, it's a hollow box, which counts as neither kept nor built.
 
-The tables' fields are never quoted, and one may begin with `"`, so turn quoting off in whatever reads
-them. A row of the table, and that letter's preview:
+The tables' fields are never quoted, and they show `"` and control characters as U+FFFD, so go by
+`code_points`. A row of the table, and that letter's preview:
 
     character  code_points    glyph   made_from
     ọ̀          U+1ECD U+0300  U+E001  U+006F + U+0323 + U+0300

@@ -138,6 +138,21 @@ test "U+FFFD isn't kept if nothing is missing" with scenarios {
   })
 }
 
+test "a quote mark is shown as U+FFFD in the tables, but not in the preview" with scenarios {
+  with_text("", () => {
+    write_file(`a"b.txt`, "\"a\"\u{301}")
+    expect run_command(`tiny.bdf 'a"b.txt' -o out`).exit_code == 1
+    expect output("missing.tsv").lines()[1..] == [
+      "\u{fffd}\tU+0022\ta\u{fffd}b.txt:1\tthe font has no glyph for it",
+      "\u{fffd}\u{301}\tU+0022 U+0301\ta\u{fffd}b.txt:1\tthe font has no glyph for the letter U+0022",
+    ]
+
+    expect output("combinations.tsv").lines()[1..]
+      == ["\u{fffd}\tU+0022\tU+FFFD\tmissing", "\u{fffd}\u{301}\tU+0022 U+0301\tU+FFFD\tmissing"]
+    expect output("preview.txt").contains("\n\"a\"\u{301}\n")
+  })
+}
+
 // The sample font, with a glyph that has no ink for each of these codes.
 fn tiny_with_blanks(codes: Str) -> List<u8> {
   var blanks = "CHARS {bdf_reader.read(tiny).glyphs.size + codes.char_count()}\n"

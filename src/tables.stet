@@ -44,7 +44,7 @@ fn combination_line(row: Row, subset: Subset) -> Text {
     subset.built.get(row.code).map(describe) else "kept"
   }
 
-  "{printable(row.character)}\t{labels(row.character)}\t{label(row.code)}\t{made_from}\n"
+  "{field(row.character)}\t{labels(row.character)}\t{label(row.code)}\t{made_from}\n"
 }
 
 fn describe(ingredients: Ingredients) -> Text {
@@ -70,9 +70,12 @@ pub fn missing(subset: Subset, first_uses: Map<Text, Place>) -> Text {
 }
 
 fn missing_line(character: Str, place: Place, reason: Reason) -> Text {
-  first_use = "{printable(place.file)}:{place.line_number}"
-  "{printable(character)}\t{labels(character)}\t{first_use}\t{reason.message()}\n"
+  first_use = "{field(place.file)}:{place.line_number}"
+  "{field(character)}\t{labels(character)}\t{first_use}\t{reason.message()}\n"
 }
+
+// A reader with the usual quoting would take a quote mark to open a field that swallows later rows.
+fn field(text: Str) -> Text { printable(text).replace("\"", "\u{fffd}") }
 
 // Replaces whatever could break a table's rows or upset a terminal.
 pub fn printable(text: Str) -> Text {

@@ -3,6 +3,7 @@
 
 This has its own BDF reader and uses Python's Unicode data, so it shares no mistake with the program.
 """
+import csv
 import os
 import random
 import subprocess
@@ -223,7 +224,9 @@ def from_labels(labels):
 
 
 def read_table(name):
-    rows = [line.split("\t") for line in Path("out", name).read_text("utf-8").split("\n")[1:-1]]
+    lines = Path("out", name).read_text("utf-8").split("\n")[1:-1]
+    rows = [line.split("\t") for line in lines]
+    assert list(csv.reader(lines, delimiter="\t")) == rows, "the usual quoting changes nothing"
     return {from_labels(row[1]): row[2:] for row in rows}
 
 
