@@ -1,32 +1,68 @@
 # Notes
 
 ## Open questions about the spec
-None.
+- Is a CR by itself a line end in a string file? It's taken as in plain text, so it doesn't end a
+  .properties line (though it does for Java), and a decoded `\r` with no `\n` after it is a character.
+  In XML, a CR that's written as itself is a line end, as XML says.
+- Should `<item type="string">` count, as it does for Android? The ticket doesn't list it, so it
+  doesn't. Nor does a `string`, array or `plurals` that isn't directly in `resources`.
 
 ## Rules that must always hold
 1. A character that I keep looks exactly as it did, pixel for pixel, and is as wide as it was.
 2. An added mark never overlaps its letter or another mark.
 3. Nothing is clipped: a built character has every pixel of its letter and of its marks.
 4. The counts and bounding boxes that the new font declares are exact.
-5. Every character in my text is either in the new font or listed as missing.
+5. Every character in my text, or in any string of a string file, is either in the new font or listed
+   as missing.
 6. The table never gives me the wrong letter, however my text spells it. Drawing by the longest match
    gives each character of my text its own glyph, or U+FFFD if it's listed as missing, whatever else
    is missing.
 7. My font and my text are never overwritten.
 8. No placeholder is ever in the new font. README.md says what one is.
+9. Changing only a string file's keys, comments or inner tags, or how a character is escaped, never
+   changes font.bdf or combinations.tsv.
+10. Without `--strings`, every text is plain, whatever its name.
+11. A damaged string file creates or changes nothing.
 
 ## Other rules
 Text
-- All of a text file counts, so JSON's or XML's own punctuation is kept, and escapes such as `\u1eb9`
+- All of a plain text counts, so JSON's or XML's own punctuation is kept, and escapes such as `\u1eb9`
   aren't decoded. LF, CR LF, tabs and a byte-order mark at a file's start aren't characters. A CR by
   itself, or a byte-order mark further on, is one like any other.
-- If the text files have no characters between them, the run exits with 2, and creates or changes
-  nothing. An empty file beside one that has characters is fine.
+- If no plain text or string has a character, the run exits with 2, and creates or changes nothing. An
+  empty plain text beside one that has characters is fine.
 - Each text file that holds an escape gets one warning, with the line of its first, and nothing else
-  changes. An escape counts wherever it stands, even after another backslash.
-- A mark at the start of a line, or after a space, is a character by itself.
+  changes. An escape counts wherever it stands, even after another backslash. In a string file, only one
+  that's left in a string after decoding counts, and the line is that string's.
+- A mark at the start of a line or a string, or after a space, is a character by itself.
 - A letter or mark that's only used as an ingredient isn't kept, and nor are the parts of a missing
   combination. The font's DEFAULT_CHAR is, unless it's a placeholder.
+
+String files
+- The rules for text apply to each decoded string, in the file's order, but a byte-order mark is a
+  character even at a string's start. Nothing is decoded twice. The preview starts a row for each string.
+- A string's line is that of its opening quote, start tag or key. A fault's line is its own, even in a
+  string of several lines. A file that's cut short is at fault where it ends, or where its unclosed
+  comment, instruction or CDATA starts.
+- A string that holds `%` or `{` uses `0123456789,.-` too, after its own characters. The preview doesn't
+  add them.
+- JSON's strings are its string values, at any depth, even under a repeated key. It's read strictly, so
+  a comment, a trailing comma or an empty file is damage. A lone surrogate in a key isn't.
+- Android's strings are the contents of each `string`, and of each `item` of a `string-array`, `array`
+  or `plurals`, without comments and inner tags. References are decoded, and a string that then starts
+  with `@`, after any white space, is skipped. Then backslashes are read, and unescaped `"` are dropped.
+  Outside those quotes, a run of unescaped spaces, tabs, CRs and LFs is one space, or nothing at the ends
+  of what's left. A quote that isn't closed runs to the string's end.
+- XML has to be well-formed by XML 1.0, with no DOCTYPE. A prefix such as `xliff:` needn't be declared,
+  and the file is read as UTF-8 whatever encoding it declares.
+- The strings of a .properties file are its values. Blanks are spaces and tabs, and are skipped at the
+  start of any line. A line that then starts with `#` or `!` is a comment, unless the one before goes on
+  with it by ending in an unescaped backslash. The key ends at an unescaped `=`, `:` or blank, and the
+  value follows any blanks, at most one `=` or `:`, and any more blanks. A key's escapes aren't checked.
+- In those two, `\uXXXX`, `\n` and `\t` are decoded, and in .properties `\r` and `\f` too. A backslash
+  gives any other character that follows it, and is dropped if none does.
+- Two `\u` surrogates side by side are one code point. In a string, a lone one, or a `\u` without four
+  hexadecimal digits, is damage.
 
 Building
 - A letter that the font has under any equivalent spelling is kept, and not built.
