@@ -3,6 +3,12 @@
 import unicode
 import unicode/forms
 
+// What counts as text in one of the app's files: all of a plain file, or a string file's strings.
+pub type AppText = plain(Text) | strings(List<AppString>)
+
+// The text has been decoded. The line is the file's, where the string starts.
+pub data AppString { line_number: Int, text: Text }
+
 // Where a character is first used.
 pub data Place { file: Text, line_number: Int }
 
@@ -73,8 +79,15 @@ pub fn split(text: Str) -> List<Text> {
 // A stretch of text within a line. Line ends and tabs lay text out, and aren't drawn.
 pub data Phrase { line_number: Int, text: Str }
 
-pub fn phrases(text: Str) -> List<Phrase> {
-  claim result.is_empty() or has_characters(text)
+pub fn phrases(text: AppText) -> List<Phrase> {
+  match text {
+    :plain(plain) => plain_phrases(plain)
+    :strings(strings) => strings.flat_map(string => string.phrases())
+  }
+}
+
+fn plain_phrases(text: Str) -> List<Phrase> {
+  claim result.is_empty() or any line in text.lines() { line_has_characters(line) }
   claim every line in text.lines() {
     every part in line.split('\t') { part.is_empty() or result.any(phrase => phrase.text == part) }
   }
@@ -89,6 +102,29 @@ pub fn phrases(text: Str) -> List<Phrase> {
   found
 }
 
+fn AppString.phrases(self) -> List<Phrase> {
+  claim result.is_empty() or any line in @lines() { line_has_characters(line) }
+  claim every line in @lines() {
+    every part in line.split('\t') { part.is_empty() or result.any(phrase => phrase.text == part) }
+  }
+
+  var found = List<Phrase>()
+  for line in @lines() {
+    for part in line.split('\t') {
+      if not part.is_empty() { found.push(Phrase { line_number: @line_number, text: part }) }
+    }
+  }
+
+  found
+}
+
+// A Text's own `lines` would drop an opening byte-order mark, which in a string is a character.
+fn AppString.lines(self) -> List<Str> {
+  claim result == @text.line_list()
+
+  @text.bytes.lines().map(line => line.utf8() else panic("a line end is never inside a character"))
+}
+
 pub spec fn has_phrase(found: Map<Text, Place>, phrase: Str) -> Bool {
   opaque
   any pieces: List<Text> {
@@ -96,26 +132,42 @@ pub spec fn has_phrase(found: Map<Text, Place>, phrase: Str) -> Bool {
   }
 }
 
+spec fn has_line(found: Map<Text, Place>, line: Str) -> Bool {
+  every part in line.split('\t') { part.is_empty() or has_phrase(found, part) }
+}
+
+spec fn has_string(found: Map<Text, Place>, string: AppString) -> Bool {
+  every line in string.lines() { has_line(found, line) }
+}
+
 // Every character of the text was found.
-pub spec fn has_text(found: Map<Text, Place>, text: Str) -> Bool {
+pub spec fn has_text(found: Map<Text, Place>, text: AppText) -> Bool {
   opaque
-  every line in text.lines() {
-    every part in line.split('\t') { part.is_empty() or has_phrase(found, part) }
+  match text {
+    :plain(plain) => every line in plain.lines() { has_line(found, line) }
+    :strings(strings) => every string in strings { has_string(found, string) }
   }
 }
 
-// There's more to the text than line ends, tabs and an opening byte-order mark.
-pub spec fn has_characters(text: Str) -> Bool {
+spec fn line_has_characters(line: Str) -> Bool {
+  any part in line.split('\t') { not part.is_empty() }
+}
+
+// There's more to the text than line ends, tabs and a byte-order mark that opens its file.
+pub spec fn has_characters(text: AppText) -> Bool {
   opaque
-  any line in text.lines() {
-    any part in line.split('\t') { not part.is_empty() }
+  match text {
+    :plain(plain) => any line in plain.lines() { line_has_characters(line) }
+    :strings(strings) => any string in strings {
+      any line in string.lines() { line_has_characters(line) }
+    }
   }
 }
 
-pub fn collect(edit first_uses: Map<Text, Place>, file: Str, text: Str) {
+pub fn collect(edit first_uses: Map<Text, Place>, file: Str, text: AppText) {
   claim has_characters(text) or first_uses.size == (old first_uses).size
   claim has_text(first_uses, text)
-  claim every earlier: Text {
+  claim every earlier: AppText {
     if has_text(old first_uses, earlier) { has_text(first_uses, earlier) }
   }
 

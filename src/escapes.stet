@@ -1,10 +1,20 @@
 // Notices escapes such as \u1eb9 and &#7865;, whose letters would be left out of the font.
+import ./characters { AppText }
 
 const decimal_digits = ascii_set("0123456789")
 const hex_digits = ascii_set("0123456789abcdefABCDEF")
 
+// The file's line for its first escape. For one in a string, that's where the string starts.
+pub fn line_to_warn_of(text: AppText) -> Int? {
+  match text {
+    :plain(plain) => first_line(plain)
+    :strings(strings) =>
+      strings.first_where(string => first_line(string.text) is not none)?.line_number
+  }
+}
+
 // The number of the first line that holds an escape.
-pub fn first_line(text: Str) -> Int? {
+fn first_line(text: Str) -> Int? {
   for index, line in text.lines() {
     for at in 0..line.size {
       if starts_with_escape(line.bytes[at..]) { return index + 1 }

@@ -36,3 +36,12 @@ test first_line {
   "a\r\t&#1;"          => 1
   "\\u1e\nb9 &#1\n;"   => none
 }
+
+test "an escape in a string is warned of by the line where the string starts" {
+  strings = [(2, "a"), (5, "\n\n&#1;"), (9, "&#1;")].map(((line_number, text)) => {
+    characters.AppString { line_number, text }
+  })
+
+  expect line_to_warn_of(:strings(strings)) == 5
+  expect line_to_warn_of(:strings(strings[..1])) is none
+}

@@ -6,7 +6,7 @@ import io
 import system
 import ./bdf
 import ./bdf_reader
-import ./characters { Place, codes_of, has_characters, has_text, is_character }
+import ./characters { AppText, Place, codes_of, has_characters, has_text, is_character }
 import ./cutting { cut_down }
 import ./escapes
 import ./font { Font }
@@ -55,29 +55,29 @@ fn read_font(file: cli.File) -> Font {
   }
 }
 
-fn read_text(file: cli.File) -> Text {
+fn read_text(file: cli.File) -> AppText {
   bytes = io.reader(file.path()).read_all() catch e { fail Failure.bad_input("{e}") }
-  bytes.into_text() else fail Failure.bad_input("{file.text()}: the text isn't UTF-8")
+  :plain(bytes.into_text() else fail Failure.bad_input("{file.text()}: the text isn't UTF-8"))
 }
 
-fn read_texts(files: [cli.File]) -> List<Text> {
+fn read_texts(files: [cli.File]) -> List<AppText> {
   claim if succeeds {
     result.size == files.size and every i, file in files { was_read(file, result[i]) }
   }
 
-  var texts = List<Text>()
+  var texts = List<AppText>()
   for file in files { texts.push(read_text(file)) }
 
   texts
 }
 
-fn warn_of_escapes(file: cli.File, text: Str) {
-  line_number = escapes.first_line(text) else return
+fn warn_of_escapes(file: cli.File, text: AppText) {
+  line_number = escapes.line_to_warn_of(text) else return
   place = system.unquoted_line("{file.text()}:{line_number}")
   Log.line("bdf-subset: {place}: warning: an escape isn't decoded, so the font may lack its letter")
 }
 
-spec fn was_read(file: cli.File, text: Text) -> Bool {
+spec fn was_read(file: cli.File, text: AppText) -> Bool {
   any read_text(from) returned read { from.path() == file.path() and read == text }
 }
 

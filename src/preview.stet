@@ -1,13 +1,13 @@
 // Draws the built letters and the app's text in plain text, with a # for each pixel.
 import ./bitmap { Bitmap }
-import ./characters { label, phrases }
+import ./characters { AppText, label, phrases }
 import ./font { Glyph }
 import ./pixels { Point, Rect, bounds }
 import ./subset { Subset }
 import ./tables { printable }
 
 // A long text makes a far longer preview, so it's passed to `add` a piece at a time.
-pub fn write<E>(subset: Subset, texts: [Text], width: Int, add: fn([u8]) fails E) {
+pub fn write<E>(subset: Subset, texts: [AppText], width: Int, add: fn([u8]) fails E) {
   add("BUILT LETTERS\n")
   var shown = Set<Char>()
   for character, code in subset.codes {

@@ -14,7 +14,7 @@ fn subset_for(text: Str) -> Subset {
 test "shows each built letter once, and then the text" {
   text = "jọ?\no\u{323}"
   var out = List<u8>()
-  write(subset_for(text), [text], 128, piece => out.extend(piece))
+  write(subset_for(text), [:plain(text)], 128, piece => out.extend(piece))
   expect out.utf8_lossy() == """
     BUILT LETTERS
 
@@ -45,6 +45,14 @@ test "shows each built letter once, and then the text" {
      #
 
     """
+}
+
+test "each string starts a row, even on one line of its file" {
+  strings = ["o", "", "o\nj"].map(text => characters.AppString { line_number: 1, text })
+  var of_strings = List<u8>(), of_lines = List<u8>()
+  write(subset_for("oj"), [:strings(strings)], 128, piece => of_strings.extend(piece))
+  write(subset_for("oj"), [:plain("o\no\nj")], 128, piece => of_lines.extend(piece))
+  expect of_strings == of_lines
 }
 
 fn wrapped(text: Str, width: Int) -> Text {
