@@ -12,6 +12,7 @@ import ./escapes
 import ./font { Font }
 import ./header
 import ./preview
+import ./string_files
 import ./tables
 
 type TextFiles = List<cli.File> where it.size > 0
@@ -27,6 +28,7 @@ data Options {
   gap: Gap = 1,          // blank rows between a letter and its mark
   width: Width = 128,    // pixels in a row of the preview
   assume_unicode: Bool,  // read the font's codes as Unicode, whatever it says
+  strings: Bool,         // use only the strings of each .json TEXT
 }
 
 Options is cli.Cli { font as "FONT", texts as "TEXT", out as "-o --out DIR" }
@@ -55,18 +57,26 @@ fn read_font(file: cli.File) -> Font {
   }
 }
 
-fn read_text(file: cli.File) -> AppText {
+fn read_text(file: cli.File, wants_strings: Bool) -> AppText {
   bytes = io.reader(file.path()).read_all() catch e { fail Failure.bad_input("{e}") }
+  if wants_strings and string_files.format_of(file.text()) is some(format) {
+    strings = string_files.read(format, bytes) catch e {
+      fail Failure.bad_input("{file.text()}:{e.line_number}: {e.problem}")
+    }
+
+    return :strings(strings)
+  }
+
   :plain(bytes.into_text() else fail Failure.bad_input("{file.text()}: the text isn't UTF-8"))
 }
 
-fn read_texts(files: [cli.File]) -> List<AppText> {
+fn read_texts(files: [cli.File], wants_strings: Bool) -> List<AppText> {
   claim if succeeds {
     result.size == files.size and every i, file in files { was_read(file, result[i]) }
   }
 
   var texts = List<AppText>()
-  for file in files { texts.push(read_text(file)) }
+  for file in files { texts.push(read_text(file, wants_strings)) }
 
   texts
 }
@@ -78,11 +88,11 @@ fn warn_of_escapes(file: cli.File, text: AppText) {
 }
 
 spec fn was_read(file: cli.File, text: AppText) -> Bool {
-  any read_text(from) returned read { from.path() == file.path() and read == text }
+  any read_text(from, _) returned read { from.path() == file.path() and read == text }
 }
 
 spec fn has_read_characters() -> Bool {
-  any read_text(_) returned text { has_characters(text) }
+  any read_text(_, _) returned text { has_characters(text) }
 }
 
 // The file was found to be none of those that are written to the folder.
@@ -153,7 +163,9 @@ fn run(options: Options) -> Bool {
         from.path() == options.font.path() and identical(read, font)
       })
       and every file in options.texts {
-        any read_text(from) returned text { from.path() == file.path() and has_text(found, text) }
+        any read_text(from, _) returned text {
+          from.path() == file.path() and has_text(found, text)
+        }
       }
   }
 
@@ -196,7 +208,7 @@ fn run(options: Options) -> Bool {
     fail Failure.bad_input("{options.font.text()}: the font's character set is {charset}; {advice}")
   }
 
-  texts = read_texts(options.texts)
+  texts = read_texts(options.texts, options.strings)
   var first_uses = Map<Text, Place>()
   for at, file in options.texts {
     characters.collect(edit first_uses, file.text(), texts[at])

@@ -1,6 +1,7 @@
 // These tests run the real main on a simulated machine.
 import server/scenarios { CommandResult, check_concurrent, read_file, run_command, write_file }
-import ./sketches { sketch }
+import ./bdf_writer
+import ./sketches { font_of, sketch, sketch_glyph }
 
 const tiny: [u8] = embed "../examples/tiny.bdf"
 
@@ -297,6 +298,90 @@ test "each file that holds an escape gets one warning, and is taken as it stands
     }
 
     expect bdf_reader.read(output("font.bdf")).glyphs.keys() == `19\befu`.char_list()
+  })
+}
+
+// A font that has a dot for each of these codes, and for the three marks that Yoruba uses.
+fn font_with(codes: Str) -> Text {
+  all = "{codes}\u{300}\u{301}\u{323}".char_list()
+  bdf_writer.write(font_of(all.map(code => (code, sketch_glyph("#")))))
+}
+
+fn with_files(codes: Str, files: [(Str, Str)], scene: fn()) {
+  scenarios.run(main, autostart: false, () => {
+    write_file("f.bdf", font_with(codes))
+    for (name, text) in files { write_file(name, text) }
+    scene()
+  })
+}
+
+// The preview of the text, without its pictures.
+fn captions() -> Text {
+  preview = output("preview.txt")
+  rows = preview.cut_text("\nTEXT\n").1 else panic("the preview has no text")
+  rows.lines().filter(line => not line.replace("#", "").is_blank()).join("\n")
+}
+
+// The code points and the first use in each row of missing.tsv.
+fn missing_uses() -> List<Text> {
+  output("missing.tsv").lines()[1..].map(line => line.split('\t').list()[1..3].join(" "))
+}
+
+test "only a JSON file's strings count, and they're decoded" with scenarios {
+  json = [
+    `{`,
+    `  "welcome": "\u1eb8 k\u00e1\u00e0b\u1ecd\u0300!",`,
+    `  "menu": {"size": 12, "on": true, "items": ["fẹ\u0301\nfe\u0323\u0301", ""]},`,
+    `  "welcome": "ni"`,
+    "}\n",
+  ].join("\n")
+
+  plain = "Ẹ káàbọ\u{300}!\nfẹ\u{301}\nfe\u{323}\u{301}\nni"
+  with_files(" !Eabcefiklmnosw", [("yo.json", json), ("yo.txt", plain)], () => {
+    expect run_command("f.bdf yo.json --strings --out out")
+      == CommandResult { stdout: "7 kept, 5 built, 0 missing\n" }
+    expect captions() == plain
+
+    from_strings = output_files.map(output)
+    _ = run_command("f.bdf yo.txt --out out")
+    expect output_files.map(output) == from_strings
+  })
+}
+
+test "a file is plain without --strings, or under another name" with scenarios {
+  (name, option) = each(("yo.json", ""), ("yo.txt", "--strings"))
+  with_files("0123456789aeu", [(name, "[\"\\u00e1\"]\n")], () => {
+    ran = run_command("f.bdf {name} {option} --out out")
+    expect (ran.exit_code, ran.stdout) == (1, "4 kept, 0 built, 4 missing\n")
+    expect ran.stderr.contains("{name}:1: warning")
+  })
+}
+
+test "a mark stays in its own string, and nothing is decoded twice" with scenarios {
+  json = ["[", `"\u0061",`, `"\u0301\ud83d\ude00",`, `"\\u1eb9"`, "]\n"].join("\n")
+  with_files("19abeu", [("yo.json", json)], () => {
+    ran = run_command("f.bdf yo.json --strings --out out")
+    expect (ran.exit_code, ran.stdout) == (1, "7 kept, 0 built, 2 missing\n")
+    expect ran.stderr.contains("yo.json:4: warning") and ran.stderr.count("warning") == 1
+    expect missing_uses() == ["U+1F600 yo.json:3", "U+005C yo.json:4"]
+  })
+}
+
+test "a damaged string file creates nothing, and changes nothing" with scenarios {
+  (name, text, fault) = each(
+    ("ig.json", "[\n\"na\",\n]", "3: expected a value"),
+    ("ig.json", `["\udc00"]`, `1: \udc00 is a lone surrogate`),
+  )
+
+  with_files("aefn", [("yo.json", "[\"fẹ\"]\n"), (name, text)], () => {
+    refusal = CommandResult { exit_code: 2, stderr: "bdf-subset: {name}:{fault}\n" }
+    expect run_command("f.bdf yo.json {name} --strings --out out") == refusal
+    expect output_files.all(file => read_file("out/{file}") is none)
+
+    expect run_command("f.bdf yo.json --strings --out out").exit_code == 0
+    good_files = output_files.map(output)
+    expect run_command("f.bdf {name} yo.json --strings --out out") == refusal
+    expect output_files.map(output) == good_files
   })
 }
 
