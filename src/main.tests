@@ -348,6 +348,34 @@ test "only a JSON file's strings count, and they're decoded" with scenarios {
   })
 }
 
+test "a .properties file's values count, beside a plain text" with scenarios {
+  properties = [
+    `# Sun \`,
+    `welcome = f\u1eb9\`,
+    `    \u0301\`,
+    `  !`,
+    `  ! Sun`,
+    `menu\:\ os:ni\tni`,
+    `unused`,
+    "no \\k\r\n",
+  ].join("\r\n")
+
+  with_files(" !Sacefiklmnostuw", [("yo.PROPERTIES", properties), ("names.txt", "a\n")], () => {
+    expect run_command("f.bdf yo.PROPERTIES names.txt --strings --out out")
+      == CommandResult { stdout: "6 kept, 1 built, 0 missing\n" }
+    expect captions() == "fẹ\u{301}!\nni\nni\nk\na"
+  })
+}
+
+test "keys, comments and decoded layout aren't characters" with scenarios {
+  json = `{"fẹ": "\n\t", "n%": [1, null]}` + "\n"
+  with_files("aefn", [("yo.json", json), ("ig.properties", "# na\nna =\n")], () => {
+    expect run_command("f.bdf yo.json ig.properties --strings --out out")
+      == CommandResult { exit_code: 2, stderr: "bdf-subset: the text has no characters\n" }
+    expect output_files.all(name => read_file("out/{name}") is none)
+  })
+}
+
 test "a file is plain without --strings, or under another name" with scenarios {
   (name, option) = each(("yo.json", ""), ("yo.txt", "--strings"))
   with_files("0123456789aeu", [(name, "[\"\\u00e1\"]\n")], () => {
@@ -371,6 +399,7 @@ test "a damaged string file creates nothing, and changes nothing" with scenarios
   (name, text, fault) = each(
     ("ig.json", "[\n\"na\",\n]", "3: expected a value"),
     ("ig.json", `["\udc00"]`, `1: \udc00 is a lone surrogate`),
+    ("ig.properties", "a=n\\\n\\u61", `2: \u needs four hexadecimal digits`),
   )
 
   with_files("aefn", [("yo.json", "[\"fẹ\"]\n"), (name, text)], () => {

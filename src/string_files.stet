@@ -2,18 +2,20 @@
 import ./characters { AppString }
 import ./damage { Damage }
 import ./json_strings
+import ./properties
 
 // Each is named for its files' extension.
-pub type Format = json
+pub type Format = json | properties
 
 pub fn format_of(file_name: Str) -> Format? {
   Format.from_name((try file_name.cut_last('.').1).lower_ascii())
 }
 
 pub fn read(format: Format, bytes: [u8]) -> List<AppString> {
-  file = as_text(bytes).trim_prefix("\u{feff}")
+  file = as_text(bytes)
   match format {
-    :json => json_strings.read(file)
+    :json => json_strings.read(file.trim_prefix("\u{feff}"))
+    :properties => properties.read(file)
   }
 }
 

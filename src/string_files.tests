@@ -1,11 +1,12 @@
 test format_of {
-  "yo.json"      => :json
-  "a.b/ẹ.JsOn"   => :json
-  ".json"        => :json
-  "json"         => none
-  "yo.json5"     => none
-  "yo.json.txt"  => none
-  "yo.json/text" => none
+  "yo.json"       => :json
+  "a.b/ẹ.JsOn"    => :json
+  ".json"         => :json
+  "yo.PROPERTIES" => :properties
+  "json"          => none
+  "yo.json5"      => none
+  "yo.json.txt"   => none
+  "yo.json/text"  => none
 }
 
 test "one byte-order mark may open the file" {
