@@ -28,7 +28,7 @@ data Options {
   gap: Gap = 1,          // blank rows between a letter and its mark
   width: Width = 128,    // pixels in a row of the preview
   assume_unicode: Bool,  // read the font's codes as Unicode, whatever it says
-  strings: Bool,         // use only the strings of each .json or .properties TEXT
+  strings: Bool,         // use only the strings of each .json, .xml or .properties TEXT
 }
 
 Options is cli.Cli { font as "FONT", texts as "TEXT", out as "-o --out DIR" }

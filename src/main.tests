@@ -348,6 +348,30 @@ test "only a JSON file's strings count, and they're decoded" with scenarios {
   })
 }
 
+test "only an Android file's strings count, without their tags and quotes" with scenarios {
+  xml = [
+    `<?xml version="1.0" encoding="utf-8"?>`,
+    `<resources>`,
+    `  <!-- <string name="old">Sun</string> -->`,
+    `  <color name="blue">#0000ff</color>`,
+    `  <string name="hello">`,
+    `    "K&#225;"<b>a</b>\u0300b&#x1ecd;&#x300;`,
+    `  </string>`,
+    `  <plurals name="days"><item quantity="other"><![CDATA[&]]>n\'</item></plurals>`,
+    `  <string-array name="menu">`,
+    `    <item>@string/hello</item>`,
+    `    <item>fẹ\n&amp;</item>`,
+    `  </string-array>`,
+    "</resources>\n",
+  ].join("\n")
+
+  with_files(" &'KSabefghilnorstu", [("values-yo/strings.xml", xml)], () => {
+    expect run_command("f.bdf values-yo/strings.xml --strings --out out")
+      == CommandResult { stdout: "6 kept, 4 built, 0 missing\n" }
+    expect captions() == "Káa\u{300}bọ\u{300}\n&n'\nfẹ\n&"
+  })
+}
+
 test "a .properties file's values count, beside a plain text" with scenarios {
   properties = [
     `# Sun \`,
@@ -399,6 +423,12 @@ test "a damaged string file creates nothing, and changes nothing" with scenarios
   (name, text, fault) = each(
     ("ig.json", "[\n\"na\",\n]", "3: expected a value"),
     ("ig.json", `["\udc00"]`, `1: \udc00 is a lone surrogate`),
+    ("ig.xml", "<resources>\n<string>na</resources>", "2: expected </string>"),
+    (
+      "ig.xml",
+      "<resources>\n<string name=\"a\">na</string>\n<string name=\"b\">n\\ud83da</string>\n</resources>\n",
+      `3: \ud83d is a lone surrogate`,
+    ),
     ("ig.properties", "a=n\\\n\\u61", `2: \u needs four hexadecimal digits`),
   )
 

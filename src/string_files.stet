@@ -1,11 +1,12 @@
 // Tells which of the app's files are string files, and reads their strings.
+import ./android_strings
 import ./characters { AppString }
 import ./damage { Damage }
 import ./json_strings
 import ./properties
 
 // Each is named for its files' extension.
-pub type Format = json | properties
+pub type Format = json | xml | properties
 
 pub fn format_of(file_name: Str) -> Format? {
   Format.from_name((try file_name.cut_last('.').1).lower_ascii())
@@ -15,6 +16,7 @@ pub fn read(format: Format, bytes: [u8]) -> List<AppString> {
   file = as_text(bytes)
   match format {
     :json => json_strings.read(file.trim_prefix("\u{feff}"))
+    :xml => android_strings.read(file.trim_prefix("\u{feff}"))
     :properties => properties.read(file)
   }
 }

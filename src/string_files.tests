@@ -3,16 +3,25 @@ test format_of {
   "a.b/ẹ.JsOn"    => :json
   ".json"         => :json
   "yo.PROPERTIES" => :properties
+  "strings.Xml"   => :xml
   "json"          => none
   "yo.json5"      => none
   "yo.json.txt"   => none
   "yo.json/text"  => none
 }
 
-test "one byte-order mark may open the file" {
-  expect read(:json, "\u{feff}\"\u{feff}\"") == [AppString { line_number: 1, text: "\u{feff}" }]
-  expect read(:json, "\u{feff}\u{feff}\"\"") fails Damage { line_number: 1, .. }
+test "a byte-order mark may open the file, and is kept in a string" {
+  (format, file) = each(
+    (Format.json, "\"\u{feff}\""),
+    (Format.xml, "<?xml version='1.0'?><resources><string>\u{feff}</string></resources>"),
+    (Format.properties, "k=\u{feff}"),
+  )
+
+  expect read(format, each(file, "\u{feff}{file}"))
+    == [AppString { line_number: 1, text: "\u{feff}" }]
 }
+
+expect read(:json, "\u{feff}\u{feff}\"\"") fails Damage { line_number: 1, .. }
 
 test "a byte that isn't UTF-8 is damage on its line" {
   expect read(:json, concat(["[\"ẹ\",\r\n\n\"", [0xe9], "\"]"])) fails Damage {

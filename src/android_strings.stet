@@ -1,0 +1,78 @@
+// Finds the strings in an Android resource file.
+import scan
+import ./backslashes { read_escape }
+import ./characters { AppString }
+import ./damage { Damage }
+import ./excerpt { Excerpt }
+import ./xml_reader { white_space }
+
+const escape_letters = ['n', 't']
+
+pub fn read(file: Str) -> List<AppString> {
+  var strings = List<AppString>(), open = List<Text>(), contents = Excerpt(), start_line = 0
+  xml_reader.read(file, (event, line_number) => {
+    match event {
+      :start_tag(name) => {
+        if open.is_empty() and name != "resources" {
+          fail Damage { line_number, problem: "the root has to be <resources>, and not <{name}>" }
+        }
+
+        open.push(name)
+        if is_string(open) {
+          contents = Excerpt()
+          start_line = line_number
+        }
+      }
+      :text(text) => if is_in_string(open) { contents.add(text, line_number) }
+      :end_tag => {
+        if is_string(open) and not names_a_resource(contents.text) {
+          strings.push(AppString { line_number: start_line, text: decode(contents) })
+        }
+
+        _ = open.pop()
+      }
+    }
+  })
+
+  strings
+}
+
+// A path has the names of the elements from the root down.
+fn is_string(path: [Text]) -> Bool {
+  path is [_, "string"] | [_, "string-array" | "array" | "plurals", "item"]
+}
+
+fn is_in_string(path: [Text]) -> Bool {
+  is_string(path.first_items(2)) or is_string(path.first_items(3))
+}
+
+fn names_a_resource(contents: Str) -> Bool {
+  contents.trim_start_chars(white_space).starts_with("@")
+}
+
+fn decode(contents: Excerpt) -> Text {
+  var scanner = scan.new(contents.text), decoded = "", is_quoted = false, is_after_space = false
+  while not scanner.is_at_end() {
+    if scanner.eat(`"`) {
+      is_quoted = not is_quoted
+    } else if not is_quoted and not scanner.eat_while(white_space).is_empty() {
+      is_after_space = true
+    } else {
+      next = if scanner.rest.starts_with(`\`) {
+        read_escape(edit scanner, escape_letters) catch e {
+          fail contents.damage_at(e.offset, e.message)
+        }
+      } else {
+        scanner.next()
+      }
+
+      // A run of white space only counts once there's text on both sides of it.
+      code = next else break
+      if is_after_space and not decoded.is_empty() { decoded.push(' ') }
+      decoded.push_char(code)
+      is_after_space = false
+    }
+  }
+
+  decoded
+}
