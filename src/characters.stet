@@ -86,6 +86,14 @@ pub fn phrases(text: AppText) -> List<Phrase> {
   }
 }
 
+// All that the font is needed for: the phrases, and the numbers that the app may put in them.
+fn needed_phrases(text: AppText) -> List<Phrase> {
+  match text {
+    :plain(plain) => plain_phrases(plain)
+    :strings(strings) => strings.flat_map(string => string.phrases() + string.numbers())
+  }
+}
+
 fn plain_phrases(text: Str) -> List<Phrase> {
   claim result.is_empty() or any line in text.lines() { line_has_characters(line) }
   claim every line in text.lines() {
@@ -118,6 +126,12 @@ fn AppString.phrases(self) -> List<Phrase> {
   found
 }
 
+// Only the app knows what it fills in for %d or {name}, so any % or { may stand for a number.
+fn AppString.numbers(self) -> List<Phrase> {
+  if not (@text.has('%') or @text.has('{')) { return [] }
+  [Phrase { line_number: @line_number, text: "0123456789,.-" }]
+}
+
 // A Text's own `lines` would drop an opening byte-order mark, which in a string is a character.
 fn AppString.lines(self) -> List<Str> {
   claim result == @text.line_list()
@@ -137,7 +151,12 @@ spec fn has_line(found: Map<Text, Place>, line: Str) -> Bool {
 }
 
 spec fn has_string(found: Map<Text, Place>, string: AppString) -> Bool {
-  every line in string.lines() { has_line(found, line) }
+  (every line in string.lines() { has_line(found, line) })
+    and if string.text.has('%') or string.text.has('{') {
+      has_phrase(found, "0123456789,.-")
+    } else {
+      true
+    }
 }
 
 // Every character of the text was found.
@@ -176,7 +195,7 @@ pub fn collect(edit first_uses: Map<Text, Place>, file: Str, text: AppText) {
     (old first_uses).has(character) or is_character(codes_of(character))
   }
 
-  all = phrases(text)
+  all = needed_phrases(text)
   for at, phrase in all {
     invariant every done in all[..at] { has_phrase(first_uses, done.text) }
 

@@ -41,9 +41,24 @@ test first_lines {
   ["\r", "\n"]             => [("\r", 10)]
 }
 
+test "a string that holds % or \{ uses numbers, on its own line" {
+  opener = each("%", "\{", "%\u{301}")
+  expect first_lines(["7}", "\n{opener}", "8%"])[..15]
+    == [("7", 10), ("}", 10), (copy opener, 20)]
+      + "012345689,.-".char_list().map(code => ("{code}", 20))
+}
+
+test "a plain text doesn't use numbers" {
+  var first_uses = Map<Text, Place>()
+  collect(edit first_uses, "file", :plain("%\{"))
+  expect first_uses.keys() == ["%", "\{"]
+}
+
 test "a string has the characters that it would as a later line of a plain text" (text: Text) {
+  numbers = if text.has('%') or text.has('{') { "0123456789,.-" } else { "" }
   var in_plain = Map<Text, Place>()
   collect(edit in_plain, "file", :plain("\n{text}"))
+  collect(edit in_plain, "file", :plain(numbers))
   expect first_lines([text]).map(first => first.0) == in_plain.keys()
 }
 

@@ -419,6 +419,18 @@ test "a mark stays in its own string, and nothing is decoded twice" with scenari
   })
 }
 
+test "a string that's filled in keeps digits or lists them, but doesn't preview them"
+    with scenarios {
+  json = `{"balance": "ow\u00f3 \u20a6%d"}` + "\n"
+  with_files(" %,-.012345689dow", [("yo.json", json)], () => {
+    ran = run_command("f.bdf yo.json --strings --out out")
+    expect (ran.exit_code, ran.stdout) == (1, "17 kept, 1 built, 2 missing\n")
+    expect ran.stderr.contains("missing.tsv")
+    expect missing_uses() == ["U+20A6 yo.json:1", "U+0037 yo.json:1"]
+    expect captions() == "owó ₦%d"
+  })
+}
+
 test "a damaged string file creates nothing, and changes nothing" with scenarios {
   (name, text, fault) = each(
     ("ig.json", "[\n\"na\",\n]", "3: expected a value"),
