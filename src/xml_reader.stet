@@ -95,7 +95,7 @@ fn read_start_tag(edit scanner: Scanner) -> (Text, Bool) {
     attribute = read_name(edit scanner)
     if attributes.has(attribute) { fail damage_at(scanner, "{attribute} is given twice") }
     attributes.add(attribute)
-    _ = read_value(edit scanner)
+    skip_value(edit scanner)
   }
 
   is_empty = scanner.eat("/")
@@ -103,26 +103,25 @@ fn read_start_tag(edit scanner: Scanner) -> (Text, Bool) {
   (name, is_empty)
 }
 
-// Reads the = and the quotes after an attribute's name, and returns the value as it's written.
-fn read_value(edit scanner: Scanner) -> Text {
+// Reads the = and the quote mark that follow an attribute's name, and returns that mark.
+fn open_value(edit scanner: Scanner) -> Text {
   scanner.skip_while(white_space)
   skip_token(edit scanner, "=")
   scanner.skip_while(white_space)
   quote = if scanner.rest.starts_with("'") { "'" } else { `"` }
   skip_token(edit scanner, quote)
+  quote
+}
 
-  start = scanner.offset()
-  while not scanner.rest.starts_with(quote) {
+fn skip_value(edit scanner: Scanner) {
+  quote = open_value(edit scanner)
+  while not scanner.eat(quote) {
     match scanner.peek() {
       none | some('<') => fail damage_at(scanner, "expected {quote}")
       some('&') => _ = read_reference(edit scanner)
       else => _ = scanner.next()
     }
   }
-
-  value = copy scanner.text_since(start)
-  skip_token(edit scanner, quote)
-  value
 }
 
 fn read_end_tag(edit scanner: Scanner, name: Str) {
@@ -229,7 +228,9 @@ fn skip_declaration(edit scanner: Scanner) {
   if not scanner.rest.starts_with("version") { fail damage_at(scanner, "expected version") }
   for declared in Declared.all {
     if is_after_space and scanner.eat(declared.name) {
-      value = read_value(edit scanner)
+      quote = open_value(edit scanner)
+      value = copy scanner.eat_chars_while(can_be_in_name)
+      skip_token(edit scanner, quote)
       if not declared.accepts(value) { fail damage_at(scanner, "XML has no such {declared.name}") }
       is_after_space = eat_space(edit scanner)
     }

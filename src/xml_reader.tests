@@ -81,6 +81,7 @@ test "a bad declaration is refused" {
     ` <?xml version="1.0"?>`,
     `<?XML version="1.0"?>`,
     `<?xml?>`,
+    "<?xml version='1.0?>\n",
     `<?xml encoding="utf-8"?>`,
     `<?xml version="1."?>`,
     `<?xml version="1.0"encoding="utf-8"?>`,
