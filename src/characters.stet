@@ -88,9 +88,29 @@ pub fn phrases(text: AppText) -> List<Phrase> {
 
 // All that the font is needed for: the phrases, and the numbers that the app may put in them.
 fn needed_phrases(text: AppText) -> List<Phrase> {
+  claim result.is_empty() or has_characters(text)
+  claim every needed: Str {
+    if is_needed(needed, text) { result.any(phrase => phrase.text == needed) }
+  }
+
   match text {
     :plain(plain) => plain_phrases(plain)
-    :strings(strings) => strings.flat_map(string => string.phrases() + string.numbers())
+    :strings(strings) => {
+      var found = List<Phrase>()
+      for at, string in strings {
+        invariant found.is_empty() or has_characters(text)
+        invariant every done in strings[..at] {
+          every needed: Str {
+            if done.needs(needed) { found.any(phrase => phrase.text == needed) }
+          }
+        }
+
+        found.append(string.phrases())
+        found.append(string.numbers())
+      }
+
+      found
+    }
   }
 }
 
@@ -111,9 +131,9 @@ fn plain_phrases(text: Str) -> List<Phrase> {
 }
 
 fn AppString.phrases(self) -> List<Phrase> {
-  claim result.is_empty() or any line in @lines() { line_has_characters(line) }
-  claim every line in @lines() {
-    every part in line.split('\t') { part.is_empty() or result.any(phrase => phrase.text == part) }
+  claim result.is_empty() or @has_characters()
+  claim every line in @text.line_list() {
+    every part in line.parts('\t') { part.is_empty() or result.any(phrase => phrase.text == part) }
   }
 
   var found = List<Phrase>()
@@ -128,6 +148,13 @@ fn AppString.phrases(self) -> List<Phrase> {
 
 // Only the app knows what it fills in for %d or {name}, so any % or { may stand for a number.
 fn AppString.numbers(self) -> List<Phrase> {
+  claim result.is_empty() or @has_characters() by {
+    is_in_a_phrase('%', @text)
+    is_in_a_phrase('{', @text)
+  }
+
+  claim if @text.has('%') or @text.has('{') { result.any(phrase => phrase.text == "0123456789,.-") }
+
   if not (@text.has('%') or @text.has('{')) { return [] }
   [Phrase { line_number: @line_number, text: "0123456789,.-" }]
 }
@@ -146,30 +173,37 @@ pub spec fn has_phrase(found: Map<Text, Place>, phrase: Str) -> Bool {
   }
 }
 
-spec fn has_line(found: Map<Text, Place>, line: Str) -> Bool {
-  every part in line.split('\t') { part.is_empty() or has_phrase(found, part) }
+spec fn is_phrase_of(phrase: Str, line: [u8]) -> Bool {
+  not phrase.is_empty() and line.parts('\t').has(phrase.bytes)
 }
 
-spec fn has_string(found: Map<Text, Place>, string: AppString) -> Bool {
-  (every line in string.lines() { has_line(found, line) })
-    and if string.text.has('%') or string.text.has('{') {
-      has_phrase(found, "0123456789,.-")
-    } else {
-      true
-    }
+spec fn AppString.needs(self, phrase: Str) -> Bool {
+  (any line in @text.line_list() { is_phrase_of(phrase, line) })
+    or ((@text.has('%') or @text.has('{')) and phrase == "0123456789,.-")
 }
 
-// Every character of the text was found.
-pub spec fn has_text(found: Map<Text, Place>, text: AppText) -> Bool {
+spec fn is_needed(phrase: Str, text: AppText) -> Bool {
   opaque
   match text {
-    :plain(plain) => every line in plain.lines() { has_line(found, line) }
-    :strings(strings) => every string in strings { has_string(found, string) }
+    :plain(plain) => any line in plain.lines() { is_phrase_of(phrase, line) }
+    :strings(strings) => any string in strings { string.needs(phrase) }
   }
 }
 
-spec fn line_has_characters(line: Str) -> Bool {
-  any part in line.split('\t') { not part.is_empty() }
+// Every character of the text was found, and so were those of the numbers in its strings.
+pub spec fn has_text(found: Map<Text, Place>, text: AppText) -> Bool {
+  opaque
+  every phrase: Str {
+    if is_needed(phrase, text) { has_phrase(found, phrase) }
+  }
+}
+
+spec fn line_has_characters(line: [u8]) -> Bool {
+  any part in line.parts('\t') { not part.is_empty() }
+}
+
+spec fn AppString.has_characters(self) -> Bool {
+  any line in @text.line_list() { line_has_characters(line) }
 }
 
 // There's more to the text than line ends, tabs and a byte-order mark that opens its file.
@@ -177,9 +211,54 @@ pub spec fn has_characters(text: AppText) -> Bool {
   opaque
   match text {
     :plain(plain) => any line in plain.lines() { line_has_characters(line) }
-    :strings(strings) => any string in strings {
-      any line in string.lines() { line_has_characters(line) }
+    :strings(strings) => any string in strings { string.has_characters() }
+  }
+}
+
+// Cutting a string into phrases loses nothing but its layout.
+proof fn is_in_a_phrase(byte: u8, text: [u8]) {
+  require byte is not '\t' | '\n' | '\r'
+  claim if text.has(byte) {
+    any line in text.line_list() {
+      any part in line.parts('\t') { part.has(byte) }
     }
+  }
+
+  if text.has(byte) {
+    is_in_a_line(byte, text)
+    prove every line in text.line_list() {
+      if line.has(byte) {
+        any part in line.parts('\t') { part.has(byte) }
+      }
+    } by {
+      is_in_a_part(byte, line)
+    }
+  }
+}
+
+proof fn is_in_a_line(byte: u8, text: [u8]) {
+  require byte is not '\n' | '\r', text.has(byte)
+  claim any line in text.line_list() { line.has(byte) }
+  decreases text.size
+
+  end = text.find_or_end('\n')
+  if text[..end].has(byte) {
+    prove text.line_list()[0].has(byte)
+  } else {
+    is_in_a_line(byte, text[end + 1..])
+  }
+}
+
+proof fn is_in_a_part(byte: u8, line: [u8]) {
+  require byte != '\t', line.has(byte)
+  claim any part in line.parts('\t') { part.has(byte) }
+  decreases line.size
+
+  end = line.find_or_end('\t')
+  if line[..end].has(byte) {
+    prove line.parts('\t')[0].has(byte)
+  } else {
+    is_in_a_part(byte, line[end + 1..])
   }
 }
 

@@ -58,6 +58,20 @@ fn read_font(file: cli.File) -> Font {
 }
 
 fn read_text(file: cli.File, wants_strings: Bool) -> AppText {
+  // A file is plain unless strings are wanted and it's named as a string file. Then it's only
+  // accepted if its format's reader found no damage.
+  claim if succeeds {
+    any io.Reader.read_all returned bytes {
+      if wants_strings and string_files.format_of(file.text()) is some(format) {
+        any string_files.read(read_as, from) returned found {
+          read_as == format and from == bytes and result is :strings(strings) and strings == found
+        }
+      } else {
+        result is :plain(text) and text.bytes == bytes
+      }
+    }
+  }
+
   bytes = io.reader(file.path()).read_all() catch e { fail Failure.bad_input("{e}") }
   if wants_strings and string_files.format_of(file.text()) is some(format) {
     strings = string_files.read(format, bytes) catch e {
@@ -72,7 +86,8 @@ fn read_text(file: cli.File, wants_strings: Bool) -> AppText {
 
 fn read_texts(files: [cli.File], wants_strings: Bool) -> List<AppText> {
   claim if succeeds {
-    result.size == files.size and every i, file in files { was_read(file, result[i]) }
+    result.size == files.size
+      and every i, file in files { was_read(file, wants_strings, result[i]) }
   }
 
   var texts = List<AppText>()
@@ -87,12 +102,21 @@ fn warn_of_escapes(file: cli.File, text: AppText) {
   Log.line("bdf-subset: {place}: warning: an escape isn't decoded, so the font may lack its letter")
 }
 
-spec fn was_read(file: cli.File, text: AppText) -> Bool {
-  any read_text(from, _) returned read { from.path() == file.path() and read == text }
+spec fn was_read(file: cli.File, wants_strings: Bool, text: AppText) -> Bool {
+  any read_text(from, wanted) returned read {
+    from.path() == file.path() and wanted == wants_strings and read == text
+  }
 }
 
 spec fn has_read_characters() -> Bool {
   any read_text(_, _) returned text { has_characters(text) }
+}
+
+// Every text was read without a fault, and one of them has a character.
+spec fn has_good_texts(options: Options) -> Bool {
+  has_read_characters() and any read_texts(files, wants_strings) returned _ {
+    identical(files, options.texts[..]) and wants_strings == options.strings
+  }
 }
 
 // The file was found to be none of those that are written to the folder.
@@ -163,18 +187,18 @@ fn run(options: Options) -> Bool {
         from.path() == options.font.path() and identical(read, font)
       })
       and every file in options.texts {
-        any read_text(from, _) returned text {
-          from.path() == file.path() and has_text(found, text)
+        any read_text(from, wants_strings) returned text {
+          from.path() == file.path() and wants_strings == options.strings and has_text(found, text)
         }
       }
   }
 
   // No file is replaced or removed unless it was found to be neither the font nor a text. And a
-  // text with no characters changes nothing.
-  claim before io.make_folders(_, _) { has_read_characters() }
-  claim before io.save(path, _, _) { is_no_input(path, options) and has_read_characters() }
-  claim before io.save_with(path, _, _) { is_no_input(path, options) and has_read_characters() }
-  claim before io.remove(path, _) { is_no_input(path, options) and has_read_characters() }
+  // text that's damaged or has no characters changes nothing.
+  claim before io.make_folders(_, _) { has_good_texts(options) }
+  claim before io.save(path, _, _) { is_no_input(path, options) and has_good_texts(options) }
+  claim before io.save_with(path, _, _) { is_no_input(path, options) and has_good_texts(options) }
+  claim before io.remove(path, _) { is_no_input(path, options) and has_good_texts(options) }
   claim never uses files except [
     files.read,
     io.make_folders,
@@ -216,7 +240,7 @@ fn run(options: Options) -> Bool {
   }
 
   if first_uses.is_empty() { fail Failure.bad_input("the text has no characters") }
-  prove has_read_characters()
+  prove has_good_texts(options)
 
   folder = options.out.path()
   protect_inputs(options, folder)
