@@ -98,7 +98,6 @@ fn needed_phrases(text: AppText) -> List<Phrase> {
     :strings(strings) => {
       var found = List<Phrase>()
       for at, string in strings {
-        invariant found.is_empty() or has_characters(text)
         invariant every done in strings[..at] {
           every needed: Str {
             if done.needs(needed) { found.any(phrase => phrase.text == needed) }
@@ -149,6 +148,7 @@ fn AppString.phrases(self) -> List<Phrase> {
 // Only the app knows what it fills in for %d or {name}, so any % or { may stand for a number.
 fn AppString.numbers(self) -> List<Phrase> {
   claim result.is_empty() or @has_characters() by {
+    // Either sign is a character itself, so numbers never make an empty text count.
     is_in_a_phrase('%', @text)
     is_in_a_phrase('{', @text)
   }
@@ -242,11 +242,7 @@ proof fn is_in_a_line(byte: u8, text: [u8]) {
   decreases text.size
 
   end = text.find_or_end('\n')
-  if text[..end].has(byte) {
-    prove text.line_list()[0].has(byte)
-  } else {
-    is_in_a_line(byte, text[end + 1..])
-  }
+  if not text[..end].has(byte) { is_in_a_line(byte, text[end + 1..]) }
 }
 
 proof fn is_in_a_part(byte: u8, line: [u8]) {
@@ -255,11 +251,7 @@ proof fn is_in_a_part(byte: u8, line: [u8]) {
   decreases line.size
 
   end = line.find_or_end('\t')
-  if line[..end].has(byte) {
-    prove line.parts('\t')[0].has(byte)
-  } else {
-    is_in_a_part(byte, line[end + 1..])
-  }
+  if not line[..end].has(byte) { is_in_a_part(byte, line[end + 1..]) }
 }
 
 pub fn collect(edit first_uses: Map<Text, Place>, file: Str, text: AppText) {
