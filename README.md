@@ -8,9 +8,10 @@ lacks, such as Yoruba's ẹ́ and Igbo's ṅ, are built by stacking marks on its
 
 That prints `22 kept, 15 built, 0 missing`. Name as many UTF-8 text files as you like.
 
-Escapes aren't decoded, so the files have to hold the letters themselves. A file that holds one gets a
-warning on standard error, with the line of its first. An escape is `\u` and four hexadecimal digits,
-as in `\u1eb9`, or a number written as in `&#7865;` or `&#x1eb9;`. No other form is noticed.
+All of a plain text counts, and its escapes aren't decoded, so it has to hold the letters themselves. A
+file that holds one gets a warning on standard error, with the line of its first. An escape is `\u` and
+four hexadecimal digits, as in `\u1eb9`, or a number written as in `&#7865;` or `&#x1eb9;`. No other
+form is noticed.
 
 | Option | Meaning |
 |-|-|
@@ -18,6 +19,7 @@ as in `\u1eb9`, or a number written as in `&#7865;` or `&#x1eb9;`. No other form
 | `--gap N` | Blank rows between a letter and its mark, and between marks. 1 by default. |
 | `--width N` | Pixels in a row of the preview. 128 by default. |
 | `--assume-unicode` | Read the font's codes as Unicode, though it names another character set. |
+| `--strings` | Use only the strings of each `.json`, `.xml` or `.properties` text. See below. |
 
 It exits with 0 if the new font can show all of the text, 1 if something is missing (the files are
 still written), 2 for bad input or options, and 3 if it couldn't write. A text with no characters is
@@ -26,6 +28,30 @@ bad input, so it can't wipe out a good font.
 A *placeholder* is a glyph with no ink for a letter, mark, number, punctuation or symbol, apart from
 U+2800 and Unicode's default-ignorable code points. The font is treated as if it lacked that glyph, so
 the character is built or listed as missing. Other blank glyphs, such as spaces, are kept.
+
+## String files
+    out/bdf-subset font.bdf yo.json values-ig/strings.xml names.txt --strings --out tmp/subset
+
+With `--strings`, a text whose name ends in one of these, in any case, is a string file. Only its
+strings count, with their escapes decoded. Any other text is still plain. All are UTF-8, and may open
+with a byte-order mark.
+
+| Name | Its strings |
+|-|-|
+| `.json` | Every string value, at any depth. |
+| `.xml` | Android's: each `string` in `resources`, and each `item` of a `string-array`, `array` or `plurals`, without inner tags. One such as `@string/hello` is skipped. |
+| `.properties` | The values. |
+
+missing.tsv gives the line where a string starts. So does the warning about an escape, which is only
+for one that's left after decoding, such as `&#7865;` in JSON. NOTES.md has each format's rules.
+
+**Numbers and names.** A string that holds `%` or `{` also uses the ten digits, the comma, the period
+and `-`. `%d` and `{name}` themselves stay text, since only the app knows what it fills in. Put the
+letters for names, and for anything else that it fills in, in a plain text.
+
+**Damage.** The run exits with 2, gives the FILE:LINE of the fault, and creates or changes nothing, for
+invalid JSON, for XML that's ill-formed or has a DOCTYPE or another root, and for a lone surrogate or a
+`\u` without four hexadecimal digits in a string.
 
 ## What it writes
 - `font.bdf` is the smaller font.
@@ -76,7 +102,9 @@ says what they take a BDF file to mean. Proved, for every run that finishes writ
   and the FONTBOUNDINGBOX is the smallest box that holds its ink. FONT_ASCENT and FONT_DESCENT hold
   every pixel.
 - **Nothing is left out.** Each character of each text has a glyph in the new font or a line in
-  missing.tsv.
+  missing.tsv. For a string file, that's each character of each string that was found in it, and the
+  digits, comma, period and `-` if one holds `%` or `{`. Finding and decoding the strings is only tested.
+- **Plain texts.** Without `--strings`, every text is taken whole, whatever its name.
 - **The right letter.** Each row of the table leads to the source's glyph for that character, or to
   one that's built from a letter and marks that spell it, going by Unicode's NFD. (Under a mark, ı
   and ȷ count as i and j.) Only the row of a missing character doesn't, and each of those has one
@@ -87,8 +115,8 @@ says what they take a BDF file to mean. Proved, for every run that finishes writ
 
 Also proved, even of a run that fails: a file is only replaced or removed after the system has said
 that it's neither your font nor one of your texts. That doesn't cover another program that moves files
-during the run. And no folder is made, or file saved or removed, unless a text has more than line ends,
-tabs and an opening byte-order mark.
+during the run. And no folder is made, or file saved or removed, if a string file was refused, or unless
+a plain text or a string has more than line ends, tabs and a byte-order mark that opens its file.
 
 The proofs take these as given, so they're only tested: which code points are marks, which ones need
 ink, which side a mark goes on, and which characters can stand in for its shape.
@@ -108,8 +136,15 @@ Only tested:
 - Reading a text file as UTF-8, SWIDTH, the rest of the header, the order of the font's lines, the
   preview and the exit codes.
 - The warning about escapes.
+- Which names make a string file, what its strings are, which files are refused, and the lines that are
+  given for strings and faults.
+- That keys, comments, inner tags and how a character is escaped make no difference to the new font.
 - That two runs' files never mix, even after a crash.
 
 test/rules.py checks the written files with a reader of its own, and draws each text by the longest
 match. It tries 240 random fonts, every stand-in for a mark, a blank glyph for each character, and a
 font of 62,000 glyphs.
+
+test/strings.py writes random strings in each format, with random keys, comments, tags and escapes, and
+expects the files that they give as plain text. It then edits 900 such files at random, and checks the
+strings or the fault's line against Python's JSON and XML readers, and a .properties reader of its own.
