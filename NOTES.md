@@ -1,16 +1,17 @@
 # Notes
 
 ## Open questions about the spec
-- Is a CR by itself a line end in a string file? It's taken as in plain text, so it doesn't end a
-  .properties line (though it does for Java), and a decoded `\r` with no `\n` after it is a character.
-  In XML, a CR that's written as itself is a line end, as XML says.
-- Should `<item type="string">` count, as it does for Android? The ticket doesn't list it, so it
-  doesn't. Nor does a `string`, array or `plurals` that isn't directly in `resources`.
+- What if a built letter sticks out of `--ascent` or `--descent` even with no gaps? The phone would clip
+  it (rule 3), so it's listed as missing, and the run exits with 1.
+- What if a glyph that isn't built sticks out: a kept character, the DEFAULT_CHAR or U+FFFD, even the
+  hollow box? It can't be moved (rule 1) or clipped (rule 3), and a taller line isn't what was asked
+  for. So the run exits with 2, says which glyph needs how many rows, and creates or changes nothing.
 
 ## Rules that must always hold
 1. A character that I keep looks exactly as it did, pixel for pixel, and is as wide as it was.
 2. An added mark never overlaps its letter or another mark.
-3. Nothing is clipped: a built character has every pixel of its letter and of its marks.
+3. Nothing is clipped: a built character has every pixel of its letter and of its marks, and
+   FONT_ASCENT and FONT_DESCENT hold every pixel of the new font.
 4. The counts and bounding boxes that the new font declares are exact.
 5. Every character in my text, or in any string of a string file, is either in the new font or listed
    as missing.
@@ -23,6 +24,8 @@
    changes font.bdf or combinations.tsv.
 10. Without `--strings`, every text is plain, whatever its name.
 11. A damaged string file creates or changes nothing.
+12. A built letter that fits my phone's line at `--gap` is drawn as it is without `--ascent` and
+    `--descent`, and no other is tightened more than it has to be.
 
 ## Other rules
 Text
@@ -41,6 +44,8 @@ Text
 String files
 - The rules for text apply to each decoded string, in the file's order, but a byte-order mark is a
   character even at a string's start. Nothing is decoded twice. The preview starts a row for each string.
+- So a CR by itself doesn't end a .properties line, and a decoded `\r` with no `\n` after it is a
+  character. In XML, a CR that's written as itself is a line end, as XML says.
 - A string's line is that of its opening quote, start tag or key. A fault's line is its own, even in a
   string of several lines. A file that's cut short is at fault where it ends, or where its unclosed
   comment, instruction or CDATA starts.
@@ -48,6 +53,8 @@ String files
   add them.
 - JSON's strings are its string values, at any depth, even under a repeated key. It's read strictly, so
   a comment, a trailing comma or an empty file is damage. A lone surrogate in a key isn't.
+- Only a `string`, `string-array`, `array` or `plurals` that's directly in `resources` counts. An `item`
+  there is a `string` if its `type`, with no prefix, is exactly `string` once references are decoded.
 - Android's strings are the contents of each `string`, and of each `item` of a `string-array`, `array`
   or `plurals`, without comments and inner tags. References are decoded, and a string that then starts
   with `@`, after any white space, is skipped. Then backslashes are read, and unescaped `"` are dropped.
@@ -76,6 +83,10 @@ Building
 - A cedilla or an ogonek hangs from the letter with no gap, and any other mark below goes under it. So
   it's never added to a letter such as ẹ. Marks that go through, around or beside a letter aren't
   built, and nor are the vowel marks of Arabic and Hebrew.
+- Tightening takes a row from every added mark's gap on that side at once, so the gaps stay equal, and
+  the letter may end up short of the line. An accent that the source drew on the letter never moves.
+- If the best form to start from can't be tightened to fit, the next is tried, so ẹ́ may be built on e
+  when the font's é is too tall. It only counts as tightened if one of its gaps is less than `--gap`.
 - Private codes start at U+E000, and skip any that the source font or the text uses.
 
 Fonts
@@ -88,14 +99,14 @@ Fonts
 - Blank rows and columns are cropped from every BBX, even a kept character's. Each pixel stays where
   it was, measured from the origin.
 - The header's comments and properties are kept, in UTF-8, apart from a list of the source's codes
-  and a DEFAULT_CHAR that names a placeholder or no glyph of the source's. FONT_ASCENT and
-  FONT_DESCENT grow to hold stacked marks, so lines may be taller than in the source, but never
-  shorter. If the source lacks either, it's taken from the source's FONTBOUNDINGBOX, or failing that
-  from all of its glyphs.
-- The hollow box is 4 by 6 pixels, at the origin, with DWIDTH 5. Like any glyph, it can make the line
-  taller, or a monospaced font proportional. Its SWIDTH is scaled from the source's widest glyph's, if
-  there is one. Nothing is built on it, and if the text itself has a U+FFFD that the source lacks,
-  that's listed as missing.
+  and a DEFAULT_CHAR that names a placeholder or no glyph of the source's.
+- FONT_ASCENT and FONT_DESCENT are what `--ascent` and `--descent` say. One that isn't given grows to
+  hold stacked marks, so it may be more than the source's, but never less. If the source lacks it, it's
+  taken from the source's FONTBOUNDINGBOX, or failing that from all of its glyphs.
+- The hollow box is 4 by 6 pixels, at the origin, with DWIDTH 5. Like any glyph, it can raise an ascent
+  that isn't given, or make a monospaced font proportional. Its SWIDTH is scaled from the source's widest
+  glyph's, if there is one. Nothing is built on it, and if the text itself has a U+FFFD that the source
+  lacks, that's listed as missing.
 
 Files
 - Both tables show `"` as U+FFFD, as they do control characters, and that goes for a file's name too.
