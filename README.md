@@ -39,7 +39,7 @@ with a byte-order mark.
 | Name | Its strings |
 |-|-|
 | `.json` | Every string value, at any depth. |
-| `.xml` | Android's: each `string` in `resources`, and each `item` of a `string-array`, `array` or `plurals`, without inner tags. One such as `@string/hello` is skipped. |
+| `.xml` | Android's: each `string` or `<item type="string">` in `resources`, and each `item` of a `string-array`, `array` or `plurals`, without inner tags. One such as `@string/hello` is skipped. |
 | `.properties` | The values. |
 
 missing.tsv gives the line where a string starts. So does the warning about an escape, which is only

@@ -4,7 +4,7 @@ import ./backslashes { read_escape }
 import ./characters { AppString }
 import ./damage { Damage }
 import ./excerpt { Excerpt }
-import ./xml_reader { white_space }
+import ./xml_reader { Tag, white_space }
 
 const escape_letters = ['n', 't']
 
@@ -12,12 +12,13 @@ pub fn read(file: Str) -> List<AppString> {
   var strings = List<AppString>(), open = List<Text>(), contents = Excerpt(), start_line = 0
   xml_reader.read(file, (event, line_number) => {
     match event {
-      :start_tag(name) => {
-        if open.is_empty() and name != "resources" {
-          fail Damage { line_number, problem: "the root has to be <resources>, and not <{name}>" }
+      :start_tag(tag) => {
+        if open.is_empty() and tag.name != "resources" {
+          problem = "the root has to be <resources>, and not <{tag.name}>"
+          fail Damage { line_number, problem }
         }
 
-        open.push(name)
+        open.push(if open.size == 1 and is_string_item(tag) { "string" } else { tag.name })
         if is_string(open) {
           contents = Excerpt()
           start_line = line_number
@@ -35,6 +36,11 @@ pub fn read(file: Str) -> List<AppString> {
   })
 
   strings
+}
+
+// Directly in <resources>, this is another way to write <string>.
+fn is_string_item(tag: Tag) -> Bool {
+  tag.name == "item" and tag.attributes.get("type") == "string"
 }
 
 // A path has the names of the elements from the root down.

@@ -3,7 +3,7 @@ fn strings_of(resources: Str) -> List<(Int, Text)> {
 }
 
 test strings_of {
-  "a<color>b</color><item type='string'>c</item>"    => []
+  "a<color>b</color><item type='string'>c</item>"    => [(1, "c")]
   "<style><item>a</item><string>b</string></style>"  => []
   "<integer-array><item>1</item></integer-array>"    => []
   "\n<string\nname='k'>\na</string><string/>"        => [(2, "a"), (4, "")]
@@ -11,6 +11,32 @@ test strings_of {
   "<string-array><item>a</item></string-array>"      => [(1, "a")]
   "<plurals><item>a<item>b</item>c</item></plurals>" => [(1, "abc")]
   "<string>a<string>b</string>c</string>"            => [(1, "abc")]
+}
+
+test "an item in resources is a string if its type says so" {
+  attribute = each(`type="string"`, `name="k" type = 'string'`, `type="&#115;tring"`)
+  expect strings_of("\n<item\n{attribute}> a<b>\\u0301</b></item><item {attribute}>@a</item>")
+    == [(2, "a\u{301}")]
+}
+
+test "nothing else is a string for its type" {
+  resource = each(
+    `<item>a</item>`,
+    `<item name="string">a</item>`,
+    `<item type="String">a</item>`,
+    `<item type="string ">a</item>`,
+    `<item x:type="string">a</item>`,
+    `<item type="array"><item>a</item></item>`,
+    `<color type="string">a</color>`,
+    `<style><item type="string">a</item></style>`,
+  )
+
+  expect strings_of(resource).is_empty()
+}
+
+test "a type changes nothing about what's already a string" {
+  expect strings_of(`<array><item type="string">a</item></array><string type="id">b</string>`)
+    == [(1, "a"), (1, "b")]
 }
 
 // What an element with these contents gives, or none if it's skipped.

@@ -372,6 +372,24 @@ test "only an Android file's strings count, without their tags and quotes" with 
   })
 }
 
+test "an Android item whose type is string counts too" with scenarios {
+  xml = [
+    `<resources>`,
+    `  <item name="a" type="string">n\u00e9</item>`,
+    `  <item type='string' name="b"><b>e</b></item>`,
+    `  <item type="string" name="c">@string/a</item>`,
+    `  <item type="dimen" name="d">o</item>`,
+    `  <item name="string">a</item>`,
+    "</resources>\n",
+  ].join("\n")
+
+  with_files(" Eaeno", [("strings.xml", xml)], () => {
+    expect run_command("f.bdf strings.xml --strings --out out")
+      == CommandResult { stdout: "2 kept, 1 built, 0 missing\n" }
+    expect bdf_reader.read(output("font.bdf")).glyphs.keys() == ['e', 'n', 'é']
+  })
+}
+
 test "a .properties file's values count, beside a plain text" with scenarios {
   properties = [
     `# Sun \`,

@@ -6,7 +6,10 @@ import ./damage { Damage, damage_at }
 import ./font { char_of }
 
 // A text is character data, CDATA or a decoded reference. Comments and instructions give no event.
-pub type Event = start_tag(name: Str) | text(Str) | end_tag
+pub type Event = start_tag(read Tag) | text(Str) | end_tag
+
+// An attribute's references are decoded, but its tabs and line ends aren't made into spaces.
+pub data Tag { name: Text, attributes: Map<Text, Text> }
 
 pub const white_space = ascii_set(" \t\n\r")
 const digits = ascii_set("0123456789")
@@ -26,9 +29,9 @@ pub fn read(written: Str, handle: fn(Event, Int) fails Damage) {
   loop {
     line_number = lines.line_at(scanner.offset())
     if starts_with_tag(scanner.rest) {
-      (name, is_empty) = read_start_tag(edit scanner)
-      handle(:start_tag(name), line_number)
-      if is_empty { handle(:end_tag, line_number) } else { open.push(name) }
+      (tag, is_empty) = read_start_tag(edit scanner)
+      handle(:start_tag(tag), line_number)
+      if is_empty { handle(:end_tag, line_number) } else { open.push(tag.name) }
     } else if scanner.rest.starts_with("</") or scanner.is_at_end() {
       read_end_tag(edit scanner, open.pop() else panic("the loop ends with the root"))
       handle(:end_tag, line_number)
@@ -85,22 +88,21 @@ fn skip_token(edit scanner: Scanner, token: Str) {
   if not scanner.eat(token) { fail damage_at(scanner, "expected {token}") }
 }
 
-// Returns the name, and whether the tag ends its element too, as <br/> does.
-fn read_start_tag(edit scanner: Scanner) -> (Text, Bool) {
+// Returns the tag, and whether it ends its element too, as <br/> does.
+fn read_start_tag(edit scanner: Scanner) -> (Tag, Bool) {
   skip_token(edit scanner, "<")
   name = read_name(edit scanner)
 
-  var attributes = Set<Text>()
+  var attributes = Map<Text, Text>()
   while eat_space(edit scanner) and starts_with_name(scanner.rest) {
     attribute = read_name(edit scanner)
     if attributes.has(attribute) { fail damage_at(scanner, "{attribute} is given twice") }
-    attributes.add(attribute)
-    skip_value(edit scanner)
+    attributes[attribute] = read_value(edit scanner)
   }
 
   is_empty = scanner.eat("/")
   skip_token(edit scanner, ">")
-  (name, is_empty)
+  (Tag { name, attributes }, is_empty)
 }
 
 // Reads the = and the quote mark that follow an attribute's name, and returns that mark.
@@ -113,15 +115,21 @@ fn open_value(edit scanner: Scanner) -> Text {
   quote
 }
 
-fn skip_value(edit scanner: Scanner) {
+fn read_value(edit scanner: Scanner) -> Text {
   quote = open_value(edit scanner)
+  var value = ""
   while not scanner.eat(quote) {
     match scanner.peek() {
       none | some('<') => fail damage_at(scanner, "expected {quote}")
-      some('&') => _ = read_reference(edit scanner)
-      else => _ = scanner.next()
+      some('&') => value.push_char(read_reference(edit scanner))
+      some(code) => {
+        value.push_char(code)
+        _ = scanner.next()
+      }
     }
   }
+
+  value
 }
 
 fn read_end_tag(edit scanner: Scanner, name: Str) {

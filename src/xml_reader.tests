@@ -3,7 +3,7 @@ fn events_of(file: Str) -> Text {
   var events = List<Text>()
   read(file, (event, line_number) => {
     events.push(match event {
-      :start_tag(name) => "{line_number}<{name}"
+      :start_tag(tag) => "{line_number}<{tag.name}"
       :text(text) => "{line_number}{text}"
       :end_tag => "{line_number}>"
     })
@@ -21,6 +21,15 @@ test events_of {
   "<a><![CDATA[<b>&amp;]]]>]]&gt;></a>"         => "1<a|1<b>&amp;]|1]]|1>|1>|1>"
   "<?xml-b?><!----><a><!--<&-\n--><?b <&?></a><?b?>\n" => "1<a|2>"
   "<?xml version='1.0' encoding=\"utf-8\"\nstandalone='no' ?><a/>" => "2<a|2>"
+}
+
+test "a start tag has its attributes, with their references decoded" {
+  var found = Map<Text, Text>()
+  read(`<a b = '>"' x:ẹ="&amp;lt;&#7865;" c=""/>`, (event, _) => {
+    if event is :start_tag(tag) { found = tag.attributes }
+  })
+
+  expect found == Map.of_pairs([("b", `>"`), ("x:ẹ", "&lt;ẹ"), ("c", "")])
 }
 
 test "elements can be at any depth" {

@@ -73,8 +73,9 @@ def xml_strings(file):
     def refuse(*_):
         raise Damage(parser.CurrentLineNumber)
 
-    def start(name, _):
-        path.append(name)
+    def start(name, attributes):
+        is_string_item = (path, name, attributes.get("type")) == (["resources"], "item", "string")
+        path.append("string" if is_string_item else name)
         if path[0] != "resources":
             refuse()
         if re.fullmatch(string_path, "/".join(path)):
@@ -198,6 +199,7 @@ def write_xml(rng, texts):
         return rng.choice(["_"] * 9 + ["<b>_</b>", "<!-- %\n-->_", "_<x:g\nid='₦'/>"]).replace("_", rng.choice(forms))
 
     shapes = ['<string name="₦">_</string>', "<color>%</color><string>\r\n  _\n</string>"]
+    shapes += ["<item type='id'>%</item><item name='k' type='s&#116;ring'>_</item>"]
     shapes += [f"<{name}><item>@₦</item>\n<item>_</item></{name}>" for name in ("array", "plurals", "string-array")]
     values = ["".join(map(mark_up, "".join(map(spell, text)))) for text in texts]
     return "<resources>" + "\n".join(rng.choice(shapes).replace("_", value) for value in values) + "</resources>\n"
