@@ -3,6 +3,7 @@
 import ./bdf { Contents, Entry, contents_of }
 import ./bdf_writer
 import ./characters { Place, codes_of, is_character }
+import ./fixed_line { FixedLine }
 import ./font { Font, Glyph }
 import ./header
 import ./pixels { Point }
@@ -11,38 +12,48 @@ import ./subset { Subset }
 
 pub data Cut { subset: Subset, font_file: Text }
 
-// The font is treated as if it lacked its placeholders.
-pub fn cut_down(take whole: Font, found: Map<Text, Place>, gap: Size) -> Cut {
+// The font is treated as if it lacked its placeholders. Fails if a glyph sticks out of the line.
+pub fn cut_down(take whole: Font, found: Map<Text, Place>, gap: Size, line: FixedLine) -> Cut {
   proved require every character, _ in found { is_character(codes_of(character)) }
-  spec written = contents_of(result.font_file)
-  spec chosen = result.subset
   spec usable = without_placeholders(old whole).glyphs
 
   // The file has just the chosen glyphs, under exact declarations.
-  claim written.holds(chosen.glyphs)
-  claim written.has_exact_counts() and written.has_exact_boxes() and written.line_holds_ink()
+  claim if succeeds {
+    written = contents_of(result.font_file)
+    written.holds(result.subset.glyphs)
+      and written.has_exact_counts()
+      and written.has_exact_boxes()
+      and written.line_holds_ink()
+  }
 
   // No letter is invisible, whether it's kept or built.
-  claim every entry in written.entries {
-    every code: Char { not is_placeholder_for(entry, code) }
+  claim if succeeds {
+    every entry in contents_of(result.font_file).entries {
+      every code: Char { not is_placeholder_for(entry, code) }
+    }
   }
 
   // Each character is kept if the source has it, and leads to a glyph even if it's missing.
-  claim subset.is_faithful(chosen.glyphs, usable)
-  claim every character, _ in found {
-    chosen.codes.has(character) and chosen.keeps(character, usable)
+  claim if succeeds {
+    subset.is_faithful(result.subset.glyphs, usable) and every character, _ in found {
+      result.subset.codes.has(character) and result.subset.keeps(character, usable)
+    }
   }
 
-  claim every file: List<u8> {
-    if contents_of(file).holds((old whole).glyphs) {
-      keeps_glyphs_of(contents_of(file), written, found)
+  claim if succeeds {
+    every file: List<u8> {
+      if contents_of(file).holds((old whole).glyphs) {
+        keeps_glyphs_of(contents_of(file), contents_of(result.font_file), found)
+      }
     }
   }
 
   // No glyph is the wrong letter, and the proofs in drawing.stet apply.
-  claim chosen.has_right_letters(usable, gap)
-  claim chosen.has_right_codes(usable, found.keys(), gap)
-  claim chosen.has_only_characters()
+  claim if succeeds {
+    result.subset.has_right_letters(usable, gap)
+      and result.subset.has_right_codes(usable, found.keys(), gap)
+      and result.subset.has_only_characters()
+  }
 
   spec all_glyphs = whole.glyphs
   source = without_placeholders(whole)
@@ -53,7 +64,8 @@ pub fn cut_down(take whole: Font, found: Map<Text, Place>, gap: Size) -> Cut {
   }
 
   made = subset.make(source.glyphs, wanted, gap)
-  font_file = bdf_writer.write(header.with_glyphs(source, made.glyphs))
+  line.refuse_misfits(made.glyphs)
+  font_file = bdf_writer.write(header.with_glyphs(source, made.glyphs, line))
   prove every file: List<u8> {
     if contents_of(file).holds(all_glyphs) {
       keeps_glyphs_of(contents_of(file), contents_of(font_file), found)

@@ -1,4 +1,5 @@
 // Reads what a font's header says about its glyphs, and keeps that true of the new font.
+import ./fixed_line { FixedLine }
 import ./font { Font, Glyph, char_of }
 import ./pixels { Point }
 
@@ -67,23 +68,29 @@ pub spec fn line_holds_ink(font: Font) -> Bool {
 }
 
 // Returns the source's header over these glyphs.
-pub fn with_glyphs(source: Font, take glyphs: Map<Char, Glyph>) -> Font {
+pub fn with_glyphs(source: Font, take glyphs: Map<Char, Glyph>, fixed: FixedLine) -> Font {
+  proved require every _, glyph in glyphs { fixed.holds(glyph.bitmap) }
   claim identical(result.glyphs, old glyphs)
   claim line_holds_ink(result)
 
-  // The line is never shorter than the source's.
-  claim if (source.number("FONT_ASCENT") else source.box_as_read?.top()) is some(was) {
+  // Each side of the line is as it's fixed, or else no shorter than the source's.
+  claim if fixed.ascent is some(rows) {
+    result.declares("FONT_ASCENT", rows)
+  } else if (source.number("FONT_ASCENT") else source.box_as_read?.top()) is some(was) {
     any ascent: Int { result.declares("FONT_ASCENT", ascent) and ascent >= was }
   }
 
-  claim if (source.number("FONT_DESCENT") else source.box_as_read.map(box => -box.y)) is some(was) {
+  claim if fixed.descent is some(rows) {
+    result.declares("FONT_DESCENT", rows)
+  } else if (source.number("FONT_DESCENT") else source.box_as_read.map(box => -box.y))
+      is some(was) {
     any descent: Int { result.declares("FONT_DESCENT", descent) and descent >= was }
   }
 
   var font = Font { ..source, glyphs }
   line = grown(line_of(source), font)
-  font.set_property("FONT_ASCENT", "{line.ascent}")
-  font.set_property("FONT_DESCENT", "{line.descent}")
+  font.set_property("FONT_ASCENT", "{fixed.ascent else line.ascent}")
+  font.set_property("FONT_DESCENT", "{fixed.descent else line.descent}")
   set_field(edit font, :registry, "ISO10646")
   set_field(edit font, :encoding, "1")
   if field_of(font, :spacing).upper_ascii() is "M" | "C" and not is_monospaced(font) {

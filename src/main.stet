@@ -6,17 +6,19 @@ import io
 import system
 import ./bdf
 import ./bdf_reader
-import ./characters { AppText, Place, codes_of, has_characters, has_text, is_character }
+import ./characters { AppText, Place, codes_of, has_characters, has_text, is_character, label }
 import ./cutting { cut_down }
 import ./escapes
+import ./fixed_line { FixedLine, Misfit }
 import ./font { Font }
 import ./header
 import ./preview
+import ./replacement { replacement_code }
 import ./string_files
 import ./tables
 
 type TextFiles = List<cli.File> where it.size > 0
-type Gap = Int where 0 <= it <= 32_767, "has to be from 0 to 32767"
+type Rows = Int where 0 <= it <= 32_767, "has to be from 0 to 32767"
 type Width = Int where it >= 1, "has to be at least 1"
 
 // Cuts a BDF font down to the characters that an app's text uses, and builds the accented letters
@@ -25,7 +27,9 @@ data Options {
   font: cli.File,        // the BDF font to cut down
   texts: TextFiles,      // the app's text, in UTF-8
   out: cli.File,         // the folder to write to
-  gap: Gap = 1,          // blank rows between a letter and its mark
+  gap: Rows = 1,         // blank rows between a letter and its mark
+  ascent: Rows?,         // rows that a line of text has above its baseline
+  descent: Rows?,        // rows that it has below
   width: Width = 128,    // pixels in a row of the preview
   assume_unicode: Bool,  // read the font's codes as Unicode, whatever it says
   strings: Bool,         // use only the strings of each .json, .xml or .properties TEXT
@@ -172,6 +176,12 @@ fn save(folder: Path, font: Str, save_the_rest: fn() fails io.Error) {
   io.save(path_in(folder, font_file), font)
 }
 
+fn describe(misfit: Misfit) -> Text {
+  // The text needn't hold U+FFFD, so its reader may wonder why the font does.
+  role = if misfit.code == replacement_code { ", which shows what's missing," } else { "" }
+  "{label(misfit.code)}{role} would be clipped: it needs --{misfit.extent.name} {misfit.rows}"
+}
+
 spec fn was_saved(options: Options, name: Str, text: Str) -> Bool {
   any io.save(path, saved, _) returned _ {
     path == path_in(options.out.path(), name) and saved == text
@@ -181,8 +191,10 @@ spec fn was_saved(options: Options, name: Str, text: Str) -> Bool {
 // Returns whether the new font can show all of the text.
 fn run(options: Options) -> Bool {
   // What's cut down is the font that was read, for every character of every text.
-  claim before cut_down(font, found, gap) {
+  claim before cut_down(font, found, gap, line) {
     gap == options.gap
+      and line.ascent == options.ascent
+      and line.descent == options.descent
       and (any read_font(from) returned read {
         from.path() == options.font.path() and identical(read, font)
       })
@@ -210,7 +222,7 @@ fn run(options: Options) -> Bool {
 
   // It saves that font and its tables, and only counts as complete if nothing is missing.
   claim if succeeds {
-    any cut_down(_, found, _) returned cut {
+    any cut_down(_, found, _, _) returned cut {
       result == cut.subset.missing.is_empty()
         and was_saved(options, font_file, cut.font_file)
         and (any tables.combinations(of) returned table {
@@ -245,7 +257,11 @@ fn run(options: Options) -> Bool {
   folder = options.out.path()
   protect_inputs(options, folder)
 
-  cut = cut_down(source, first_uses, options.gap)
+  line = FixedLine { ascent: options.ascent, descent: options.descent }
+  cut = cut_down(source, first_uses, options.gap, line) catch misfit {
+    fail Failure.bad_input(describe(misfit))
+  }
+
   chosen = cut.subset
   save(folder, cut.font_file, () => {
     io.save(path_in(folder, combinations_file), tables.combinations(chosen))

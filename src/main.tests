@@ -57,6 +57,60 @@ test "--gap sets the blank rows before a mark" with scenarios {
   })
 }
 
+fn declared_line() -> (Int?, Int?) {
+  font = bdf_reader.read(output("font.bdf"))
+  (font.number("FONT_ASCENT"), font.number("FONT_DESCENT"))
+}
+
+test "--ascent and --descent are declared, whatever the source's are" with scenarios {
+  (options, ascent, descent) = each(
+    ("--ascent 5 --descent 0", 5, 0),
+    ("--ascent 32767", 32_767, 2),
+    ("--descent 32767", 8, 32_767),
+  )
+
+  with_text("a", () => {
+    expect run_command("tiny.bdf app.txt -o out {options}").exit_code == 0
+    expect declared_line() == (ascent, descent)
+  })
+}
+
+test "--ascent and --descent are from 0 to 32767" with scenarios {
+  (option, other) = each(("--ascent", "--descent"), ("--descent", "--ascent"))
+  rows = each("-1", "32768", "1.5", "tall", "''")
+  with_text("É é\n", () => {
+    ran = run_command("tiny.bdf app.txt -o out {other} 9 {option} {rows}")
+    expect (ran.exit_code, ran.stdout) == (2, "") and ran.stderr.contains(option)
+    expect output_files.all(name => read_file("out/{name}") is none)
+  })
+}
+
+test "a line that would clip a kept glyph or the hollow box changes nothing" with scenarios {
+  (arguments, message) = each(
+    ("tiny.bdf app.txt --ascent 6", "U+006B would be clipped: it needs --ascent 7"),
+    ("tiny.bdf app.txt --descent 1", "U+0067 would be clipped: it needs --descent 2"),
+    ("has.bdf a.txt --ascent 6", "U+003F would be clipped: it needs --ascent 7"),
+    (
+      "tiny.bdf naira.txt --ascent 5",
+      "U+FFFD, which shows what's missing, would be clipped: it needs --ascent 6",
+    ),
+  )
+
+  with_text("gak", () => {
+    write_file("has.bdf", tiny.replace("PIXEL_SIZE 9", "DEFAULT_CHAR 63"))
+    write_file("a.txt", "a")
+    write_file("naira.txt", "a₦")
+    refusal = CommandResult { exit_code: 2, stderr: "bdf-subset: {message}\n" }
+    expect run_command("{arguments} -o out") == refusal
+    expect output_files.all(name => read_file("out/{name}") is none)
+
+    expect run_command("tiny.bdf app.txt -o out --ascent 7 --descent 2").exit_code == 0
+    good_files = output_files.map(output)
+    expect run_command("{arguments} -o out") == refusal
+    expect output_files.map(output) == good_files
+  })
+}
+
 test "--width wraps the preview" with scenarios {
   with_text("ka ka", () => {
     expect run_command("tiny.bdf app.txt -o out --width 12").exit_code == 0
