@@ -6,7 +6,8 @@ import ./letter_shape
 import ./marks
 import ./pixels { Point }
 import ./recipes { Recipe, decompose }
-import ./stacking { Mark, Stack }
+import ./stacking { Gaps, Mark, Stack }
+import ./tightening { Spacing }
 
 // Why a character can't be built.
 pub type Reason =
@@ -16,6 +17,7 @@ pub type Reason =
   | no_mark(Char)
   | cannot_stack(Char)
   | too_large
+  | sticks_out
   | no_free_code
 
 pub fn Reason.message(self) -> Text {
@@ -26,6 +28,7 @@ pub fn Reason.message(self) -> Text {
     :no_mark(code) => "the font has no shape for the mark {label(code)}"
     :cannot_stack(code) => "the mark {label(code)} doesn't stack above or below"
     :too_large => "it would be too large for a font"
+    :sticks_out => "it would stick out of the line, even with no gaps"
     :no_free_code => "every private-use code is taken"
   }
 }
@@ -41,11 +44,11 @@ pub spec fn is_built_as(
   glyph: Glyph,
   used: Ingredients,
   source: Map<Char, Glyph>,
-  gap: Int,
+  spacing: Spacing,
 ) -> Bool {
   opaque
   any recipe: Recipe {
-    recipe.spells(form) and follows(glyph, used, recipe, source, gap)
+    recipe.spells(form) and follows(glyph, used, recipe, source, spacing)
   }
 }
 
@@ -55,7 +58,7 @@ pub spec fn follows(
   used: Ingredients,
   recipe: Recipe,
   source: Map<Char, Glyph>,
-  gap: Int,
+  spacing: Spacing,
 ) -> Bool {
   opaque
   base = source.get(recipe.letter) else return false
@@ -67,10 +70,12 @@ pub spec fn follows(
     }
 
     is_the_letter and not letter.is_blank() and any added: List<Mark> {
-      are_the_marks(added, used.shapes, recipe.marks, source) and any stack: Stack {
-        stack.is_made_of(letter, base.advance.x, added, gap)
-          and glyph.bitmap == stack.bitmap
-          and glyph.advance.x == stack.advance
+      are_the_marks(added, used.shapes, recipe.marks, source) and any gaps: Gaps {
+        spacing.allows(gaps, letter.box, added) and any stack: Stack {
+          stack.is_made_of(letter, base.advance.x, added, gaps)
+            and glyph.bitmap == stack.bitmap
+            and glyph.advance.x == stack.advance
+        }
       }
     }
   }
@@ -90,18 +95,52 @@ spec fn are_the_marks(
   }
 }
 
-// Follows the first recipe that works. If none does, it fails as the best one did.
-pub fn build(character: Str, options: [Recipe], source: Map<Char, Glyph>, gap: Size) -> Built {
-  claim if succeeds { not result.glyph.bitmap.is_blank() }
+// A letter that fits is drawn as if there were no line. That's tried first, since tightening could
+// rescue a better recipe that's too large for a font, and so change the letter.
+pub fn build(
+  character: Str,
+  options: [Recipe],
+  source: Map<Char, Glyph>,
+  spacing: Spacing,
+) -> Built {
+  claim if succeeds {
+    not result.glyph.bitmap.is_blank() and spacing.line.holds(result.glyph.bitmap)
+  }
+
   claim if succeeds {
     any recipe in options {
-      follows(result.glyph, result.ingredients, recipe, source, gap)
+      follows(result.glyph, result.ingredients, recipe, source, spacing)
+    }
+  }
+
+  loose = follow_first(character, options, source, Spacing { gap: spacing.gap }) catch _ {
+    return follow_first(character, options, source, spacing)
+  }
+
+  if spacing.line.has_room_for(loose.glyph.bitmap) { return loose }
+  follow_first(character, options, source, spacing)
+}
+
+// Follows the first recipe that works. If none does, it fails as the best one did.
+fn follow_first(
+  character: Str,
+  options: [Recipe],
+  source: Map<Char, Glyph>,
+  spacing: Spacing,
+) -> Built {
+  claim if succeeds {
+    not result.glyph.bitmap.is_blank() and spacing.line.holds(result.glyph.bitmap)
+  }
+
+  claim if succeeds {
+    any recipe in options {
+      follows(result.glyph, result.ingredients, recipe, source, spacing)
     }
   }
 
   var first_reason: Reason? = none
   for recipe in options {
-    built = follow(recipe, source, gap) catch reason {
+    built = follow(recipe, source, spacing) catch reason {
       if first_reason is none { first_reason = reason }
       continue
     }
@@ -116,10 +155,13 @@ fn why_no_recipe(parts: [Char]) -> Reason {
   if parts.size > 1 and parts[1..].all(is_mark) { :no_letter(parts[0]) } else { :no_glyph }
 }
 
-fn follow(recipe: Recipe, source: Map<Char, Glyph>, gap: Size) -> Built {
-  claim if succeeds { not result.glyph.bitmap.is_blank() }
+fn follow(recipe: Recipe, source: Map<Char, Glyph>, spacing: Spacing) -> Built {
   claim if succeeds {
-    follows(result.glyph, result.ingredients, recipe, source, gap)
+    not result.glyph.bitmap.is_blank() and spacing.line.holds(result.glyph.bitmap)
+  }
+
+  claim if succeeds {
+    follows(result.glyph, result.ingredients, recipe, source, spacing)
   }
 
   base = source[recipe.letter]
@@ -136,7 +178,8 @@ fn follow(recipe: Recipe, source: Map<Char, Glyph>, gap: Size) -> Built {
   }
 
   letter = if recipe.must_lose_dot { letter_shape.without_dot(base.bitmap) } else { base.bitmap }
-  stack = stacking.stack(letter, base.advance.x, added, gap) else fail Reason.too_large
+  gaps = spacing.gaps_for(letter.box, added) else fail Reason.sticks_out
+  stack = stacking.stack(letter, base.advance.x, added, gaps) else fail Reason.too_large
   Built {
     glyph: Glyph { ..widened(base, stack.advance), bitmap: stack.bitmap },
     ingredients: Ingredients { letter: recipe.letter, lost_dot: letter != base.bitmap, shapes },

@@ -1,3 +1,4 @@
+import ./fixed_line { FixedLine }
 import ./recipes { Index }
 import ./sketches { sketch, sketch_glyph }
 
@@ -19,8 +20,8 @@ fn source() -> Map<Char, Glyph> {
   ])
 }
 
-fn built(character: Str) -> Built {
-  build(character, Index.of(source()).recipes(character), source(), 1)
+fn built(character: Str, gap: Size = 1, line: FixedLine = FixedLine {}) -> Built {
+  build(character, Index.of(source()).recipes(character), source(), Spacing { gap, line })
 }
 
 test "adds a dot to the font's own accented letter" {
@@ -45,6 +46,43 @@ test "an accent takes the place of an i's dot" {
 test "both advances grow for a mark that's wider than its letter" {
   glyph = built("ī").glyph
   expect glyph.advance.x == 4 and glyph.scalable_advance?.x == 400
+}
+
+test "only the marks that were added move, and they stay in their columns" {
+  expect built("ẹ\u{301}", 2, FixedLine { ascent: 5, descent: 2 }).glyph.bitmap
+    == sketch("..#/.#./###/##./###/.../.#.", y: -2)
+  expect built("ọ\u{301}", 2, FixedLine { ascent: 5 }).glyph.bitmap
+    == sketch("..#/.#./###/#.#/###/.../.../.#.", y: -3)
+}
+
+test "the dot that an i loses takes no room" {
+  expect built("í", line: FixedLine { ascent: 4 }).glyph.bitmap == sketch(".#/#./#./#.")
+}
+
+test "goes on to the next recipe if the best one can't be tightened to fit" {
+  made = built("ạ\u{301}", line: FixedLine { descent: 1 })
+  expect made.glyph.bitmap == sketch("..#/.#./.../.##/###/.#.", y: -1)
+  expect made.ingredients.letter == 'a'
+}
+
+test "a letter that sticks out with no gaps isn't built" {
+  line = each(FixedLine { ascent: 4 }, FixedLine { descent: 0 })
+  expect built("ẹ\u{301}", line: line) fails :sticks_out
+}
+
+test "a stack that's too large for a font can be tightened to fit" {
+  expect built("ọ", 32_767, FixedLine { descent: 2 }) == built("ọ")
+}
+
+test "a letter that fits stays as it is, though a better recipe could be tightened" {
+  var glyphs = source()
+  glyphs['ı'] = sketch_glyph("#/#")
+  glyphs['ị'] = sketch_glyph("#/./#/#/./#", y: -2)
+  options = Index.of(glyphs).recipes("ị\u{301}")
+  expect options[0].letter == 'ı'
+
+  spacing = Spacing { gap: 20_000, line: FixedLine { descent: 2 } }
+  expect build("ị\u{301}", options, glyphs, spacing).ingredients.letter == 'ị'
 }
 
 fn why_not(character: Str) -> Text {

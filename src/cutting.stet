@@ -3,17 +3,18 @@
 import ./bdf { Contents, Entry, contents_of }
 import ./bdf_writer
 import ./characters { Place, codes_of, is_character }
-import ./fixed_line { FixedLine }
 import ./font { Font, Glyph }
 import ./header
 import ./pixels { Point }
 import ./placeholders { is_placeholder, needs_ink, without_placeholders }
 import ./subset { Subset }
+import ./tightening { Spacing }
 
 pub data Cut { subset: Subset, font_file: Text }
 
-// The font is treated as if it lacked its placeholders. Fails if a glyph sticks out of the line.
-pub fn cut_down(take whole: Font, found: Map<Text, Place>, gap: Size, line: FixedLine) -> Cut {
+// The font is treated as if it lacked its placeholders. Fails if a glyph that isn't built sticks
+// out of the line, since there's no gap in it to take rows from.
+pub fn cut_down(take whole: Font, found: Map<Text, Place>, spacing: Spacing) -> Cut {
   proved require every character, _ in found { is_character(codes_of(character)) }
   spec usable = without_placeholders(old whole).glyphs
 
@@ -50,8 +51,8 @@ pub fn cut_down(take whole: Font, found: Map<Text, Place>, gap: Size, line: Fixe
 
   // No glyph is the wrong letter, and the proofs in drawing.stet apply.
   claim if succeeds {
-    result.subset.has_right_letters(usable, gap)
-      and result.subset.has_right_codes(usable, found.keys(), gap)
+    result.subset.has_right_letters(usable, spacing)
+      and result.subset.has_right_codes(usable, found.keys(), spacing)
       and result.subset.has_only_characters()
   }
 
@@ -63,9 +64,9 @@ pub fn cut_down(take whole: Font, found: Map<Text, Place>, gap: Size, line: Fixe
     wanted.push("{code}")
   }
 
-  made = subset.make(source.glyphs, wanted, gap)
-  line.refuse_misfits(made.glyphs)
-  font_file = bdf_writer.write(header.with_glyphs(source, made.glyphs, line))
+  made = subset.make(source.glyphs, wanted, spacing)
+  spacing.line.refuse_misfits(made.glyphs)
+  font_file = bdf_writer.write(header.with_glyphs(source, made.glyphs, spacing.line))
   prove every file: List<u8> {
     if contents_of(file).holds(all_glyphs) {
       keeps_glyphs_of(contents_of(file), contents_of(font_file), found)

@@ -16,6 +16,14 @@ pub spec fn FixedLine.holds(self, bitmap: Bitmap) -> Bool {
   }
 }
 
+pub fn FixedLine.has_room_for(self, bitmap: Bitmap) -> Bool {
+  claim result == @holds(bitmap)
+
+  is_too_high = @ascent is some(rows) and bitmap.box.top() > rows
+  is_too_low = @descent is some(rows) and bitmap.box.y < -rows
+  not is_too_high and not is_too_low
+}
+
 pub type Extent = ascent | descent
 
 // A glyph that sticks out, and how many rows it needs on that side.

@@ -16,6 +16,7 @@ import ./preview
 import ./replacement { replacement_code }
 import ./string_files
 import ./tables
+import ./tightening { Spacing }
 
 type TextFiles = List<cli.File> where it.size > 0
 type Rows = Int where 0 <= it <= 32_767, "has to be from 0 to 32767"
@@ -191,10 +192,10 @@ spec fn was_saved(options: Options, name: Str, text: Str) -> Bool {
 // Returns whether the new font can show all of the text.
 fn run(options: Options) -> Bool {
   // What's cut down is the font that was read, for every character of every text.
-  claim before cut_down(font, found, gap, line) {
-    gap == options.gap
-      and line.ascent == options.ascent
-      and line.descent == options.descent
+  claim before cut_down(font, found, spacing) {
+    spacing.gap == options.gap
+      and spacing.line.ascent == options.ascent
+      and spacing.line.descent == options.descent
       and (any read_font(from) returned read {
         from.path() == options.font.path() and identical(read, font)
       })
@@ -222,7 +223,7 @@ fn run(options: Options) -> Bool {
 
   // It saves that font and its tables, and only counts as complete if nothing is missing.
   claim if succeeds {
-    any cut_down(_, found, _, _) returned cut {
+    any cut_down(_, found, _) returned cut {
       result == cut.subset.missing.is_empty()
         and was_saved(options, font_file, cut.font_file)
         and (any tables.combinations(of) returned table {
@@ -258,7 +259,7 @@ fn run(options: Options) -> Bool {
   protect_inputs(options, folder)
 
   line = FixedLine { ascent: options.ascent, descent: options.descent }
-  cut = cut_down(source, first_uses, options.gap, line) catch misfit {
+  cut = cut_down(source, first_uses, Spacing { gap: options.gap, line }) catch misfit {
     fail Failure.bad_input(describe(misfit))
   }
 

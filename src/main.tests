@@ -111,6 +111,16 @@ test "a line that would clip a kept glyph or the hollow box changes nothing" wit
   })
 }
 
+test "a letter that sticks out even with no gaps is listed as missing" with scenarios {
+  with_text("eéẸ\u{301}", () => {
+    expect run_command("tiny.bdf app.txt -o out --ascent 8").exit_code == 1
+    expect output("missing.tsv").lines()[1..]
+      == ["Ẹ\u{301}\tU+1EB8 U+0301\tapp.txt:1\tit would stick out of the line, even with no gaps"]
+    expect bdf_reader.read(output("font.bdf")).glyphs.keys() == ['e', 'é', '\u{fffd}']
+    expect declared_line() == (8, 2)
+  })
+}
+
 test "--width wraps the preview" with scenarios {
   with_text("ka ka", () => {
     expect run_command("tiny.bdf app.txt -o out --width 12").exit_code == 0

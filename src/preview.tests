@@ -1,4 +1,5 @@
 import ./sketches { sketch_glyph }
+import ./tightening { Spacing }
 
 fn subset_for(text: Str) -> Subset {
   source = Map.of_pairs([
@@ -8,7 +9,7 @@ fn subset_for(text: Str) -> Subset {
     ('.', sketch_glyph("#")),
   ])
 
-  subset.make(source, characters.split(text), 1)
+  subset.make(source, characters.split(text), Spacing { gap: 1 })
 }
 
 test "shows each built letter once, and then the text" {

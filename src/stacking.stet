@@ -9,14 +9,17 @@ pub type Side = above | below | attached
 
 pub data Mark { side: Side, bitmap: Bitmap }
 
+// The blank rows before each mark above the letter, and before each one below it.
+pub data Gaps { above: Size, below: Size }
+
 // The boxes say where the letter and each mark are in the bitmap.
 pub data Stack { bitmap: Bitmap, advance: Int, letter_box: Rect, mark_boxes: List<Rect> }
 
 // Whether the mark is on its side of the other box, and at least its gap away.
-spec fn is_clear(mark: Rect, side: Side, other: Rect, gap: Int) -> Bool {
+spec fn is_clear(mark: Rect, side: Side, other: Rect, gaps: Gaps) -> Bool {
   match side {
-    :above => mark.y >= other.y + other.height + gap
-    :below => mark.y + mark.height + gap <= other.y
+    :above => mark.y >= other.y + other.height + gaps.above
+    :below => mark.y + mark.height + gaps.below <= other.y
     :attached => mark.y + mark.height <= other.y
   }
 }
@@ -60,37 +63,70 @@ spec fn Stack.leaves_in_place(self, letter: Bitmap, advance: Int, marks: [Mark])
 
 // Each mark is on its own side, past the letter and the earlier marks. Another side or another
 // order would be another letter.
-spec fn Stack.goes_outward(self, letter: Bitmap, marks: [Mark], gap: Int) -> Bool {
+spec fn Stack.goes_outward(self, letter: Bitmap, marks: [Mark], gaps: Gaps) -> Bool {
   @letter_box.height == letter.box.height
     and @mark_boxes.size == marks.size
     and every i in 0..marks.size {
       @mark_boxes[i].height == marks[i].bitmap.box.height
-        and is_clear(@mark_boxes[i], marks[i].side, @letter_box, gap)
-        and every j in 0..i { is_clear(@mark_boxes[i], marks[i].side, @mark_boxes[j], gap) }
+        and is_clear(@mark_boxes[i], marks[i].side, @letter_box, gaps)
+        and every j in 0..i {
+          is_clear(@mark_boxes[i], marks[i].side, @mark_boxes[j], gaps)
+        }
     }
 }
 
+// The first row above the letter and its marks, if each mark above has just this gap.
+pub spec fn top_of(letter: Rect, marks: [Mark], gap: Int) -> Int {
+  letter.y
+    + letter.height
+    + marks.sum(mark => if mark.side is :above { mark.bitmap.box.height } else { 0 })
+    + marks.count(mark => mark.side is :above) * gap
+}
+
+// Their lowest row, if each mark below has just this gap, and an attached one has none.
+pub spec fn bottom_of(letter: Rect, marks: [Mark], gap: Int) -> Int {
+  letter.y
+    - marks.sum(mark => if mark.side is :above { 0 } else { mark.bitmap.box.height })
+    - marks.count(mark => mark.side is :below) * gap
+}
+
+// No mark is further off than its gap.
+pub spec fn Stack.is_compact(self, letter: Bitmap, marks: [Mark], gaps: Gaps) -> Bool {
+  every pixel: Point {
+    if @bitmap.has(pixel) {
+      bottom_of(letter.box, marks, gaps.below) <= pixel.y < top_of(letter.box, marks, gaps.above)
+    }
+  }
+}
+
 // All that's promised of a stack.
-pub spec fn Stack.is_made_of(self, letter: Bitmap, advance: Int, marks: [Mark], gap: Int) -> Bool {
+pub spec fn Stack.is_made_of(
+  self,
+  letter: Bitmap,
+  advance: Int,
+  marks: [Mark],
+  gaps: Gaps,
+) -> Bool {
   opaque
   @has_just_the_ink_of(letter, marks)
     and @has_no_overlap(letter, marks)
     and @stays_in_its_width(marks)
     and @leaves_in_place(letter, advance, marks)
-    and @goes_outward(letter, marks, gap)
+    and @goes_outward(letter, marks, gaps)
+    and @is_compact(letter, marks, gaps)
 }
 
-// The marks go outward from the letter in the order given, with `gap` blank rows before each.
+// The marks go outward from the letter in the order given, with its side's gap before each.
 // Returns none if the result would be too large for a font to hold.
-pub fn stack(letter: Bitmap, advance: Size, marks: [Mark], gap: Size) -> Stack? {
-  claim if result is some(made) { made.is_made_of(letter, advance, marks, gap) }
+pub fn stack(letter: Bitmap, advance: Size, marks: [Mark], gaps: Gaps) -> Stack? {
+  claim if result is some(made) { made.is_made_of(letter, advance, marks, gaps) }
   claim if result is some(made) { letter.is_blank() or not made.bitmap.is_blank() }
 
   room = room_for(marks, advance)
   shift = (room - advance) / 2
   letter_box = Rect { ..letter.box, x: letter.box.x + shift }
   body = letter_shape.body(letter)
-  mark_boxes = arrange(letter_box, Rect { ..body, x: body.x + shift }, room, marks, gap)
+  mark_boxes = arrange(letter_box, Rect { ..body, x: body.x + shift }, room, marks, gaps)
   if not fits_metrics(enclosing(mark_boxes + [letter_box])) { return none }
 
   var ink = letter.ink_at(letter_box)
@@ -121,15 +157,15 @@ fn room_for(marks: [Mark], advance: Size) -> Size {
 }
 
 // Gives each mark rows of its own, past the letter and all of the earlier marks.
-fn arrange(letter: Rect, body: Rect, room: Size, marks: [Mark], gap: Size) -> List<Rect> {
+fn arrange(letter: Rect, body: Rect, room: Size, marks: [Mark], gaps: Gaps) -> List<Rect> {
   require every mark in marks { mark.bitmap.box.width <= room }
   claim result.size == marks.size
   claim every i in 0..marks.size {
     result[i].width == marks[i].bitmap.box.width
       and result[i].height == marks[i].bitmap.box.height
       and 0 <= result[i].x <= room - result[i].width
-      and is_clear(result[i], marks[i].side, letter, gap)
-      and every j in 0..i { is_clear(result[i], marks[i].side, result[j], gap) }
+      and is_clear(result[i], marks[i].side, letter, gaps)
+      and every j in 0..i { is_clear(result[i], marks[i].side, result[j], gaps) }
   }
 
   var boxes = List<Rect>(), top = letter.top(), bottom = letter.y
@@ -139,8 +175,8 @@ fn arrange(letter: Rect, body: Rect, room: Size, marks: [Mark], gap: Size) -> Li
 
     size = mark.bitmap.box
     y = match mark.side {
-      :above => top + gap
-      :below => bottom - gap - size.height
+      :above => top + gaps.above
+      :below => bottom - gaps.below - size.height
       :attached => bottom - size.height
     }
 

@@ -6,6 +6,7 @@ import ./font { Glyph }
 import ./private_codes { PrivateCodes, is_private }
 import ./recipes { Index }
 import ./replacement { hollow_box, replacement_code }
+import ./tightening { Spacing }
 
 pub type Subset {
   pub readonly glyphs: Map<Char, Glyph> = Map(),
@@ -44,20 +45,20 @@ pub spec fn Subset.shows(
   code: Char,
   form: [Int],
   source: Map<Char, Glyph>,
-  gap: Int,
+  spacing: Spacing,
 ) -> Bool {
   glyph = @glyphs.get(code) else return false
   if source.has(code) {
     source.get(code) == glyph and form_of([code]) == form
   } else {
-    @built.get(code) is some(used) and is_built_as(form, glyph, used, source, gap)
+    @built.get(code) is some(used) and is_built_as(form, glyph, used, source, spacing)
   }
 }
 
 // Each spelling leads to its own letter, unless it's listed as missing.
-pub spec fn Subset.has_right_letters(self, source: Map<Char, Glyph>, gap: Int) -> Bool {
+pub spec fn Subset.has_right_letters(self, source: Map<Char, Glyph>, spacing: Spacing) -> Bool {
   every character, code in @codes {
-    @missing.has(character) or @shows(code, form_of_text(character), source, gap)
+    @missing.has(character) or @shows(code, form_of_text(character), source, spacing)
   }
 }
 
@@ -67,10 +68,10 @@ pub spec fn Subset.has_right_codes(
   self,
   source: Map<Char, Glyph>,
   wanted: [Text],
-  gap: Int,
+  spacing: Spacing,
 ) -> Bool {
   every code, _ in @glyphs {
-    @shows(code, form_of([code]), source, gap)
+    @shows(code, form_of([code]), source, spacing)
       or is_spare(code, wanted)
       or (code == replacement_code and @has_hollow_box)
   }
@@ -85,12 +86,12 @@ pub spec fn Subset.has_only_characters(self) -> Bool {
   every character, _ in @codes { is_character(codes_of(character)) }
 }
 
-pub fn make(source: Map<Char, Glyph>, wanted: [Text], gap: Size) -> Subset {
+pub fn make(source: Map<Char, Glyph>, wanted: [Text], spacing: Spacing) -> Subset {
   claim is_faithful(result.glyphs, source)
   claim every character in wanted { result.codes.has(character) }
   claim every character in wanted { result.keeps(character, source) }
-  claim result.has_right_letters(source, gap)
-  claim result.has_right_codes(source, wanted, gap)
+  claim result.has_right_letters(source, spacing)
+  claim result.has_right_codes(source, wanted, spacing)
 
   // A blank glyph can only come from the source.
   claim every code, glyph in result.glyphs { source.has(code) or not glyph.bitmap.is_blank() }
@@ -101,7 +102,7 @@ pub fn make(source: Map<Char, Glyph>, wanted: [Text], gap: Size) -> Subset {
   taken = source.keys() + wanted.flat_map(character => character.char_list())
   var supplier = Supplier {
     index: Index.of(source),
-    gap,
+    spacing,
     private: PrivateCodes.avoiding(Set.of(taken)),
   }
 
@@ -112,16 +113,16 @@ pub fn make(source: Map<Char, Glyph>, wanted: [Text], gap: Size) -> Subset {
   for at, character in in_order {
     invariant every done in in_order[..at] { subset.codes.has(done) }
     invariant every done, _ in subset.codes { subset.keeps(done, source) }
-    invariant supplier.gap == gap
+    invariant supplier.spacing == spacing
     invariant every code: Char {
       if is_private(code) and not supplier.private.taken.has(code) { is_spare(code, wanted) }
     }
 
     invariant every code, glyph in subset.glyphs { source.has(code) or not glyph.bitmap.is_blank() }
-    invariant subset.has_right_letters(source, gap)
-    invariant subset.has_right_codes(source, wanted, gap)
+    invariant subset.has_right_letters(source, spacing)
+    invariant subset.has_right_codes(source, wanted, spacing)
     invariant every form, code in supplier.built_forms {
-      subset.shows(code, form_of_text(form), source, gap)
+      subset.shows(code, form_of_text(form), source, spacing)
     }
 
     invariant every done, _ in subset.codes { wanted.has(done) }
@@ -137,19 +138,22 @@ pub fn make(source: Map<Char, Glyph>, wanted: [Text], gap: Size) -> Subset {
 
     prove subset.keeps(character, source)
     prove every done, code in before.codes {
-      before.missing.has(done) or subset.shows(code, form_of_text(done), source, gap)
+      before.missing.has(done) or subset.shows(code, form_of_text(done), source, spacing)
     }
 
     prove every code, _ in before.glyphs {
-      subset.shows(code, form_of([code]), source, gap)
+      subset.shows(code, form_of([code]), source, spacing)
         or is_spare(code, wanted)
         or (code == replacement_code and subset.has_hollow_box)
     }
 
-    prove if supply is :built(code, _) { subset.shows(code, form_of_text(character), source, gap) }
-    prove if supply is :kept(code) { subset.shows(code, form_of_text(character), source, gap) }
+    prove if supply is :built(code, _) {
+      subset.shows(code, form_of_text(character), source, spacing)
+    }
+
+    prove if supply is :kept(code) { subset.shows(code, form_of_text(character), source, spacing) }
     prove if supply is :built_earlier(code) {
-      subset.shows(code, form_of_text(character), source, gap)
+      subset.shows(code, form_of_text(character), source, spacing)
     }
   }
 
@@ -228,7 +232,7 @@ fn Subset.add(edit self, character: Text, supply: Supply, source: Map<Char, Glyp
 
 type Supplier {
   index: Index,
-  gap: Size,
+  spacing: Spacing,
   private: PrivateCodes,
   built_forms: Map<Text, Char> = Map(),
 }
@@ -236,7 +240,7 @@ type Supplier {
 fn Supplier.supply(edit self, character: Str, source: Map<Char, Glyph>) -> Supply {
   claim if single_code(character) is some(code) and source.has(code) { result == :kept(code) }
   claim if result is :built(_, built) { not built.glyph.bitmap.is_blank() }
-  claim @gap == old @gap and identical(@private.taken, old @private.taken)
+  claim @spacing == old @spacing and identical(@private.taken, old @private.taken)
   claim match result {
     :kept(code) => form_of([code]) == form_of_text(character)
     :built(code, built) => is_built_as(
@@ -244,7 +248,7 @@ fn Supplier.supply(edit self, character: Str, source: Map<Char, Glyph>) -> Suppl
       built.glyph,
       built.ingredients,
       source,
-      @gap,
+      @spacing,
     )
       and (form_of([code]) == form_of_text(character)
         or (is_private(code) and not @private.taken.has(code)))
@@ -271,7 +275,10 @@ fn Supplier.supply(edit self, character: Str, source: Map<Char, Glyph>) -> Suppl
   form = characters.composed(character)
   if @built_forms.get(form) is some(code) { return :built_earlier(code) }
 
-  built = builder.build(character, options, source, @gap) catch reason { return :missing(reason) }
+  built = builder.build(character, options, source, @spacing) catch reason {
+    return :missing(reason)
+  }
+
   code = single_code(form) else @private.take_next() else return :missing(:no_free_code)
   @built_forms[form] = code
   :built(code, Built { ..built, glyph: Glyph { ..built.glyph, name: glyph_name(code) } })

@@ -5,7 +5,7 @@ fn glyphs_for(codes: Str) -> Map<Char, Glyph> {
 }
 
 fn subset_of(font_codes: Str, text: Str) -> Subset {
-  make(glyphs_for(font_codes), characters.split(text), 1)
+  make(glyphs_for(font_codes), characters.split(text), Spacing { gap: 1 })
 }
 
 test "every spelling of a combination shares one private code" {
