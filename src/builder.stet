@@ -33,8 +33,8 @@ pub fn Reason.message(self) -> Text {
   }
 }
 
-// The glyphs of the source font that went into a built one.
-pub data Ingredients { letter: Char, lost_dot: Bool, shapes: List<Char> }
+// The glyphs of the source font that went into a built one, and what was done to make them fit.
+pub data Ingredients { letter: Char, lost_dot: Bool, shapes: List<Char>, is_tightened: Bool }
 
 pub data Built { glyph: Glyph, ingredients: Ingredients }
 
@@ -71,11 +71,13 @@ pub spec fn follows(
 
     is_the_letter and not letter.is_blank() and any added: List<Mark> {
       are_the_marks(added, used.shapes, recipe.marks, source) and any gaps: Gaps {
-        spacing.allows(gaps, letter.box, added) and any stack: Stack {
-          stack.is_made_of(letter, base.advance.x, added, gaps)
-            and glyph.bitmap == stack.bitmap
-            and glyph.advance.x == stack.advance
-        }
+        spacing.allows(gaps, letter.box, added)
+          and used.is_tightened == (gaps.above < spacing.gap or gaps.below < spacing.gap)
+          and any stack: Stack {
+            stack.is_made_of(letter, base.advance.x, added, gaps)
+              and glyph.bitmap == stack.bitmap
+              and glyph.advance.x == stack.advance
+          }
       }
     }
   }
@@ -182,7 +184,12 @@ fn follow(recipe: Recipe, source: Map<Char, Glyph>, spacing: Spacing) -> Built {
   stack = stacking.stack(letter, base.advance.x, added, gaps) else fail Reason.too_large
   Built {
     glyph: Glyph { ..widened(base, stack.advance), bitmap: stack.bitmap },
-    ingredients: Ingredients { letter: recipe.letter, lost_dot: letter != base.bitmap, shapes },
+    ingredients: Ingredients {
+      letter: recipe.letter,
+      lost_dot: letter != base.bitmap,
+      shapes,
+      is_tightened: min(gaps.above, gaps.below) < spacing.gap,
+    },
   }
 }
 

@@ -27,7 +27,8 @@ fn built(character: Str, gap: Size = 1, line: FixedLine = FixedLine {}) -> Built
 test "adds a dot to the font's own accented letter" {
   made = built("ẹ\u{301}")
   expect made.glyph == sketch_glyph("..#/.#./###/##./###/.../.#.", y: -2)
-  expect made.ingredients == Ingredients { letter: 'é', lost_dot: false, shapes: ['.'] }
+  expect made.ingredients
+    == Ingredients { letter: 'é', lost_dot: false, shapes: ['.'], is_tightened: false }
 }
 
 test "goes on to the next recipe if the best one's letter is blank" {
@@ -71,7 +72,7 @@ test "a letter that sticks out with no gaps isn't built" {
 }
 
 test "a stack that's too large for a font can be tightened to fit" {
-  expect built("ọ", 32_767, FixedLine { descent: 2 }) == built("ọ")
+  expect built("ọ", 32_767, FixedLine { descent: 2 }).glyph == built("ọ").glyph
 }
 
 test "a letter that fits stays as it is, though a better recipe could be tightened" {

@@ -15,6 +15,7 @@ import ./header
 import ./preview
 import ./replacement { replacement_code }
 import ./string_files
+import ./subset { Subset }
 import ./tables
 import ./tightening { Spacing }
 
@@ -183,6 +184,11 @@ fn describe(misfit: Misfit) -> Text {
   "{label(misfit.code)}{role} would be clipped: it needs --{misfit.extent.name} {misfit.rows}"
 }
 
+fn summary(chosen: Subset, line: FixedLine) -> Text {
+  counts = "{chosen.kept_count()} kept, {chosen.built.size} built, {chosen.missing.size} missing"
+  if line == FixedLine {} { counts } else { "{counts}, {chosen.tightened_count()} tightened" }
+}
+
 spec fn was_saved(options: Options, name: Str, text: Str) -> Bool {
   any io.save(path, saved, _) returned _ {
     path == path_in(options.out.path(), name) and saved == text
@@ -275,8 +281,7 @@ fn run(options: Options) -> Bool {
     fail Failure.write_failed("{e}")
   }
 
-  kept = chosen.kept_count()
-  Console.print("{kept} kept, {chosen.built.size} built, {chosen.missing.size} missing")
+  Console.print(summary(chosen, line))
   if not chosen.missing.is_empty() {
     io.print_error(
       "bdf-subset: some characters can't be shown: see {options.out.text()}/{missing_file}"

@@ -1,6 +1,7 @@
 // These tests run the real main on a simulated machine.
 import server/scenarios { CommandResult, check_concurrent, read_file, run_command, write_file }
 import ./bdf_writer
+import ./font { Property }
 import ./sketches { font_of, sketch, sketch_glyph }
 
 const tiny: [u8] = embed "../examples/tiny.bdf"
@@ -108,6 +109,104 @@ test "a line that would clip a kept glyph or the hollow box changes nothing" wit
     good_files = output_files.map(output)
     expect run_command("{arguments} -o out") == refusal
     expect output_files.map(output) == good_files
+  })
+}
+
+fn built_captions() -> List<Text> {
+  section = output("preview.txt").cut_text("\n\nTEXT\n").0
+  section.lines().filter(line => line.contains("U+")).map(line => "{line}")
+}
+
+// For each built glyph, a # for each row that has ink, from the top down, and a | at the baseline.
+fn built_rows() -> List<Text> {
+  glyphs = bdf_reader.read(output("font.bdf")).glyphs
+  glyphs.keys().filter(code => code is '\u{80}'..='\u{f8ff}').map(code => {
+    glyph = glyphs[code]
+    var rows = "{code} "
+    for line in 0..glyph.bitmap.box.height {
+      if line == glyph.bitmap.box.top() { rows.push('|') }
+      rows.push(if glyph.bitmap.is_line_blank(line) { '.' } else { '#' })
+    }
+
+    rows
+  })
+}
+
+// Has no accented letters, and declares an ascent of 8 and a descent of 2.
+fn font_to_tighten() -> Text {
+  font = font_of([
+    (' ', sketch_glyph("..")),
+    ('E', sketch_glyph("#####/#..../#..../####./#..../#..../#####")),
+    ('e', sketch_glyph(".###./#...#/#####/#..../.###.")),
+    ('n', sketch_glyph("####./#...#/#...#/#...#/#...#")),
+    ('\u{301}', sketch_glyph(".#/#.", x: -4, y: 6)),
+    ('\u{304}', sketch_glyph("###", x: -5, y: 6)),
+    ('\u{323}', sketch_glyph("#", x: -4, y: -2)),
+  ])
+
+  properties = [
+    Property { name: "FONT_ASCENT", value: "8" },
+    Property { name: "FONT_DESCENT", value: "2" },
+  ]
+  bdf_writer.write(Font { ..font, properties })
+}
+
+fn with_font_to_tighten(text: Str, scene: fn()) {
+  with_text(text, () => {
+    write_file("f.bdf", font_to_tighten())
+    scene()
+  })
+}
+
+test "only the letter that sticks out is tightened" with scenarios {
+  with_font_to_tighten("É é\n", () => {
+    expect run_command("f.bdf app.txt --out out --ascent 9")
+      == CommandResult { stdout: "1 kept, 2 built, 0 missing, 1 tightened\n" }
+    expect declared_line() == (9, 2)
+    expect built_rows() == ["É #########", "é ##.#####"]
+    expect built_captions() == ["É  U+00C9  tightened", "é  U+00E9"]
+  })
+}
+
+test "letters that fit are drawn as they are without a fixed line" with scenarios {
+  with_font_to_tighten("É é\n", () => {
+    expect run_command("f.bdf app.txt --out out")
+      == CommandResult { stdout: "1 kept, 2 built, 0 missing\n" }
+    expect declared_line() == (10, 2)
+    expect built_rows() == ["É ##.#######", "é ##.#####"]
+    expected = output_files.map(name => output(name).replace("FONT_DESCENT 2", "FONT_DESCENT 1"))
+
+    expect run_command("f.bdf app.txt --out out --ascent 10 --descent 1")
+      == CommandResult { stdout: "1 kept, 2 built, 0 missing, 0 tightened\n" }
+    expect output_files.map(output) == expected
+  })
+}
+
+test "a glyph counts once, however many spellings and tightened sides it has" with scenarios {
+  with_font_to_tighten("Ẹ\u{301} E\u{323}\u{301} ẹ\u{301}n\n", () => {
+    expect run_command("f.bdf app.txt --out out --ascent 9 --descent 1")
+      == CommandResult { stdout: "2 kept, 2 built, 0 missing, 2 tightened\n" }
+    expect declared_line() == (9, 1)
+    expect built_rows() == ["\u{e000} #########|#", "\u{e001} ##.#####|#"]
+    expect built_captions() == ["Ẹ\u{301}  U+E000  tightened", "ẹ\u{301}  U+E001  tightened"]
+  })
+}
+
+test "each gap on a side loses as many rows, and the other side still grows" with scenarios {
+  with_font_to_tighten("ḗ ē ẹ\n", () => {
+    expect run_command("f.bdf app.txt --out out --gap 3 --ascent 11")
+      == CommandResult { stdout: "1 kept, 3 built, 0 missing, 1 tightened\n" }
+    expect declared_line() == (11, 4)
+    expect built_rows() == ["ē #...#####", "ḗ ##.#.#####", "ẹ #####|...#"]
+  })
+}
+
+test "a dot is tightened without its accent, beside a character that's missing" with scenarios {
+  with_font_to_tighten("Ẹ\u{301} ₦\n", () => {
+    ran = run_command("f.bdf app.txt --out out --descent 1")
+    expect (ran.exit_code, ran.stdout) == (1, "1 kept, 1 built, 1 missing, 1 tightened\n")
+    expect declared_line() == (10, 1)
+    expect built_rows() == ["\u{e000} ##.#######|#"]
   })
 }
 

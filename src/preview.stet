@@ -11,9 +11,11 @@ pub fn write<E>(subset: Subset, texts: [AppText], width: Int, add: fn([u8]) fail
   add("BUILT LETTERS\n")
   var shown = Set<Char>()
   for character, code in subset.codes {
-    if not subset.built.has(code) or shown.has(code) { continue }
+    ingredients = subset.built.get(code) else continue
+    if shown.has(code) { continue }
     shown.add(code)
-    add("\n{printable(character)}  {label(code)}\n{close_up(subset.glyphs[code].bitmap)}")
+    note = if ingredients.is_tightened { "  tightened" } else { "" }
+    add("\n{printable(character)}  {label(code)}{note}\n{close_up(subset.glyphs[code].bitmap)}")
   }
 
   add("\nTEXT\n")

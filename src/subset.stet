@@ -24,6 +24,8 @@ pub fn Subset.kept_count(self) -> Int {
   @glyphs.size - @built.size - if @has_hollow_box { 1 } else { 0 }
 }
 
+pub fn Subset.tightened_count(self) -> Int { @built.count((_, used) => used.is_tightened) }
+
 // Whatever has one of the source's codes is the source's glyph, untouched.
 pub spec fn is_faithful(glyphs: Map<Char, Glyph>, source: Map<Char, Glyph>) -> Bool {
   every code, glyph in glyphs { not source.has(code) or source.get(code) == glyph }
