@@ -6,6 +6,7 @@ This has its own BDF reader and uses Python's Unicode data, so it shares no mist
 import csv
 import os
 import random
+import re
 import subprocess
 import unicodedata
 from pathlib import Path
@@ -148,11 +149,35 @@ def line_of(font):
     ]
 
 
-def check_line(font, source_font):
-    """The line is the source's, grown by just as much as the new font's ink needs."""
+def rows_needed(ink):
+    _, height, _, bottom = bounds(ink)
+    return {"ascent": bottom + height, "descent": -bottom}
+
+
+def fits(ink, fixed):
+    """`fixed` has the rows of each side whose option is given."""
+    return all(rows_needed(ink)[side] <= rows for side, rows in fixed.items())
+
+
+def check_line(font, source_font, fixed):
+    """A side that isn't fixed is the source's, grown by just as much as the new font's ink needs."""
     _, height, _, bottom = box_of(font)
     ascent, descent = line_of(source_font)
-    assert line_of(font) == [max(ascent, bottom + height), max(descent, -bottom)]
+    grown = {"ascent": max(ascent, bottom + height), "descent": max(descent, -bottom)}
+    assert line_of(font) == list((grown | fixed).values())
+
+
+def tighten(letter_ink, added, gap, fixed):
+    """Takes a row from each gap on a side until it fits. A gap of -1 means that it never does."""
+    needed, gaps = rows_needed(letter_ink), {"ascent": gap, "descent": gap}
+    for side, rows in fixed.items():
+        marks = [(place, ink) for place, ink in added if (place == ABOVE) == (side == "ascent")]
+        while gaps[side] >= 0:
+            stacked = sum(bounds(ink)[1] + (place != ATTACHED) * gaps[side] for place, ink in marks)
+            if needed[side] + stacked <= rows:
+                break
+            gaps[side] -= 1
+    return gaps["ascent"], gaps["descent"]
 
 
 def remove_part(ink, part, bottom):
@@ -172,11 +197,18 @@ def has_loose_top(ink):
     return any(len(piece) >= len(pieces[-1]) for piece in pieces[:-1])
 
 
+def without_top_piece(ink):
+    rows = {y for _, y in ink}
+    cut = max(y for y in range(min(rows), max(rows)) if y not in rows)
+    return {(x, y) for x, y in ink if y < cut}
+
+
 def hanging(parts):
     return [part for part in parts if unicodedata.combining(part) in (ATTACHED, BELOW)]
 
 
-def check_built(character, block, made_from, source, gap):
+def check_built(character, block, made_from, source, gap, fixed):
+    """Returns whether it's tightened."""
     letter_part, *shape_parts = made_from.split(" + ")
     letter = from_labels(letter_part.split()[0])
     marks = list(nfd(character))
@@ -194,29 +226,28 @@ def check_built(character, block, made_from, source, gap):
     loses_dot = letter_part.endswith("without its dot")
     assert loses_dot == (has_dot and is_under_mark and has_loose_top(letter_ink))
     if loses_dot:
-        top = max(y for _, y in ink) + 1
-        for mark, shape in zip(marks, shape_parts):
-            if unicodedata.combining(mark) == ABOVE:
-                top -= gap + bounds(ink_of(source[from_labels(shape)]))[1]
-        dot_rows = {y for _, y in letter_ink if y >= top}
-        assert top < min(dot_rows) == max(dot_rows) - len(dot_rows) + 1, "just one loose piece is cut"
-        letter_ink = {(x, y) for x, y in letter_ink if y < top}
+        letter_ink = without_top_piece(letter_ink)
+
+    shapes = [from_labels(part) for part in shape_parts]
+    assert all(shape in mark + STAND_INS.get(mark, "") for mark, shape in zip(marks, shapes))
+    added = [(unicodedata.combining(mark), ink_of(source[shape])) for mark, shape in zip(marks, shapes)]
+    gap_above, gap_below = tighten(letter_ink, added, gap, fixed)
+    assert gap_above >= 0 and gap_below >= 0
 
     _, height, _, bottom = bounds(letter_ink)
     top = bottom + height
     remove_part(ink, letter_ink, bottom)
-    for mark, shape in zip(marks, map(from_labels, shape_parts)):
-        assert shape in mark + STAND_INS.get(mark, "")
-        part, side = ink_of(source[shape]), unicodedata.combining(mark)
+    for side, part in added:
         height = bounds(part)[1]
         if side == ABOVE:
-            band = remove_part(ink, part, top + gap)
-            top += gap + height
+            band = remove_part(ink, part, top + gap_above)
+            top += gap_above + height
         else:
-            bottom -= height + {BELOW: gap, ATTACHED: 0}[side]
+            bottom -= height + {BELOW: gap_below, ATTACHED: 0}[side]
             band = remove_part(ink, part, bottom)
         assert all(0 <= x < numbers(block, "DWIDTH")[0] for x, _ in band)
     assert not ink
+    return (gap_above, gap_below) != (gap, gap)
 
 
 def from_labels(labels):
@@ -241,27 +272,35 @@ def draw(text, table):
     return drawn
 
 
-def can_be_built(character, source):
-    """Whether the font has the plain letter, and a shape for each of its marks."""
+def can_be_built(character, source, fixed):
+    """Whether the font has the plain letter and a shape for each mark, and they fit in any shape."""
     letter, *marks = nfd(character)
-    return letter in source and all(
-        unicodedata.combining(mark) in (ABOVE, BELOW, ATTACHED)
-        and any(shape in source for shape in mark + STAND_INS.get(mark, ""))
-        for mark in marks
-    )
+    added = []
+    for mark in marks:
+        shapes = [ink_of(source[shape]) for shape in mark + STAND_INS.get(mark, "") if shape in source]
+        if not shapes or unicodedata.combining(mark) not in (ABOVE, BELOW, ATTACHED):
+            return False
+        added.append((unicodedata.combining(mark), max(shapes, key=lambda ink: bounds(ink)[1])))
+    return letter in source and tighten(ink_of(source[letter]), added, 0, fixed) == (0, 0)
 
 
-def check(source_font, characters, gap=1):
+def run_program(source_font, characters, gap, fixed):
     Path("source.bdf").write_text(source_font)
     Path("app.txt").write_text("".join(characters), "utf-8")
     command = [os.environ["PROGRAM"], "source.bdf", "app.txt", "-o", "out", "--gap", str(gap)]
-    run = subprocess.run(command, capture_output=True)
+    command += [f"--{side}={rows}" for side, rows in fixed.items()]
+    return subprocess.run(command, capture_output=True)
+
+
+def check(source_font, characters, gap=1, fixed={}):
+    """Returns how each character that was built is made, and its glyph's lines."""
+    run = run_program(source_font, characters, gap, fixed)
     assert run.returncode in (0, 1), run.stderr
     font = Path("out/font.bdf").read_text()
     table, missing = read_table("combinations.tsv"), read_table("missing.tsv")
     assert run.returncode == (1 if missing else 0)
     check_declarations(font)
-    check_line(font, source_font)
+    check_line(font, source_font, fixed)
 
     source, blocks = glyph_blocks(source_font), glyph_blocks(font)
     assert not any(is_placeholder(*glyph) for glyph in blocks.items())
@@ -271,19 +310,21 @@ def check(source_font, characters, gap=1):
         assert ink_of(blocks[code]) == ink_of(source[code])
         assert numbers(blocks[code], "DWIDTH") == numbers(source[code], "DWIDTH")
 
-    shown_by = {}
+    shown_by, made, tightened = {}, {}, set()
     for character in set(characters):
         label, made_from = table.get(character, (None, "kept"))
         code = shown_by[character] = from_labels(label) if label else character
         if character in missing:
             assert (code, made_from) == (REPLACEMENT, "missing")
             assert character == REPLACEMENT or character not in blocks
-            assert character not in source and not can_be_built(character, source)
+            assert character not in source and not can_be_built(character, source, fixed)
         elif made_from == "kept":
             assert code in source and nfd(code) == nfd(character)
         else:
             assert code not in source
-            check_built(character, blocks[code], made_from, source, gap)
+            made[character] = (made_from, blocks[code])
+            if check_built(character, blocks[code], made_from, source, gap, fixed):
+                tightened.add(code)
     assert table.keys() | missing.keys() <= shown_by.keys()
     assert blocks.keys() == set(shown_by.values()) | default_char(font)
 
@@ -291,10 +332,42 @@ def check(source_font, characters, gap=1):
     assert draw("".join(characters), table) == [(each, shown_by[each]) for each in characters]
 
     kept, built = blocks.keys() & source.keys(), blocks.keys() - source.keys() - {REPLACEMENT}
-    assert run.stdout.decode() == f"{len(kept)} kept, {len(built)} built, {len(missing)} missing\n"
+    summary = f"{len(kept)} kept, {len(built)} built, {len(missing)} missing"
+    assert run.stdout.decode() == summary + (f", {len(tightened)} tightened\n" if fixed else "\n")
+    captioned = re.findall(r"  (U\+\w+)  tightened\n", Path("out/preview.txt").read_text("utf-8"))
+    assert sorted(map(from_labels, captioned)) == sorted(tightened)
     if missing and REPLACEMENT not in source:
         assert ink_of(blocks[REPLACEMENT]) == HOLLOW_BOX
         assert numbers(blocks[REPLACEMENT], "DWIDTH") == [5, 0]
+    return made
+
+
+def columns_of(block):
+    """Each row that has ink, without its height."""
+    ink = ink_of(block)
+    return [{x for x, y in ink if y == row} for row in sorted({y for _, y in ink})]
+
+
+def check_fixed_line(source_font, characters, gap, fixed):
+    """Compares a run that has the options with one that doesn't."""
+    loose = check(source_font, characters, gap)
+    before = {path: path.read_bytes() for path in Path("out").iterdir()}
+    blocks = glyph_blocks(Path("out/font.bdf").read_text())
+    unbuilt = set(blocks.values()) - {block for _, block in loose.values()}
+    if not all(fits(ink_of(block), fixed) for block in unbuilt):
+        run = run_program(source_font, characters, gap, fixed)
+        assert (run.returncode, run.stdout) == (2, b"") and b"would be clipped" in run.stderr
+        assert before == {path: path.read_bytes() for path in Path("out").iterdir()}
+        return
+
+    tight = check(source_font, characters, gap, fixed)
+    for character, (made_from, block) in loose.items():
+        new_made_from, new_block = tight.get(character, (None, None))
+        if fits(ink_of(block), fixed):
+            assert new_made_from == made_from and ink_of(new_block) == ink_of(block)
+        if new_made_from == made_from:
+            assert columns_of(new_block) == columns_of(block)
+            assert numbers(new_block, "DWIDTH") == numbers(block, "DWIDTH")
 
 
 def check_small_fonts():
@@ -329,6 +402,19 @@ def check_tall_stacks():
         check(font, text, gap=rng.choice([0, 1, 7, 100]))
 
 
+def check_fixed_lines():
+    """The ₦ is always missing, so whether U+FFFD is needed doesn't depend on the line."""
+    letters, marks = "aeino", "\u0300\u0301\u0304\u0323\u0327\u0329"
+    for seed in range(200):
+        print("line seed", seed)
+        rng = random.Random(seed)
+        offered = letters + marks + "ıèéíẹịọç." + REPLACEMENT
+        font = make_font(rng, [each for each in offered if rng.random() < 0.8], size=4, offset=3)
+        text = [rng.choice(letters) + "".join(rng.choices(marks, k=rng.randint(0, 4))) for _ in range(40)]
+        sides = rng.choice([["ascent"], ["descent"], ["ascent", "descent"]])
+        check_fixed_line(font, text + ["₦"], rng.randint(0, 5), {side: rng.randint(0, 16) for side in sides})
+
+
 def check_every_stand_in():
     """Offers one shape at a time, so a mark is built just when that shape is its own."""
     marks = [chr(code) for code in range(0x300, 0x340)]
@@ -359,11 +445,12 @@ def check_large_font():
     ideographs = [chr(code) for code in [*range(0x4E00, 0xA000), *range(0x20000, 0x2A000)]]
     used = [letter + "".join(rng.choices(marks, k=rng.randint(0, 4))) for letter in letters * 200]
     font = make_font(rng, [*letters, *marks, *ideographs], size=16)
-    check(font, rng.choices(used + ideographs[:5000], k=200_000))
+    check_fixed_line(font, rng.choices(used + ideographs[:5000], k=200_000), 1, {"ascent": 24, "descent": 16})
 
 
 check_small_fonts()
 check_tall_stacks()
+check_fixed_lines()
 check_every_stand_in()
 check_every_mark()
 check_every_blank()
