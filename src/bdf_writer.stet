@@ -8,11 +8,20 @@ import ./header
 import ./pixels { Point, Rect }
 import ./words { is_word }
 
+pub spec fn declares_numbers_of(contents: Contents, font: Font) -> Bool {
+  every name: Text {
+    every number: Int {
+      if font.declares(name, number) { contents.declares(name, number) }
+    }
+  }
+}
+
 pub fn write(font: Font) -> Text {
   claim contents_of(result).holds(font.glyphs)
   claim contents_of(result).has_exact_counts()
   claim contents_of(result).has_exact_boxes()
   claim if header.line_holds_ink(font) { contents_of(result).line_holds_ink() }
+  claim declares_numbers_of(contents_of(result), font)
 
   var out = Output {}
   box = font.bounding_box()

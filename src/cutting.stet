@@ -27,6 +27,14 @@ pub fn cut_down(take whole: Font, found: Map<Text, Place>, spacing: Spacing) -> 
       and written.line_holds_ink()
   }
 
+  // It declares the rows that were asked for, and the phone shows all of each glyph.
+  claim if succeeds {
+    written = contents_of(result.font_file)
+    (if spacing.line.ascent is some(rows) { written.declares("FONT_ASCENT", rows) })
+      and (if spacing.line.descent is some(rows) { written.declares("FONT_DESCENT", rows) })
+      and every _, glyph in result.subset.glyphs { spacing.line.holds(glyph.bitmap) }
+  }
+
   // No letter is invisible, whether it's kept or built.
   claim if succeeds {
     every entry in contents_of(result.font_file).entries {

@@ -168,8 +168,15 @@ fn arrange(letter: Rect, body: Rect, room: Size, marks: [Mark], gaps: Gaps) -> L
       and every j in 0..i { is_clear(result[i], marks[i].side, result[j], gaps) }
   }
 
+  claim every box in result + [letter] {
+    bottom_of(letter, marks, gaps.below) <= box.y
+      and box.y + box.height <= top_of(letter, marks, gaps.above)
+  }
+
   var boxes = List<Rect>(), top = letter.top(), bottom = letter.y
-  for mark in marks {
+  for at, mark in marks {
+    invariant top == top_of(letter, marks[..at], gaps.above)
+    invariant bottom == bottom_of(letter, marks[..at], gaps.below)
     invariant bottom <= letter.y and top >= letter.y + letter.height
     invariant every box in boxes { bottom <= box.y and box.y + box.height <= top }
 
