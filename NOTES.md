@@ -94,7 +94,7 @@ Fonts
   that names no character set is taken as Unicode, and the new font always says that it is.
 - A font is refused, by its line, if it's cut short, a count is wrong, two glyphs share a code, or a
   glyph's measurement doesn't fit in 16 bits, which is all that X11 and FreeType hold. A stack that's
-  too tall for that is listed as missing.
+  too tall for that, after any tightening, is listed as missing.
 - Glyphs with no code are dropped, and bits past a glyph's declared width are ignored.
 - Blank rows and columns are cropped from every BBX, even a kept character's. Each pixel stays where
   it was, measured from the origin.

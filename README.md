@@ -17,6 +17,7 @@ form is noticed.
 |-|-|
 | `-o`, `--out DIR` | The folder to write to. Required. |
 | `--gap N` | Blank rows between a letter and its mark, and between marks. 1 by default. |
+| `--ascent N`, `--descent N` | The rows that a line of text has above and below its baseline, from 0 to 32767. See below. |
 | `--width N` | Pixels in a row of the preview. 128 by default. |
 | `--assume-unicode` | Read the font's codes as Unicode, though it names another character set. |
 | `--strings` | Use only the strings of each `.json`, `.xml` or `.properties` text. See below. |
@@ -28,6 +29,22 @@ bad input, so it can't wipe out a good font.
 A *placeholder* is a glyph with no ink for a letter, mark, number, punctuation or symbol, apart from
 U+2800 and Unicode's default-ignorable code points. The font is treated as if it lacked that glyph, so
 the character is built or listed as missing. Other blank glyphs, such as spaces, are kept.
+
+## Fitting a phone's line
+    out/bdf-subset examples/tiny.bdf examples/app.txt --ascent 9 --descent 2 --out tmp/subset
+
+That prints `22 kept, 15 built, 0 missing, 1 tightened`. The new font declares the two numbers as
+FONT_ASCENT and FONT_DESCENT, whatever the source's are. Either can be given alone, and the other side
+then grows to hold the marks, as it does with neither.
+
+A built letter that would stick out is *tightened*: the marks that were added on that side move toward
+it, a row from each gap at a time, until it fits. They stay in their columns, and the other side keeps
+its gaps. A tightened glyph counts once, and as built too. Its caption in the preview ends with
+`tightened`, so that you can look it over. It doesn't change the exit code.
+
+Nothing is ever clipped to fit. A letter that can't be built within the line, even with no gaps, is
+listed as missing. If a kept glyph or the hollow box sticks out, the run exits with 2, says how many rows
+that glyph needs, and creates or changes nothing.
 
 ## String files
     out/bdf-subset font.bdf yo.json values-ig/strings.xml names.txt --strings --out tmp/subset
@@ -101,6 +118,9 @@ says what they take a BDF file to mean. Proved, for every run that finishes writ
 - **Declarations.** CHARS and STARTPROPERTIES are the true counts, and no code is there twice. Each BBX
   and the FONTBOUNDINGBOX is the smallest box that holds its ink. FONT_ASCENT and FONT_DESCENT hold
   every pixel.
+- **The line.** FONT_ASCENT and FONT_DESCENT are `--ascent` and `--descent`, if those are given. On each
+  side of a built letter, every gap is the same. It's `--gap`, unless the letter would then stick out,
+  and otherwise the widest that fits. A cedilla or an ogonek has none.
 - **Nothing is left out.** Each character of each text has a glyph in the new font or a line in
   missing.tsv. For a string file, that's each character of each string that was found in it, and the
   digits, comma, period and `-` if one holds `%` or `{`. Finding and decoding the strings is only tested.
@@ -128,10 +148,11 @@ or a glyph.
 Only tested:
 - That a sound font is accepted, a damaged one is refused, and whatever can be built is built.
 - That a letter which the font has under another spelling is kept, and that nothing unneeded is.
-- Which letter is the best to start from, how a mark is centered, that it's no further off than the
-  gap, and that a loose dot does come off.
-- What the hollow box looks like, and the summary's three numbers.
-- That a line of text is as tall as the source's, and only grows to hold the ink.
+- Which letter is the best to start from, how a mark is centered, and that a loose dot does come off.
+- That a letter which fits the line starts from the same glyph as without `--ascent` and `--descent`,
+  that tightened marks stay in their columns, and that a line is only refused for a glyph that isn't built.
+- What the hollow box looks like, and the summary's numbers.
+- That a side of the line that isn't given is as tall as the source's, and only grows to hold the ink.
 - How a line of a table is written, such as U+1ECD for a code. The proofs stop at which lines there are.
 - Reading a text file as UTF-8, SWIDTH, the rest of the header, the order of the font's lines, the
   preview and the exit codes.
@@ -142,8 +163,9 @@ Only tested:
 - That two runs' files never mix, even after a crash.
 
 test/rules.py checks the written files with a reader of its own, and draws each text by the longest
-match. It tries 240 random fonts, every stand-in for a mark, a blank glyph for each character, and a
-font of 62,000 glyphs.
+match. It tries 440 random fonts, every stand-in for a mark, a blank glyph for each character, and a
+font of 62,000 glyphs. For that font and 200 of the random ones, it compares a run that has `--ascent` or
+`--descent` with one that has neither.
 
 test/strings.py writes random strings in each format, with random keys, comments, tags and escapes, and
 expects the files that they give as plain text. It then edits 900 such files at random, and checks the
