@@ -106,59 +106,70 @@ NOTES.md says how letters and marks are chosen and placed.
 
 ## What's proved, and what's tested
 The proofs are about the bytes of the font that's read and of the font.bdf that's saved. src/bdf.stet
-says what they take a BDF file to mean. Proved, for every run that finishes writing:
+says what they take a BDF file to mean. Three things that they rely on are only tested:
+- **What gets built.** A run that refused a sound font, or listed a letter as missing when it could be
+  built or tightened, would break no proof.
+- **What your text is.** For a string file, it's the strings that were found. Finding and decoding them
+  isn't proved.
+- **What a code means.** The font's codes are taken to be Unicode's, and noticing another character set
+  isn't proved. Nor is which code points are marks, which ones need ink, which side a mark goes on, or
+  which characters can stand in for its shape.
+
+Proved, for every run that finishes writing:
 - **Kept characters.** If the source has a character as your text spells it, the new font has it under
   the same code. A code that's in both fonts has the same pixels, in the same places, and the same
   DWIDTH. The source's placeholders are the only exception.
 - **No placeholder** is in the new font.
 - **Built characters.** Each has exactly the pixels of a letter from the source and of all the marks
-  that it lacked. Each mark is on its side, in order, and within the character's width, and shares no
-  pixel with the letter or another mark. All that can be cut is the top piece of an i or a j that has
-  no accent above, when a mark goes there.
+  that it lacked. Each added mark is on its side, in order, and within the character's width, and shares
+  no pixel with the letter or another mark. Only an i or a j can lose anything: its top piece, which is
+  taken to be its dot, when it gets its first mark above.
 - **Declarations.** CHARS and STARTPROPERTIES are the true counts, and no code is there twice. Each BBX
   and the FONTBOUNDINGBOX is the smallest box that holds its ink. FONT_ASCENT and FONT_DESCENT hold
   every pixel.
-- **The line.** FONT_ASCENT and FONT_DESCENT are `--ascent` and `--descent`, if those are given. On each
-  side of a built letter, every gap is the same. It's `--gap`, unless the letter would then stick out,
-  and otherwise the widest that fits. A cedilla or an ogonek has none.
+- **The line.** FONT_ASCENT and FONT_DESCENT are `--ascent` and `--descent`, if those are given. The marks
+  that are added on one side of a letter all have the same gap. It's `--gap` if that fits, and otherwise
+  the widest that does. A cedilla or an ogonek has no gap, and an accent that the source drew on the
+  letter keeps its own.
 - **Nothing is left out.** Each character of each text has a glyph in the new font or a line in
-  missing.tsv. For a string file, that's each character of each string that was found in it, and the
-  digits, comma, period and `-` if one holds `%` or `{`. Finding and decoding the strings is only tested.
+  missing.tsv. So do the digits, comma, period and `-`, if a string holds `%` or `{`.
 - **Plain texts.** Without `--strings`, every text is taken whole, whatever its name.
 - **The right letter.** Each row of the table leads to the source's glyph for that character, or to
   one that's built from a letter and marks that spell it, going by Unicode's NFD. (Under a mark, ı
-  and ȷ count as i and j.) Only the row of a missing character doesn't, and each of those has one
-  that leads to U+FFFD. A built glyph's private code is never one that your text uses.
+  and ȷ count as i and j.) The exception is a missing character, which always has a row that leads to
+  U+FFFD. A built glyph's private code is never one that your text uses.
 - **Drawing.** The longest match gives each character of your text one glyph of the new font, whatever
   else is missing. It's U+FFFD if the character is listed as missing, and otherwise its own
   (src/drawing.stet).
 
-Also proved, even of a run that fails: a file is only replaced or removed after the system has said
-that it's neither your font nor one of your texts. That doesn't cover another program that moves files
-during the run. And no folder is made, or file saved or removed, if a string file was refused, or unless
-a plain text or a string has more than line ends, tabs and a byte-order mark that opens its file.
-
-The proofs take these as given, so they're only tested: which code points are marks, which ones need
-ink, which side a mark goes on, and which characters can stand in for its shape.
+Proved, even of a run that fails:
+- **Your inputs are safe.** A file is only replaced or removed after the system has said that it's
+  neither your font nor one of your texts. That doesn't cover another program that moves files during
+  the run.
+- **A bad text changes nothing.** No folder is made, and no file is saved or removed, if a string file is
+  refused or if none of the texts has a character.
 
 Checked on every run: a built glyph never takes U+FFFD, or the code of another glyph in either font
 unless that's a placeholder. And a line that's copied from the source can't be taken for a count, a box
 or a glyph.
 
-Only tested:
-- That a sound font is accepted, a damaged one is refused, and whatever can be built is built.
+Also only tested:
+- That a damaged font is refused.
+- That `--ascent` or `--descent` is only refused as too small if a kept glyph or the hollow box sticks out.
+- That a run changes nothing when it refuses a font, `--ascent` or `--descent`.
 - That a letter which the font has under another spelling is kept, and that nothing unneeded is.
-- Which letter is the best to start from, how a mark is centered, and that a loose dot does come off.
+- Which letter is the best to start from, how a mark is centered, and that a loose dot comes off an i
+  or a j. REVIEWS.md has two shapes whose dot doesn't.
 - That a letter which fits the line starts from the same glyph as without `--ascent` and `--descent`,
-  that tightened marks stay in their columns, and that a line is only refused for a glyph that isn't built.
+  and that tightened marks stay in their columns.
 - What the hollow box looks like, and the summary's numbers.
 - That a side of the line that isn't given is as tall as the source's, and only grows to hold the ink.
 - How a line of a table is written, such as U+1ECD for a code. The proofs stop at which lines there are.
 - Reading a text file as UTF-8, SWIDTH, the rest of the header, the order of the font's lines, the
   preview and the exit codes.
 - The warning about escapes.
-- Which names make a string file, what its strings are, which files are refused, and the lines that are
-  given for strings and faults.
+- Which names make a string file, which of those are refused, and the lines that are given for strings
+  and faults.
 - That keys, comments, inner tags and how a character is escaped make no difference to the new font.
 - That two runs' files never mix, even after a crash.
 
