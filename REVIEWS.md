@@ -59,3 +59,52 @@ Others:
 - **A linked input inside `--out` is refused.** If f.bdf links to a font elsewhere, `f.bdf app.txt --out .`
   exits with 2, and tells the user to edit package.stet.
 - **A full disk under standard output** gives exit code 101, which README.md doesn't list.
+
+## 2027-01-09, a second look, at 5f1ae56
+Three more small bugs, each an answer that NOTES.md rules out. The first two are loud, and the third
+changes no pixel. No run panicked, overwrote an input or took more than a few seconds. The code hasn't
+changed since the review above, so its bugs are still open.
+
+### What was tried
+- Thirty ways to name the files and `--out`, such as `new/..`, a link and then `..`, /dev/stdin and names
+  that aren't UTF-8. Links and folders in the outputs' places, a limit on file size, and signals while
+  writing.
+- The preview's text against a separate renderer, in 400 runs on parts of 20 DejaVu bitmap fonts, at five
+  widths. FreeType read each of those new fonts back, pixel for pixel.
+- Each of DejaVu Sans's 166 marks below U+2400 on an o, and Polish, Latvian, Greek, Lao and Thai letters.
+- Some 30 dialects of BDF, beside what FreeType makes of each, and other names for ASCII and Latin-1.
+- CRs, byte-order marks, odd spaces and huge references at the edges of lines and strings, in each format.
+- 30,000 glyphs of 64 pixels, every Hangul syllable, 104,000 different stacks, and 5,000 warnings.
+
+### Bugs, worst first
+1. **Thai and Lao letters with a vowel or tone mark aren't built, and the reason given is false.** In
+   examples/tiny.bdf, change `ENCODING 122` to `ENCODING 3585` and `ENCODING 772` to `ENCODING 3636`, and
+   run it on กิ (U+0E01 U+0E34). It should be built: the font has both parts, the mark goes above, and
+   NOTES.md leaves out only marks that go "through, around or beside a letter" and the vowels of Arabic
+   and Hebrew. The program exits with 1, keeps neither part, and says "the mark U+0E34 doesn't stack
+   above or below". All 15 of DejaVu's Lao marks get the same, and so does Greek's U+0345, under ᾳ.
+2. **Some ASCII and Latin-1 fonts are refused as being in another character set.** In tiny.bdf, change
+   `CHARSET_REGISTRY "ISO10646"` to `"ISO-8859"`, or to `"ASCII"` with `CHARSET_ENCODING "0"`, and run it
+   on `a`. It should keep the a, since NOTES.md says that fonts "with Unicode, Latin-1 or ASCII codes" are
+   read. The program exits with 2, and says "the font's character set is ISO-8859-1", or `ASCII-0`.
+   `US-ASCII` and `ISO-10646` are refused too. The message does point to `--assume-unicode`.
+3. **A font with double-width glyphs is renamed as proportional, though nothing was built.** In tiny.bdf,
+   set SPACING and the FONT name's `-P-` to C, and each DWIDTH that isn't 0 to 6. Then give z
+   `ENCODING 19968` and `DWIDTH 12 0`, and run it on `a一`. SPACING should stay "C": NOTES.md says that the
+   properties are kept, and that it's a widened character or the hollow box that makes a font
+   proportional. The program prints `2 kept, 0 built, 0 missing`, and writes "P" in both places. The
+   widths do differ, so it may be the note that should change.
+
+### For the owner to decide
+Each of these was seen, and README.md and NOTES.md either allow it or don't say.
+- **An ogonek can float.** It's centered like any mark, so in 12-pixel DejaVu Sans a built Ą has it between
+  the A's feet, touching neither. A built ď or ľ has a full caron on top, and ģ a cedilla under its tail,
+  which isn't how those letters are printed. Each run exits with 0.
+- **A link that stays inside `--out` isn't written through.** If font.bdf links to app.bdf beside it, the
+  link is replaced and the run exits with 0, so app.bdf is the old font beside the new table. If
+  combinations.tsv is such a link, the run removes the good font.bdf, and then exits with 3.
+- **font.bdf loses its permissions on each run,** from 640 to 644, while the other three files keep theirs.
+- **Some fonts that FreeType loads are refused,** with exit code 2 and the line: `SWIDTH 320.5 0`,
+  `SIZE 7.5 75 75`, a row with an odd number of digits, or a COMMENT that STARTPROPERTIES counts.
+- **A letter can be tightened when another start would fit.** If the font has é and ẹ, and its U+0323 is
+  taller than ẹ's own dot, ẹ́ is built on é with its dot touching, though ẹ and an acute needs no tightening.
