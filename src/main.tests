@@ -396,6 +396,42 @@ test "a font in another character set is refused, unless its user knows better" 
   })
 }
 
+// The sample font, with this name, CHARSET_REGISTRY and CHARSET_ENCODING.
+fn tiny_named(name: Str, registry: Str?, encoding: Str?) -> Text {
+  var font = Font { ..bdf_reader.read(tiny), name }
+  font.remove_property("CHARSET_REGISTRY")
+  font.remove_property("CHARSET_ENCODING")
+  if registry is some(value) { font.set_property("CHARSET_REGISTRY", "\"{value}\"") }
+  if encoding is some(value) { font.set_property("CHARSET_ENCODING", "\"{value}\"") }
+  bdf_writer.write(font)
+}
+
+test "a Latin-2 font is refused by its name, if it has no registry" with scenarios {
+  latin2 = each(
+    tiny_named("-Misc-Fixed-Wide-Medium-R-Normal--9-90-75-75-C-60-ISO8859-2", none, none),
+    tiny_named("-Misc-Fixed-Medium-R-Normal--9-90-75-75-C-60-ISO8859-2", "", "1"),
+  )
+
+  with_text("è\n", () => {
+    write_file("f.bdf", latin2)
+    ran = run_command("f.bdf app.txt --out out")
+    expect (ran.exit_code, ran.stdout) == (2, "") and ran.stderr.contains("ISO8859-2")
+    expect output_files.all(name => read_file("out/{name}") is none)
+  })
+}
+
+test "Latin-1 and ASCII are read under their other spellings" with scenarios {
+  (registry, encoding, text, summary) = each(
+    ("ISO-8859", "1", "aè\n", "1 kept, 1 built, 0 missing\n"),
+    ("us-ascii", "0", "a\n", "1 kept, 0 built, 0 missing\n"),
+  )
+
+  with_text(text, () => {
+    write_file("f.bdf", tiny_named("Test", registry, encoding))
+    expect run_command("f.bdf app.txt --out out") == CommandResult { stdout: summary }
+  })
+}
+
 test "bad input is refused before anything is written" with scenarios {
   (arguments, message) = each(
     ("none.bdf app.txt", `"none.bdf": no such file or folder`),
