@@ -432,6 +432,67 @@ test "Latin-1 and ASCII are read under their other spellings" with scenarios {
   })
 }
 
+// Each registry is written without its leading ISO.
+table CharacterSet | registry: Str  | encoding: Str | is_unicode: Bool {
+  iso_10646        | "10646"        | "1"           | true
+  iso_10646_0      | "10646"        | "0"           | true
+  unicode_2        | "Unicode"      | "2.0"         | true
+  ascii            | "ASCII"        | "0"           | true
+  us_ascii         | "US-ASCII"     | ""            | true
+  latin_1          | "8859"         | "1"           | true
+  iso_646          | "646.1991"     | "IRV"         | true
+  latin_2          | "8859"         | "2"           | false
+  latin_9          | "8859"         | "15"          | false
+  some_latin       | "8859"         | ""            | false
+  german_646       | "646.1991"     | "DE"          | false
+  koi8             | "KOI8"         | "R"           | false
+  symbols          | "FontSpecific" | "1"           | false
+}
+
+type Iso = left_out | joined | dashed
+type ExtraDashes = Int where 0 <= it <= 3
+
+// Where a font says what its set is. Whatever it has in the other place is a decoy.
+type Said = in_properties | in_name(has_empty_registry: Bool, has_encoding: Bool)
+
+test "a font is read just if the set that it names is Unicode's, however it's said" (
+  set: CharacterSet,
+  decoy: CharacterSet,
+  said: Said,
+  iso: Iso,
+  is_lowercase: Bool,
+  dashes: ExtraDashes,
+) with scenarios {
+  prefix = match iso {
+    :left_out => ""
+    :joined => "ISO"
+    :dashed => "ISO-"
+  }
+
+  var registry = "{prefix}{set.registry}", encoding = "{set.encoding}"
+  if is_lowercase {
+    registry = registry.lower_ascii()
+    encoding = encoding.lower_ascii()
+  }
+
+  start = "-Misc-Fixed{"-Wide".repeat(dashes)}-Medium-R-Normal--9-90-75-75-C-60"
+  font = match said {
+    :in_properties => tiny_named("{start}-{decoy.registry}-{decoy.encoding}", registry, encoding)
+    :in_name(has_empty_registry, has_encoding) => tiny_named(
+      "{start}-{registry}-{encoding}",
+      if has_empty_registry { "" } else { none },
+      if has_encoding { decoy.encoding } else { none },
+    )
+  }
+
+  with_text("a", () => {
+    write_file("f.bdf", font)
+    expect run_command("f.bdf app.txt -o out").exit_code == if set.is_unicode { 0 } else { 2 }
+    expect (read_file("out/font.bdf") is not none) == set.is_unicode
+    expect run_command("f.bdf app.txt -o out --assume-unicode").exit_code == 0
+  })
+}
+
 test "bad input is refused before anything is written" with scenarios {
   (arguments, message) = each(
     ("none.bdf app.txt", `"none.bdf": no such file or folder`),
