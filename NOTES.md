@@ -1,11 +1,8 @@
 # Notes
 
 ## Open questions about the spec
-- What if a built letter sticks out of `--ascent` or `--descent` even with no gaps? The phone would clip
-  it (rule 3), so it's listed as missing, and the run exits with 1.
-- What if a glyph that isn't built sticks out: a kept character, the DEFAULT_CHAR or U+FFFD, even the
-  hollow box? It can't be moved (rule 1) or clipped (rule 3), and a taller line isn't what was asked
-  for. So the run exits with 2, says which glyph needs how many rows, and creates or changes nothing.
+- Is a registry of just `ISO`, or just dashes, empty once those are ignored? An empty one is accepted with
+  any encoding, so `ISO` with `8859-2` would be read as Unicode (rule 13). It's refused.
 
 ## Rules that must always hold
 1. A character that I keep looks exactly as it did, pixel for pixel, and is as wide as it was.
@@ -26,6 +23,7 @@
 11. A damaged string file creates or changes nothing.
 12. A built letter that fits my phone's line at `--gap` is drawn as it is without `--ascent` and
     `--descent`, and no other is tightened more than it has to be.
+13. A font that names another character set is never read as Unicode unless I say so.
 
 ## Other rules
 Text
@@ -90,8 +88,9 @@ Building
 - Private codes start at U+E000, and skip any that the source font or the text uses.
 
 Fonts
-- BDF 2.1 and 2.2 are read, at one bit for each pixel, with Unicode, Latin-1 or ASCII codes. A font
-  that names no character set is taken as Unicode, and the new font always says that it is.
+- BDF 2.1 and 2.2 are read, at one bit for each pixel, with Unicode, Latin-1 or ASCII codes. The new
+  font's properties always say that it's Unicode, and so does its name if it's an X name with exactly
+  fourteen dashes. Only such a name gives the encoding for a CHARSET_REGISTRY with no CHARSET_ENCODING.
 - A font is refused, by its line, if it's cut short, a count is wrong, two glyphs share a code, or a
   glyph's measurement doesn't fit in 16 bits, which is all that X11 and FreeType hold. A stack that's
   too tall for that, after any tightening, is listed as missing.

@@ -30,6 +30,22 @@ A *placeholder* is a glyph with no ink for a letter, mark, number, punctuation o
 U+2800 and Unicode's default-ignorable code points. The font is treated as if it lacked that glyph, so
 the character is built or listed as missing. Other blank glyphs, such as spaces, are kept.
 
+## Character sets
+The font's codes have to be Unicode's. Its CHARSET_REGISTRY and CHARSET_ENCODING name its set. If the
+registry is absent or empty, and the font's name starts with a dash and has fourteen or more, the name's
+last two fields do. These are accepted, ignoring case, and a registry's dashes and leading `ISO`:
+
+| Registry | Encoding |
+|-|-|
+| `10646`, `UNICODE`, `ASCII`, `US-ASCII` or an empty one | Any |
+| `8859` | `1` |
+| `646.1991` | `IRV` |
+
+For any other, the run exits with 2, unless you pass `--assume-unicode`.
+
+**Any other name names no set.** So a Latin-2 font that's called `lat2-12`, and has no CHARSET_REGISTRY,
+is taken as Unicode with no warning, and its č is shown for your è. Look such a font's preview over.
+
 ## Fitting a phone's line
     out/bdf-subset examples/tiny.bdf examples/app.txt --ascent 9 --descent 2 --out tmp/subset
 

@@ -37,13 +37,36 @@ fn set_field(edit font: Font, field: NameField, value: Str) {
   font.name = fields.join("-")
 }
 
-// The font's character set, if its codes aren't Unicode's. Latin-1 and ASCII are part of Unicode.
+data Charset { registry: Text, encoding: Text }
+
+// Returns none if the font names no character set.
+fn charset_of(font: Font) -> Charset? {
+  if font.property("CHARSET_REGISTRY") is some(registry) and not registry.is_empty() {
+    return Charset { registry, encoding: field_of(font, :encoding) }
+  }
+
+  // A dash in the family's name makes an extra field, so these are counted from the end.
+  if not font.name.starts_with("-") or font.name.count("-") < 14 { return none }
+  [.., registry, encoding] = font.name.split('-').list() else panic("the name has dashes")
+  if registry.is_empty() { none } else { Charset { registry, encoding } }
+}
+
+// Both are in capitals, and the registry has no dashes or leading ISO. Latin-1 and ASCII are part
+// of Unicode.
+table has_unicode_codes(registry: Str, encoding: Str) -> Bool {
+  "10646" or "UNICODE" | _     => true
+  "ASCII" or "USASCII" | _     => true
+  "8859"               | "1"   => true
+  "646.1991"           | "IRV" => true
+  _                    | _     => false
+}
+
+// The font's character set, if it names one whose codes aren't Unicode's.
 pub fn foreign_charset(font: Font) -> Text? {
-  registry = field_of(font, :registry)
-  charset = "{registry}-{field_of(font, :encoding)}"
-  is_unicode = registry.upper_ascii() is "" | "ISO10646" | "UNICODE"
-    or charset.upper_ascii() is "ISO8859-1" | "ISO646.1991-IRV"
-  if is_unicode { none } else { charset }
+  Charset { registry, encoding } = try charset_of(font)
+  spelling = registry.upper_ascii().replace("-", "")
+  if has_unicode_codes(spelling.trim_prefix("ISO"), encoding.upper_ascii()) { return none }
+  "{registry}-{encoding}"
 }
 
 // The glyph that's drawn in place of a character that the font lacks.

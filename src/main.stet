@@ -212,6 +212,11 @@ fn run(options: Options) -> Bool {
       }
   }
 
+  // A font that was found to name another character set is only used if its user says so.
+  claim before cut_down(font, _, _) {
+    options.assume_unicode or header.foreign_charset(font) is none
+  }
+
   // No file is replaced or removed unless it was found to be neither the font nor a text. And a
   // text that's damaged or has no characters changes nothing.
   claim before io.make_folders(_, _) { has_good_texts(options) }
