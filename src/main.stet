@@ -2,6 +2,7 @@
 //
 // Only this module touches files.
 import cli
+import file_details
 import io
 import system
 import ./bdf
@@ -167,6 +168,15 @@ fn protect_inputs(options: Options, folder: Path) {
   }
 }
 
+// The system said of each output that it's missing, or is something other than a symbolic link.
+spec fn has_no_links(folder: Path) -> Bool {
+  every name in output_files {
+    any file_details.metadata(path, follow) returned found {
+      path == path_in(folder, name) and not follow and found?.kind != :link
+    }
+  }
+}
+
 // An app would show wrong letters if it had one run's font and another's table. So the old font
 // goes first and the new one comes last, and a folder that has a font always has the files that
 // match it.
@@ -223,6 +233,14 @@ fn run(options: Options) -> Bool {
   claim before io.save(path, _, _) { is_no_input(path, options) and has_good_texts(options) }
   claim before io.save_with(path, _, _) { is_no_input(path, options) and has_good_texts(options) }
   claim before io.remove(path, _) { is_no_input(path, options) and has_good_texts(options) }
+
+  // Nor is anything changed if one of the outputs is a link.
+  claim before io.make_folders(_, _) { has_no_links(options.out.path()) }
+  claim before io.save(_, _, _) { has_no_links(options.out.path()) }
+  claim before io.save_with(_, _, _) { has_no_links(options.out.path()) }
+  claim before io.remove(_, _) { has_no_links(options.out.path()) }
+
+  // There's no other way to change a file.
   claim never uses files except [
     files.read,
     io.make_folders,
