@@ -24,6 +24,7 @@
 12. A built letter that fits my phone's line at `--gap` is drawn as it is without `--ascent` and
     `--descent`, and no other is tightened more than it has to be.
 13. A font that names another character set is never read as Unicode unless I say so.
+14. A run that's refused for a link leaves every file and link as it was.
 
 ## Other rules
 Text
@@ -111,4 +112,6 @@ Files
 - Both tables show `"` as U+FFFD, as they do control characters, and that goes for a file's name too.
   The preview's captions keep their quote marks.
 - A run that fails or is killed while writing may leave the folder with no font.bdf, but never with
-  one that doesn't match the other files. A link that leads out of the folder is refused.
+  one that doesn't match the other files.
+- Links are looked for once the font and the texts have been accepted, and before anything is built. So a
+  bad font or text exits with 2 even if an output is a link, and a line that's too short doesn't.

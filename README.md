@@ -93,6 +93,10 @@ invalid JSON, for XML that's ill-formed or has a DOCTYPE or another root, and fo
 - `missing.tsv` lists each character that couldn't be built, where it's first used, and why.
 - `preview.txt` draws each built letter, and then the whole text, with the new font's glyphs.
 
+None of the four may be a symbolic link, wherever it leads. If one is, the run exits with 3, names it, and
+creates or changes nothing. It exits with 2 instead if the link leads to one of your inputs without leaving
+the folder, as it does whenever an output is an input. `--out` itself may be a link.
+
 Whenever anything is missing, the new font has U+FFFD to show in its place. That's the source's glyph,
 which counts as kept. If the source has none, it's a hollow box, which counts as neither kept nor built.
 
@@ -164,6 +168,8 @@ Proved, even of a run that fails:
   the run.
 - **A bad text changes nothing.** No folder is made, and no file is saved or removed, if a string file is
   refused or if none of the texts has a character.
+- **A link changes nothing.** Nor is any of that done until the system has said, of all four outputs, that
+  they aren't symbolic links. That doesn't cover a link that another program makes during the run.
 
 Checked on every run: a built glyph never takes U+FFFD, or the code of another glyph in either font
 unless that's a placeholder. And a line that's copied from the source can't be taken for a count, a box
@@ -193,6 +199,8 @@ test/rules.py checks the written files with a reader of its own, and draws each 
 match. It tries 440 random fonts, every stand-in for a mark, a blank glyph for each character, and a
 font of 62,000 glyphs. For that font and 200 of the random ones, it compares a run that has `--ascent` or
 `--descent` with one that has neither.
+
+test/links.py makes each output a link of each kind, and checks the exit code and that nothing changes.
 
 test/strings.py writes random strings in each format, with random keys, comments, tags and escapes, and
 expects the files that they give as plain text. It then edits 900 such files at random, and checks the

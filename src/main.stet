@@ -177,6 +177,19 @@ spec fn has_no_links(folder: Path) -> Bool {
   }
 }
 
+// Replacing a link would leave the file that it leads to as it was, beside the new ones.
+fn refuse_links(folder: Path) {
+  claim if succeeds { has_no_links(folder) }
+
+  for name in output_files {
+    path = path_in(folder, name)
+    found = file_details.metadata(path, follow: false) catch e { fail Failure.write_failed("{e}") }
+    if found?.kind == :link {
+      fail Failure.write_failed("{path} is a symbolic link: remove it, or choose another --out")
+    }
+  }
+}
+
 // An app would show wrong letters if it had one run's font and another's table. So the old font
 // goes first and the new one comes last, and a folder that has a font always has the files that
 // match it.
@@ -286,6 +299,7 @@ fn run(options: Options) -> Bool {
 
   folder = options.out.path()
   protect_inputs(options, folder)
+  refuse_links(folder)
 
   line = FixedLine { ascent: options.ascent, descent: options.descent }
   cut = cut_down(source, first_uses, Spacing { gap: options.gap, line }) catch misfit {
