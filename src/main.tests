@@ -650,6 +650,26 @@ test "an Android item whose type is string counts too" with scenarios {
   })
 }
 
+test "an Android sentence that starts with @ counts, but a reference doesn't" with scenarios {
+  xml = [
+    `<resources>`,
+    `  <string name="a">@<xliff:g id="u">ada</xliff:g> fẹ́ràn</string>`,
+    `  <string name="b"> @android:string/ok`,
+    `  </string>`,
+    `  <string name="c">@null</string>`,
+    `  <string-array name="d">`,
+    `    <item>@<b>string</b>/hello_2</item><item>@empty</item><item>@bo</item>`,
+    `  </string-array>`,
+    "</resources>\n",
+  ].join("\n")
+
+  with_files(" @abdeflnortu", [("strings.xml", xml)], () => {
+    expect run_command("f.bdf strings.xml --strings --out out")
+      == CommandResult { stdout: "9 kept, 2 built, 0 missing\n" }
+    expect bdf_reader.read(output("font.bdf")).glyphs.keys() == " @abdfnorà\u{e000}".char_list()
+  })
+}
+
 test "a .properties file's values count, beside a plain text" with scenarios {
   properties = [
     `# Sun \`,
