@@ -15,6 +15,7 @@ from xml.parsers import expat
 FONT = Path(__file__).parent / "../examples/tiny.bdf"
 NUMBERS = "0123456789,.-"
 ESCAPE = re.compile(r"\\u[0-9a-fA-F]{4}|&#[0-9]+;|&#x[0-9a-fA-F]+;")
+REFERENCE = re.compile(r"@null|@empty|@[A-Za-z0-9_.:*+/]*/[A-Za-z0-9_.:*+/]*")
 
 
 class Damage(Exception):
@@ -84,7 +85,7 @@ def xml_strings(file):
     def end(_):
         if re.fullmatch(string_path, "/".join(path)):
             written = "".join(text for _, text in pieces)
-            if not written.lstrip(" \t\r\n").startswith("@"):
+            if not REFERENCE.fullmatch(written.strip(" \t\r\n")):
                 lines = [line for line, text in pieces for _ in text]
                 strings.append((pieces[0][0], android_text(written, lines)))
         path.pop()
@@ -187,21 +188,22 @@ def write_json(rng, texts):
     return "[" + ",\n".join(rng.choice(shapes).replace("_", value) for value in values) + "]\n"
 
 
+def mark_up(rng, code):
+    plain = {"&": "&amp;", "<": "&lt;", ">": "&gt;"}.get(code, code)
+    forms = [plain] * 9 + [f"&#{ord(code)};", f"&#x{ord(code):X};", f"<![CDATA[{code}]]>"]
+    return rng.choice(["_"] * 9 + ["<b>_</b>", "<!-- %\n-->_", "_<x:g\nid='₦'/>"]).replace("_", rng.choice(forms))
+
+
 def write_xml(rng, texts):
     def spell(code):
         if code in ' \t\n@"\\':
             return rng.choice([hex_escape(rng, code), "\\" + code, f'"{code}"' if code in " \n@" else "\\" + code])
         return hex_escape(rng, code) if code < " " else rng.choice([code, hex_escape(rng, code)])
 
-    def mark_up(code):
-        plain = {"&": "&amp;", "<": "&lt;", ">": "&gt;"}.get(code, code)
-        forms = [plain] * 9 + [f"&#{ord(code)};", f"&#x{ord(code):X};", f"<![CDATA[{code}]]>"]
-        return rng.choice(["_"] * 9 + ["<b>_</b>", "<!-- %\n-->_", "_<x:g\nid='₦'/>"]).replace("_", rng.choice(forms))
-
     shapes = ['<string name="₦">_</string>', "<color>%</color><string>\r\n  _\n</string>"]
     shapes += ["<item type='id'>%</item><item name='k' type='s&#116;ring'>_</item>"]
-    shapes += [f"<{name}><item>@₦</item>\n<item>_</item></{name}>" for name in ("array", "plurals", "string-array")]
-    values = ["".join(map(mark_up, "".join(map(spell, text)))) for text in texts]
+    shapes += [f"<{name}><item>@z/Q</item>\n<item>_</item></{name}>" for name in ("array", "plurals", "string-array")]
+    values = ["".join(mark_up(rng, code) for code in "".join(map(spell, text))) for text in texts]
     return "<resources>" + "\n".join(rng.choice(shapes).replace("_", value) for value in values) + "</resources>\n"
 
 
@@ -235,6 +237,20 @@ def check_spellings():
             check_file(extension, file)
 
 
+def check_references():
+    """Puts each ASCII character, and some others, at each place in a reference or in a near miss."""
+    rng = random.Random(0)
+    starts = ["@null", "@empty", "@a/b", "@*x.y:id/Z_9", "@+id/a", "@/", "@ab", "@", "@Null", "a/b", "?a/b"]
+    extras = ["", *map(chr, range(32, 127)), *"\t\n\rẹ٣\xa0\u0301", "%s fẹ́ràn"]
+    for start in starts:
+        for at in range(len(start) + 1):
+            print("reference", start, at)
+            texts = [start[:at] + extra + start[at:] for extra in extras]
+            texts = [text for text in texts if "\\u" not in text]  # That would damage the whole file.
+            values = ["".join(mark_up(rng, code) for code in text) for text in texts]
+            check_file("xml", "<resources>" + "\n".join(f"<string>{value}</string>" for value in values) + "</resources>")
+
+
 def check_edited_files():
     """A random edit either damages a file or changes its strings."""
     edits = ["", "", *'\\"\' \t\n,:=#!@&;<>/[]{}-u0e.\x01', "\\u", "\\ud83d", "\\\n", "]]>", "<b>", "&#13;"]
@@ -262,5 +278,6 @@ def check_large_files():
 
 
 check_spellings()
+check_references()
 check_edited_files()
 check_large_files()
