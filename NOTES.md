@@ -55,8 +55,9 @@ String files
 - Only a `string`, `string-array`, `array` or `plurals` that's directly in `resources` counts. An `item`
   there is a `string` if its `type`, with no prefix, is exactly `string` once references are decoded.
 - Android's strings are the contents of each `string`, and of each `item` of a `string-array`, `array`
-  or `plurals`, without comments and inner tags. References are decoded, and a string that then starts
-  with `@`, after any white space, is skipped. Then backslashes are read, and unescaped `"` are dropped.
+  or `plurals`, without comments and inner tags. XML's references are decoded, and a string that then
+  names a resource, as README.md says, is skipped. So one with a backslash or a quote, such as `\@string/a`
+  or `@string/\u0061`, is text. Then backslashes are read, and unescaped `"` are dropped.
   Outside those quotes, a run of unescaped spaces, tabs, CRs and LFs is one space, or nothing at the ends
   of what's left. A quote that isn't closed runs to the string's end.
 - XML has to be well-formed by XML 1.0, with no DOCTYPE. A prefix such as `xliff:` needn't be declared,

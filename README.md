@@ -72,11 +72,15 @@ with a byte-order mark.
 | Name | Its strings |
 |-|-|
 | `.json` | Every string value, at any depth. |
-| `.xml` | Android's: each `string` or `<item type="string">` in `resources`, and each `item` of a `string-array`, `array` or `plurals`, without inner tags. One such as `@string/hello` is skipped. |
+| `.xml` | Android's: each `string` or `<item type="string">` in `resources`, and each `item` of a `string-array`, `array` or `plurals`, without inner tags. |
 | `.properties` | The values. |
 
 missing.tsv gives the line where a string starts. So does the warning about an escape, which is only
 for one that's left after decoding, such as `&#7865;` in JSON. NOTES.md has each format's rules.
+
+**Resources.** An Android string is skipped if the whole of it, apart from white space at its ends, names
+a resource. That's `@null`, `@empty`, or `@` and then only ASCII letters, digits and `_.:*+/`, with at
+least one `/`, as in `@string/hello`. Any other string counts whole, with its `@`.
 
 **Numbers and names.** A string that holds `%` or `{` also uses the ten digits, the comma, the period
 and `-`. `%d` and `{name}` themselves stay text, since only the app knows what it fills in. Put the

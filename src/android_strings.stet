@@ -8,6 +8,10 @@ import ./xml_reader { Tag, white_space }
 
 const escape_letters = ['n', 't']
 
+const name_bytes = ascii_set_where(byte => {
+  byte is 'a'..='z' | 'A'..='Z' | '0'..='9' | '_' | '.' | ':' | '*' | '+' | '/'
+})
+
 pub fn read(file: Str) -> List<AppString> {
   var strings = List<AppString>(), open = List<Text>(), contents = Excerpt(), start_line = 0
   xml_reader.read(file, (event, line_number) => {
@@ -52,8 +56,10 @@ fn is_in_string(path: [Text]) -> Bool {
   is_string(path.first_items(2)) or is_string(path.first_items(3))
 }
 
+// Anything else that starts with @ is a sentence, such as "@%s likes this".
 fn names_a_resource(contents: Str) -> Bool {
-  contents.trim_start_chars(white_space).starts_with("@")
+  name = contents.trim_chars(white_space).strip_prefix("@") else return false
+  name is "null" | "empty" or (name.has('/') and name.skip(0, name_bytes) == name.size)
 }
 
 fn decode(contents: Excerpt) -> Text {

@@ -15,7 +15,7 @@ test strings_of {
 
 test "an item in resources is a string if its type says so" {
   attribute = each(`type="string"`, `name="k" type = 'string'`, `type="&#115;tring"`)
-  expect strings_of("\n<item\n{attribute}> a<b>\\u0301</b></item><item {attribute}>@a</item>")
+  expect strings_of("\n<item\n{attribute}> a<b>\\u0301</b></item><item {attribute}>@a/b</item>")
     == [(2, "a\u{301}")]
 }
 
@@ -54,7 +54,14 @@ test string_of {
   `"" a "" b \`                                => "a b"
   "a\\\r\nb"                                   => "a\nb"
   "@string/a"                                  => none
-  "\n <b/>&#64;\\u"                            => none
+  "\n <b/>&#64;*a.b:c/D_1+ \t"                 => none
+  " @null"                                     => none
+  "@empty\n"                                   => none
+  "@a"                                         => "@a"
+  "@a/b c"                                     => "@a/b c"
+  "@a/b\u{a0}"                                 => "@a/b\u{a0}"
+  `@a/\u0062`                                  => "@a/b"
+  `\@string/a`                                 => "@string/a"
   `\@a`                                        => "@a"
   `"@a"`                                       => "@a"
   "\u{a0}@"                                    => "\u{a0}@"
@@ -63,6 +70,10 @@ test string_of {
 test "a bad escape is damage on its own line" {
   escape = each(`\u1eb`, `\ud83d`, `\ude00`, `&#92;u`, `<![CDATA[\u]]>`)
   expect string_of("a\n&#10;<!--\n--><b\n>ẹ\n{escape}\nz</b>") fails Damage { line_number: 5, .. }
+}
+
+test "a string that starts with @ can be damaged too" {
+  expect string_of("\n <b/>&#64;\\u") fails Damage { line_number: 2, .. }
 }
 
 test "another root is refused" {
