@@ -670,6 +670,22 @@ test "an Android sentence that starts with @ counts, but a reference doesn't" wi
   })
 }
 
+test "a named escape that's left in a string gets a warning, and isn't decoded" with scenarios {
+  xml = [
+    `<resources>`,
+    `  <string name="a"><![CDATA[a&amp;]]></string>`,
+    `  <string name="b"><![CDATA[caf&eacute;]]></string>`,
+    "</resources>\n",
+  ].join("\n")
+
+  with_files("&;acefmptu", [("strings.xml", xml)], () => {
+    ran = run_command("f.bdf strings.xml --strings --out out")
+    expect (ran.exit_code, ran.stdout) == (0, "10 kept, 0 built, 0 missing\n")
+    expect ran.stderr.contains("strings.xml:3: warning") and ran.stderr.count("warning") == 1
+    expect bdf_reader.read(output("font.bdf")).glyphs.keys() == "&;acefmptu".char_list()
+  })
+}
+
 test "a .properties file's values count, beside a plain text" with scenarios {
   properties = [
     `# Sun \`,
