@@ -4,6 +4,7 @@
 The strings are found by Python's own JSON and XML readers, and by patterns made from the rules in
 NOTES.md, so this shares no code with the program.
 """
+import html.entities
 import json
 import os
 import random
@@ -14,7 +15,7 @@ from xml.parsers import expat
 
 FONT = Path(__file__).parent / "../examples/tiny.bdf"
 NUMBERS = "0123456789,.-"
-ESCAPE = re.compile(r"\\u[0-9a-fA-F]{4}|&#[0-9]+;|&#x[0-9a-fA-F]+;")
+ESCAPE = re.compile(r"\\u[0-9a-fA-F]{4}|&#[0-9]+;|&#x[0-9a-fA-F]+;|&(?!(amp|lt|gt|quot|apos);)[A-Za-z][A-Za-z0-9]*;")
 REFERENCE = re.compile(r"@null|@empty|@[A-Za-z0-9_.:*+/]*/[A-Za-z0-9_.:*+/]*")
 
 
@@ -221,6 +222,7 @@ WRITERS = {"json": write_json, "xml": write_xml, "properties": write_properties}
 
 def random_texts(rng):
     pieces = [*"aeiouẹọṣn  \u0300\u0301\u0323\n\r\t\f\ufeff\U0001f600\"'\\&<>@#!=7", "\\u1eb9", "&#1;", "\r\n"]
+    pieces += ["&eacute;", "&amp;", ";"]
     pieces += rng.choice(["", "%{"])
     return ["".join(rng.choices(pieces, k=rng.randint(0, 6))) for _ in range(rng.randint(1, 4))]
 
@@ -251,6 +253,18 @@ def check_references():
             check_file("xml", "<resources>" + "\n".join(f"<string>{value}</string>" for value in values) + "</resources>")
 
 
+def check_named_escapes():
+    """Each of HTML's names gets a warning in each kind of file, apart from the five that XML has."""
+    rng = random.Random(0)
+    names = [name for name in html.entities.html5 if name.endswith(";")]
+    for extension, write in {**WRITERS, "txt": lambda _, texts: texts[0]}.items():
+        files = {name: f"{number}.{extension}" for number, name in enumerate(names)}
+        for name, file in files.items():
+            Path(file).write_bytes(write(rng, [f"caf&{name}s"]).encode())
+        warned = re.findall(r" (\S+):\d+: warning", run(*files.values(), "--strings", "-o", "out").stderr)
+        assert warned == [files[name] for name in names if name not in ("amp;", "lt;", "gt;", "quot;", "apos;")]
+
+
 def check_edited_files():
     """A random edit either damages a file or changes its strings."""
     edits = ["", "", *'\\"\' \t\n,:=#!@&;<>/[]{}-u0e.\x01', "\\u", "\\ud83d", "\\\n", "]]>", "<b>", "&#13;"]
@@ -279,5 +293,6 @@ def check_large_files():
 
 check_spellings()
 check_references()
+check_named_escapes()
 check_edited_files()
 check_large_files()
