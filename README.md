@@ -10,8 +10,9 @@ That prints `22 kept, 15 built, 0 missing`. Name as many UTF-8 text files as you
 
 All of a plain text counts, and its escapes aren't decoded, so it has to hold the letters themselves. A
 file that holds one gets a warning on standard error, with the line of its first. An escape is `\u` and
-four hexadecimal digits, as in `\u1eb9`, or a number written as in `&#7865;` or `&#x1eb9;`. No other
-form is noticed.
+four hexadecimal digits, as in `\u1eb9`, a number written as in `&#7865;` or `&#x1eb9;`, or a name as in
+`&eacute;`. A name is an ASCII letter and any more ASCII letters or digits, but `&amp;`, `&lt;`, `&gt;`,
+`&quot;` and `&apos;` don't count. No other form is noticed.
 
 | Option | Meaning |
 |-|-|
@@ -209,3 +210,4 @@ test/links.py makes each output a link of each kind, and checks the exit code an
 test/strings.py writes random strings in each format, with random keys, comments, tags and escapes, and
 expects the files that they give as plain text. It then edits 900 such files at random, and checks the
 strings or the fault's line against Python's JSON and XML readers, and a .properties reader of its own.
+It also tries near misses of a resource's name, and each of HTML's named escapes.

@@ -1,6 +1,19 @@
 test "each form is noticed, wherever it stands" {
-  escape = each(`\u1eb9`, `\uABCD`, "&#0;", "&#99999999999999999999999;", "&#xa;", "&#x1EB9;")
-  before = each("", "ẹ", `\`, `\u`, "&", "&#", "&#x1")
+  escape = each(
+    `\u1eb9`,
+    `\uABCD`,
+    "&#0;",
+    "&#99999999999999999999999;",
+    "&#xa;",
+    "&#x1EB9;",
+    "&eacute;",
+    "&a;",
+    "&Z09;",
+    "&AMP;",
+    "&amp1;",
+    "&am;",
+  )
+  before = each("", "ẹ", `\`, `\u`, "&", "&#", "&#x1", "&a", "&amp;")
   after = each("", "0", "\u{301}", ";")
   expect first_line("{before}{escape}{after}") == 1
 }
@@ -24,7 +37,15 @@ test "no other form is noticed" {
     "&#X1EB9;",
     "&#-1;",
     "&#٣;",
-    "&eacute;",
+    "&;",
+    "&eacute",
+    "&1a;",
+    "&é;",
+    "&aé;",
+    "&a_b;",
+    "a & b;",
+    "&amp;&lt;&gt;&quot;&apos;",
+    "&amp;eacute;",
   )
 
   expect first_line(text) is none
