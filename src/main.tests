@@ -220,6 +220,25 @@ test "a letter that sticks out even with no gaps is listed as missing" with scen
   })
 }
 
+test "an i loses a tall dot, but keeps one that no blank row sets apart" with scenarios {
+  (letter, tightened, accented) = each(
+    (sketch_glyph(".#/.#/../.#/../.#/../.#"), 0, sketch("#./.#/../.#/../.#/../.#")),
+    (
+      sketch_glyph("...#/.#../.#../.#../#.../#..."),
+      1,
+      sketch(".#../..#./...#/.#../.#../.#../#.../#..."),
+    ),
+  )
+
+  with_text("iì\n", () => {
+    grave = sketch_glyph("#./.#", x: -4, y: 6)
+    write_file("f.bdf", bdf_writer.write(font_of([('i', letter), ('\u{300}', grave)])))
+    expect run_command("f.bdf app.txt --ascent 8 --out out")
+      == CommandResult { stdout: "1 kept, 1 built, 0 missing, {tightened} tightened\n" }
+    expect bdf_reader.read(output("font.bdf")).glyphs['ì'].bitmap == accented
+  })
+}
+
 test "--width wraps the preview" with scenarios {
   with_text("ka ka", () => {
     expect run_command("tiny.bdf app.txt -o out --width 12").exit_code == 0
