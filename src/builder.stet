@@ -62,9 +62,10 @@ pub spec fn follows(
 ) -> Bool {
   opaque
   base = source.get(recipe.letter) else return false
-  used.letter == recipe.letter and any letter: Bitmap {
-    is_the_letter = if used.lost_dot {
-      recipe.must_lose_dot and letter_shape.is_all_but_top_piece(letter, base.bitmap)
+  loses_dot = recipe.must_lose_dot and letter_shape.has_loose_dot(base.bitmap)
+  used.letter == recipe.letter and used.lost_dot == loses_dot and any letter: Bitmap {
+    is_the_letter = if loses_dot {
+      letter_shape.is_all_but_top_piece(letter, base.bitmap)
     } else {
       letter == base.bitmap
     }

@@ -16,18 +16,34 @@ pub fn body(letter: Bitmap) -> Rect {
   bounds(letter.ink().filter(pixel => bottom <= pixel.y < bottom + tallest))
 }
 
-// `rest` is all of the letter below a blank row, and that's the first blank row from the top.
+spec fn is_highest_blank_row(cut: Int, letter: Bitmap) -> Bool {
+  not letter.has_ink_at_height(cut)
+    and every y in cut + 1..letter.box.y + letter.box.height { letter.has_ink_at_height(y) }
+}
+
+// The ink above the highest blank row has no more rows than the ink below it spans.
+pub spec fn has_loose_dot(letter: Bitmap) -> Bool {
+  opaque
+  any cut in letter.box.y..letter.box.y + letter.box.height {
+    dot_rows = letter.box.y + letter.box.height - 1 - cut
+    is_highest_blank_row(cut, letter) and any pixel: Point {
+      letter.has(pixel) and pixel.y < cut and dot_rows <= pixel.y - letter.box.y + 1
+    }
+  }
+}
+
+// `rest` is all of the letter below its highest blank row.
 pub spec fn is_all_but_top_piece(rest: Bitmap, letter: Bitmap) -> Bool {
   opaque
   not rest.is_blank() and any cut in letter.box.y..letter.box.y + letter.box.height {
-    not letter.has_ink_at_height(cut)
-      and (every y in cut + 1..letter.box.y + letter.box.height { letter.has_ink_at_height(y) })
+    is_highest_blank_row(cut, letter)
       and every pixel: Point { rest.has(pixel) == (letter.has(pixel) and pixel.y < cut) }
   }
 }
 
 // Removes the topmost piece of an i or a j, and nothing else. A dot that touches the stem stays.
 pub fn without_dot(letter: Bitmap) -> Bitmap {
+  claim (result != letter) == has_loose_dot(letter)
   claim result == letter or is_all_but_top_piece(result, letter)
 
   if body(letter).top() == letter.box.top() { return letter }

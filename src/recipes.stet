@@ -13,7 +13,7 @@ pub spec fn Recipe.spells(self, form: [Int]) -> Bool {
   opaque
   starts_from_itself = form_of([@letter] + @marks) == form
     and hanging(form_of([@letter]) + @marks.map(mark => Int(u32(mark)))) == hanging(form)
-    and (not @must_lose_dot or (has_its_dot(form_of([@letter])) and goes_above(@marks)))
+    and @must_lose_dot == (has_its_dot(form_of([@letter])) and goes_above(@marks))
 
   // A dotless letter stands for the dotted one, but only under a mark.
   starts_from_dotless = form.size > 0

@@ -191,10 +191,11 @@ def remove_part(ink, part, bottom):
 
 
 def has_loose_top(ink):
-    """Whether the top piece is apart from the body, which is the tallest and then the lowest."""
+    """Whether the ink above the highest blank row has no more rows than the rest spans."""
     rows = {y for _, y in ink}
-    pieces = "".join("#" if y in rows else " " for y in range(min(rows), max(rows) + 1)).split()
-    return any(len(piece) >= len(pieces[-1]) for piece in pieces[:-1])
+    picture = "".join("#" if y in rows else " " for y in range(max(rows), min(rows) - 1, -1))
+    dot, _, rest = picture.partition(" ")
+    return len(dot) <= len(rest.strip())
 
 
 def without_top_piece(ink):
@@ -415,6 +416,18 @@ def check_fixed_lines():
         check_fixed_line(font, text + ["₦"], rng.randint(0, 5), {side: rng.randint(0, 16) for side in sides})
 
 
+def check_every_dot():
+    """Draws i, j and ị with each pattern of blank rows, up to nine rows tall."""
+    for pattern in range(1, 512, 2):
+        rows = ["80" if bit == "1" else "00" for bit in f"{pattern:b}"]
+        print("dot", *rows)
+        lines = ["STARTFONT 2.1", "FONT Dots", "SIZE 8 75 75", "CHARS 4"]
+        for code, picture in [("i", rows), ("j", rows), ("ị", rows + ["00", "80"]), ("\u0300", ["80", "40"])]:
+            lines += ["STARTCHAR c", f"ENCODING {ord(code)}", "DWIDTH 3 0"]
+            lines += [f"BBX 2 {len(picture)} 0 {-2 * (code == 'ị')}", "BITMAP", *picture, "ENDCHAR"]
+        assert len(check("\n".join(lines + ["ENDFONT\n"]), ["ì", "j\u0300", "ị\u0300"])) == 3
+
+
 def check_every_stand_in():
     """Offers one shape at a time, so a mark is built just when that shape is its own."""
     marks = [chr(code) for code in range(0x300, 0x340)]
@@ -451,6 +464,7 @@ def check_large_font():
 check_small_fonts()
 check_tall_stacks()
 check_fixed_lines()
+check_every_dot()
 check_every_stand_in()
 check_every_mark()
 check_every_blank()
