@@ -76,8 +76,9 @@ Building
 - Building starts from the font's most complete form of the letter, and for ẹ́ prefers é to ẹ.
 - A mark that the font lacks is drawn with a character of the same shape, such as ´ for an acute or
   a period for a dot. src/marks.stet lists them. No shape is ever invented.
-- Under a mark, i and j become ı and ȷ if the font has those. Otherwise the dot is cut off, unless it
-  touches the stem. Any other letter, such as ɨ, keeps its dot.
+- Under a mark, i and j become ı and ȷ if the font has those. Otherwise the dot is cut off, as
+  README.md says, and a dot below counts as part of the rest of the letter. Any other letter, such as ɨ,
+  keeps its dot.
 - A mark is centered on the letter's body, and moved sideways if it would leave the letter's width.
   If it's wider than that, the character is widened, and a monospaced font becomes proportional.
 - A cedilla or an ogonek hangs from the letter with no gap, and any other mark below goes under it. So

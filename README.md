@@ -127,6 +127,11 @@ row's `glyph`. If none matches, it draws the code point itself. Every spelling i
 a row has one, so the app needn't normalize. A combination that Unicode has no code for gets a
 private one, which can change when the text does, so always ship the font with its own table.
 
+**An i or a j loses its dot** under a mark. The dot is its ink above the highest blank row within it, and
+is cut unless it has more rows than the rest of the letter spans. Pixels can't settle more than that, so
+there are two limits, and neither gets a warning. A slanted i with no blank row keeps its dot, and a striped
+i that's drawn as a capital loses its top bar. Look them over in the preview.
+
 NOTES.md says how letters and marks are chosen and placed.
 
 ## What's proved, and what's tested
@@ -147,8 +152,8 @@ Proved, for every run that finishes writing:
 - **No placeholder** is in the new font.
 - **Built characters.** Each has exactly the pixels of a letter from the source and of all the marks
   that it lacked. Each added mark is on its side, in order, and within the character's width, and shares
-  no pixel with the letter or another mark. Only an i or a j can lose anything: its top piece, which is
-  taken to be its dot, when it gets its first mark above.
+  no pixel with the letter or another mark. Only an i or a j can lose anything. It loses its dot, as
+  that's defined above, just when it gets its first mark above and the rest of it spans at least as many rows.
 - **Declarations.** CHARS and STARTPROPERTIES are the true counts, and no code is there twice. Each BBX
   and the FONTBOUNDINGBOX is the smallest box that holds its ink. FONT_ASCENT and FONT_DESCENT hold
   every pixel.
@@ -185,8 +190,7 @@ Also only tested:
 - That `--ascent` or `--descent` is only refused as too small if a kept glyph or the hollow box sticks out.
 - That a run changes nothing when it refuses a font, `--ascent` or `--descent`.
 - That a letter which the font has under another spelling is kept, and that nothing unneeded is.
-- Which letter is the best to start from, how a mark is centered, and that a loose dot comes off an i
-  or a j. REVIEWS.md has two shapes whose dot doesn't.
+- Which letter is the best to start from, and how a mark is centered.
 - That a letter which fits the line starts from the same glyph as without `--ascent` and `--descent`,
   and that tightened marks stay in their columns.
 - What the hollow box looks like, and the summary's numbers.
@@ -201,9 +205,9 @@ Also only tested:
 - That two runs' files never mix, even after a crash.
 
 test/rules.py checks the written files with a reader of its own, and draws each text by the longest
-match. It tries 440 random fonts, every stand-in for a mark, a blank glyph for each character, and a
-font of 62,000 glyphs. For that font and 200 of the random ones, it compares a run that has `--ascent` or
-`--descent` with one that has neither.
+match. It tries 440 random fonts, every stand-in for a mark, a blank glyph for each character, every
+pattern of blank rows in an i of up to nine, and a font of 62,000 glyphs. For that font and 200 of the random
+ones, it compares a run that has `--ascent` or `--descent` with one that has neither.
 
 test/links.py makes each output a link of each kind, and checks the exit code and that nothing changes.
 

@@ -41,12 +41,12 @@ pub spec fn is_all_but_top_piece(rest: Bitmap, letter: Bitmap) -> Bool {
   }
 }
 
-// Removes the topmost piece of an i or a j, and nothing else. A dot that touches the stem stays.
+// Removes the dot of an i or a j, which is its ink above the highest blank row, and nothing else.
+// Ink that's taller than the rest of the letter is no dot, and stays.
 pub fn without_dot(letter: Bitmap) -> Bitmap {
   claim (result != letter) == has_loose_dot(letter)
   claim result == letter or is_all_but_top_piece(result, letter)
 
-  if body(letter).top() == letter.box.top() { return letter }
   for line in 0..letter.box.height {
     invariant every y in letter.box.y + letter.box.height - line..letter.box.y + letter.box.height {
       letter.has_ink_at_height(y)
@@ -54,9 +54,18 @@ pub fn without_dot(letter: Bitmap) -> Bitmap {
 
     if letter.is_line_blank(line) {
       cut = letter.box.top() - 1 - line
-      return Bitmap.of(letter.ink().filter(pixel => pixel.y < cut))
+      rest = Bitmap.of(letter.ink().filter(pixel => pixel.y < cut))
+      prove every other in letter.box.y..letter.box.y + letter.box.height {
+        if is_highest_blank_row(other, letter) { other == cut }
+      }
+
+      prove letter.has_ink_at_height(letter.box.y)
+      prove rest.has_ink_at_height(letter.box.y)
+      prove rest.box.y == letter.box.y
+
+      return if line <= rest.box.height { rest } else { letter }
     }
   }
 
-  panic("a blank row ends the body")
+  letter
 }

@@ -8,8 +8,14 @@ test body {
 }
 
 test without_dot {
-  sketch("#/././#/./#/./#")    => sketch("#/./#/./#")
-  sketch("#/./#/#")            => sketch("#/#")
-  sketch("#/./#/#/./#", y: -2) => sketch("#/#/./#", y: -2)
-  sketch(".#/#./#.")           => sketch(".#/#./#.")
+  sketch("#/././#/./#/./#")             => sketch("#/./#/./#")
+  sketch("#/./#/#")                     => sketch("#/#")
+  sketch("#/./#/#/./#", y: -2)          => sketch("#/#/./#", y: -2)
+  sketch(".#/#./#.")                    => sketch(".#/#./#.")
+  sketch("#/#/./#/./#/./#")             => sketch("#/./#/./#")
+  sketch("#/#/#/./#/./#")               => sketch("#/./#")
+  sketch("#/#/#/#/./#/./#")             => sketch("#/#/#/#/./#/./#")
+  sketch("#/#/./././#")                 => sketch("#/#/./././#")
+  sketch("###/.../.#./.../.#./.../###") => sketch(".#./.../.#./.../###")
+  sketch("..")                          => sketch("..")
 }

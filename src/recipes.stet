@@ -118,6 +118,7 @@ fn starting_from(letter: Char, parts: [Char]) -> Recipe? {
   if decompose(spelling) != parts or under(drawn + lacking) != under(parts) { return none }
 
   has_dot = dotless_form(drawn[0]) is not none and count_above(drawn) == 0
+  prove has_dot == has_its_dot(form_of([letter]))
   Recipe { letter, marks: lacking, must_lose_dot: has_dot and count_above(lacking) > 0 }
 }
 
