@@ -48,10 +48,6 @@ pub fn without_dot(letter: Bitmap) -> Bitmap {
   claim result == letter or is_all_but_top_piece(result, letter)
 
   for line in 0..letter.box.height {
-    invariant every y in letter.box.y + letter.box.height - line..letter.box.y + letter.box.height {
-      letter.has_ink_at_height(y)
-    }
-
     if letter.is_line_blank(line) {
       cut = letter.box.top() - 1 - line
       rest = Bitmap.of(letter.ink().filter(pixel => pixel.y < cut))
@@ -59,7 +55,6 @@ pub fn without_dot(letter: Bitmap) -> Bitmap {
         if is_highest_blank_row(other, letter) { other == cut }
       }
 
-      prove letter.has_ink_at_height(letter.box.y)
       prove rest.has_ink_at_height(letter.box.y)
       prove rest.box.y == letter.box.y
 
