@@ -3,6 +3,9 @@
 ## Open questions about the spec
 - Is a registry of just `ISO`, or just dashes, empty once those are ignored? An empty one is accepted with
   any encoding, so `ISO` with `8859-2` would be read as Unicode (rule 13). It's refused.
+- Does rule 9 cover the name of an Android resource? `@string/a` is skipped, but `\@string/a` and
+  `@string/\u0061` are text, since names are judged before backslashes are read. So the rule is taken to be
+  about the strings that count.
 
 ## Rules that must always hold
 1. A character that I keep looks exactly as it did, pixel for pixel, and is as wide as it was.
@@ -56,8 +59,7 @@ String files
   there is a `string` if its `type`, with no prefix, is exactly `string` once references are decoded.
 - Android's strings are the contents of each `string`, and of each `item` of a `string-array`, `array`
   or `plurals`, without comments and inner tags. XML's references are decoded, and a string that then
-  names a resource, as README.md says, is skipped. So one with a backslash or a quote, such as `\@string/a`
-  or `@string/\u0061`, is text. Then backslashes are read, and unescaped `"` are dropped.
+  names a resource, as README.md says, is skipped. Then backslashes are read, and unescaped `"` are dropped.
   Outside those quotes, a run of unescaped spaces, tabs, CRs and LFs is one space, or nothing at the ends
   of what's left. A quote that isn't closed runs to the string's end.
 - XML has to be well-formed by XML 1.0, with no DOCTYPE. A prefix such as `xliff:` needn't be declared,

@@ -152,8 +152,8 @@ Proved, for every run that finishes writing:
 - **No placeholder** is in the new font.
 - **Built characters.** Each has exactly the pixels of a letter from the source and of all the marks
   that it lacked. Each added mark is on its side, in order, and within the character's width, and shares
-  no pixel with the letter or another mark. Only an i or a j can lose anything. It loses its dot, as
-  that's defined above, just when it gets its first mark above and the rest of it spans at least as many rows.
+  no pixel with the letter or another mark. Only an i or a j can lose anything. It loses the ink above
+  its highest blank row just when it gets its first mark above, and the rest spans at least as many rows.
 - **Declarations.** CHARS and STARTPROPERTIES are the true counts, and no code is there twice. Each BBX
   and the FONTBOUNDINGBOX is the smallest box that holds its ink. FONT_ASCENT and FONT_DESCENT hold
   every pixel.
@@ -178,8 +178,8 @@ Proved, even of a run that fails:
   the run.
 - **A bad text changes nothing.** No folder is made, and no file is saved or removed, if a string file is
   refused or if none of the texts has a character.
-- **A link changes nothing.** Nor is any of that done until the system has said, of all four outputs, that
-  they aren't symbolic links. That doesn't cover a link that another program makes during the run.
+- **A link changes nothing.** No folder is made, and no file is saved or removed, until the system has said
+  that none of the four outputs is a symbolic link. That doesn't cover one that's made during the run.
 
 Checked on every run: a built glyph never takes U+FFFD, or the code of another glyph in either font
 unless that's a placeholder. And a line that's copied from the source can't be taken for a count, a box
