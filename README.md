@@ -25,7 +25,8 @@ four hexadecimal digits, as in `\u1eb9`, a number written as in `&#7865;` or `&#
 
 It exits with 0 if the new font can show all of the text, 1 if something is missing (the files are
 still written), 2 for bad input or options, and 3 if it couldn't write. A text with no characters is
-bad input, so it can't wipe out a good font.
+bad input, so it can't wipe out a good font. If standard output is on a full disk, a run that would
+exit with 0 exits with 101.
 
 A *placeholder* is a glyph with no ink for a letter, mark, number, punctuation or symbol, apart from
 U+2800 and Unicode's default-ignorable code points. The font is treated as if it lacked that glyph, so
@@ -57,7 +58,7 @@ then grows to hold the marks, as it does with neither.
 A built letter that would stick out is *tightened*: the marks that were added on that side move toward
 it, a row from each gap at a time, until it fits. They stay in their columns, and the other side keeps
 its gaps. A tightened glyph counts once, and as built too. Its caption in the preview ends with
-`tightened`, so that you can look it over. It doesn't change the exit code.
+`tightened`, so that you can look it over, since a dot can then touch its letter. It doesn't change the exit code.
 
 Nothing is ever clipped to fit. A letter that can't be built within the line, even with no gaps, is
 listed as missing. If a kept glyph or the hollow box sticks out, the run exits with 2, says how many rows
