@@ -1,10 +1,11 @@
 // These tests run the real main on a simulated machine.
 import server/scenarios { CommandResult, check_concurrent, read_file, run_command, write_file }
 import ./bdf_writer
-import ./font { Property }
+import ./sample_fonts {
+  font_of_dots, font_to_tighten, recoded, tiny, tiny_named, tiny_with_blanks, tiny_with_replacement,
+  tiny_without, with_default_char,
+}
 import ./sketches { font_of, sketch, sketch_glyph }
-
-const tiny: [u8] = embed "../examples/tiny.bdf"
 
 fn with_text(text: Str, scene: fn()) {
   scenarios.run(main, autostart: false, files: [("tiny.bdf", tiny), ("app.txt", text)], scene)
@@ -44,7 +45,7 @@ test "builds Yoruba and Igbo letters, and says which glyph shows each spelling" 
 
 test "the table leads from a decomposed spelling to a kept letter" with scenarios {
   with_text("e\u{301}", () => {
-    write_file("has.bdf", tiny.replace("ENCODING 97\n", "ENCODING 233\n"))
+    write_file("has.bdf", recoded(tiny, 'a', 'é'))
     expect run_command("has.bdf app.txt -o out").stdout == "1 kept, 0 built, 0 missing\n"
     expect output("combinations.tsv").lines()[1..] == ["e\u{301}\tU+0065 U+0301\tU+00E9\tkept"]
   })
@@ -98,7 +99,7 @@ test "a line that would clip a kept glyph or the hollow box changes nothing" wit
   )
 
   with_text("gak", () => {
-    write_file("has.bdf", tiny.replace("PIXEL_SIZE 9", "DEFAULT_CHAR 63"))
+    write_file("has.bdf", with_default_char(tiny, '?'))
     write_file("a.txt", "a")
     write_file("naira.txt", "a₦")
     refusal = CommandResult { exit_code: 2, stderr: "bdf-subset: {message}\n" }
@@ -130,25 +131,6 @@ fn built_rows() -> List<Text> {
 
     rows
   })
-}
-
-// Has no accented letters, and declares an ascent of 8 and a descent of 2.
-fn font_to_tighten() -> Text {
-  font = font_of([
-    (' ', sketch_glyph("..")),
-    ('E', sketch_glyph("#####/#..../#..../####./#..../#..../#####")),
-    ('e', sketch_glyph(".###./#...#/#####/#..../.###.")),
-    ('n', sketch_glyph("####./#...#/#...#/#...#/#...#")),
-    ('\u{301}', sketch_glyph(".#/#.", x: -4, y: 6)),
-    ('\u{304}', sketch_glyph("###", x: -5, y: 6)),
-    ('\u{323}', sketch_glyph("#", x: -4, y: -2)),
-  ])
-
-  properties = [
-    Property { name: "FONT_ASCENT", value: "8" },
-    Property { name: "FONT_DESCENT", value: "2" },
-  ]
-  bdf_writer.write(Font { ..font, properties })
 }
 
 fn with_font_to_tighten(text: Str, scene: fn()) {
@@ -262,19 +244,9 @@ test "lists what's missing, and still writes the font" with scenarios {
   })
 }
 
-// The sample font, without the glyphs for these codes. One whose ENCODING is -1 is dropped.
-fn tiny_without(codes: Str) -> List<u8> {
-  var font = copy tiny
-  for code in codes.chars {
-    font = font.replace("ENCODING {Int(code)}\n", "ENCODING -1\n")
-  }
-
-  font
-}
-
 test "a missing combination is drawn as a box, and not as another word" with scenarios {
   with_text("fẹ fẹ\u{301} fe\u{323}\u{301}\n", () => {
-    write_file("f.bdf", tiny_without("\u{301}"))
+    write_file("f.bdf", tiny_without('\u{301}'))
     ran = run_command("f.bdf app.txt -o out")
     expect output("combinations.tsv").lines()[1..] == [
       "ẹ\tU+1EB9\tU+1EB9\tU+0065 + U+0323",
@@ -288,11 +260,6 @@ test "a missing combination is drawn as a box, and not as another word" with sce
     expect glyphs['\u{fffd}'].advance.x == 5
     expect (ran.exit_code, ran.stdout) == (1, "2 kept, 1 built, 2 missing\n")
   })
-}
-
-// The sample font, with its ? as U+FFFD.
-fn tiny_with_replacement() -> List<u8> {
-  tiny_without("\u{301}").replace("ENCODING 63\n", "ENCODING 65533\n")
 }
 
 test "the source's U+FFFD shows what's missing, in the font and in the preview" with scenarios {
@@ -336,16 +303,6 @@ test "a quote mark is shown as U+FFFD in the tables, but not in the preview" wit
   })
 }
 
-// The sample font, with a glyph that has no ink for each of these codes.
-fn tiny_with_blanks(codes: Str) -> List<u8> {
-  var blanks = "CHARS {bdf_reader.read(tiny).glyphs.size + codes.char_count()}\n"
-  for code in codes.chars {
-    blanks.add("STARTCHAR blank\nENCODING {Int(code)}\nDWIDTH 6 0\nBBX 0 0 0 0\nBITMAP\nENDCHAR\n")
-  }
-
-  tiny.replace("CHARS 42\n", blanks)
-}
-
 test "a letter whose glyph is a blank placeholder is built or listed" with scenarios {
   with_text("Sé ₦\n", () => {
     write_file("f.bdf", tiny_with_blanks("é₦"))
@@ -362,7 +319,7 @@ test "a letter whose glyph is a blank placeholder is built or listed" with scena
 test "blanks that are meant to be invisible are kept, but not a blank DEFAULT_CHAR" with scenarios {
   with_text("e\u{a0}\u{200d}\u{2800}\u{fe0f}\n", () => {
     blanks = tiny_with_blanks("\u{a0}\u{200d}\u{2800}\u{fe0f}\u{fffd}")
-    write_file("f.bdf", blanks.replace("PIXEL_SIZE 9", "DEFAULT_CHAR 65533"))
+    write_file("f.bdf", with_default_char(blanks, '\u{fffd}'))
     expect run_command("f.bdf app.txt -o out")
       == CommandResult { stdout: "5 kept, 0 built, 0 missing\n" }
     font = bdf_reader.read(output("font.bdf"))
@@ -381,7 +338,7 @@ test "a blank U+FFFD gives way to the hollow box" with scenarios {
 
 test "the font's default character is kept" with scenarios {
   with_text("a", () => {
-    write_file("has.bdf", tiny.replace("PIXEL_SIZE 9", "DEFAULT_CHAR 63"))
+    write_file("has.bdf", with_default_char(tiny, '?'))
     expect run_command("has.bdf app.txt -o out").exit_code == 0
     font = bdf_reader.read(output("font.bdf"))
     expect font.glyphs.keys() == ['?', 'a'] and header.default_char(font) == '?'
@@ -413,16 +370,6 @@ test "a font in another character set is refused, unless its user knows better" 
     expect refused.exit_code == 2 and refused.stderr.contains("character set is FontSpecific-1;")
     expect run_command("odd.bdf app.txt -o out --assume-unicode").exit_code == 0
   })
-}
-
-// The sample font, with this name, CHARSET_REGISTRY and CHARSET_ENCODING.
-fn tiny_named(name: Str, registry: Str?, encoding: Str?) -> Text {
-  var font = Font { ..bdf_reader.read(tiny), name }
-  font.remove_property("CHARSET_REGISTRY")
-  font.remove_property("CHARSET_ENCODING")
-  if registry is some(value) { font.set_property("CHARSET_REGISTRY", "\"{value}\"") }
-  if encoding is some(value) { font.set_property("CHARSET_ENCODING", "\"{value}\"") }
-  bdf_writer.write(font)
 }
 
 test "a Latin-2 font is refused by its name, if it has no registry" with scenarios {
@@ -539,7 +486,7 @@ test "a text with no characters creates nothing, and changes nothing" with scena
 
     expect run_command("tiny.bdf app.txt -o out").exit_code == 0
     good_files = output_files.map(output)
-    write_file("has.bdf", tiny.replace("PIXEL_SIZE 9", "DEFAULT_CHAR 63"))
+    write_file("has.bdf", with_default_char(tiny, '?'))
     expect run_command("has.bdf a.txt b.txt -o out") == refusal
     expect output_files.map(output) == good_files
   })
@@ -561,13 +508,7 @@ test "an empty file is fine beside one that has any character" with scenarios {
 
 test "each file that holds an escape gets one warning, and is taken as it stands" with scenarios {
   with_text("fe\nf\\u1eb9\n\\u1eb9\n", () => {
-    write_file(
-      "f.bdf",
-      tiny
-        .replace("ENCODING 33\n", "ENCODING 49\n")
-        .replace("ENCODING 44\n", "ENCODING 57\n")
-        .replace("ENCODING 45\n", "ENCODING 92\n"),
-    )
+    write_file("f.bdf", recoded(recoded(recoded(tiny, '!', '1'), ',', '9'), '-', '\\'))
     write_file("plain.txt", "\\u1e")
     write_file("more.txt", "\\ubebe")
     warning = "warning: an escape isn't decoded, so the font may lack its letter"
@@ -580,15 +521,9 @@ test "each file that holds an escape gets one warning, and is taken as it stands
   })
 }
 
-// A font that has a dot for each of these codes, and for the three marks that Yoruba uses.
-fn font_with(codes: Str) -> Text {
-  all = "{codes}\u{300}\u{301}\u{323}".char_list()
-  bdf_writer.write(font_of(all.map(code => (code, sketch_glyph("#")))))
-}
-
 fn with_files(codes: Str, files: [(Str, Str)], scene: fn()) {
   scenarios.run(main, autostart: false, () => {
-    write_file("f.bdf", font_with(codes))
+    write_file("f.bdf", font_of_dots(codes))
     for (name, text) in files { write_file(name, text) }
     scene()
   })
