@@ -7,28 +7,58 @@ import ./sample_fonts {
 }
 import ./sketches { font_of, sketch, sketch_glyph }
 
-fn with_text(text: Str, scene: fn()) {
-  scenarios.run(main, autostart: false, files: [("tiny.bdf", tiny), ("app.txt", text)], scene)
+// Sets up a machine that has the font as f.bdf, and one text.
+fn with_text(text: Str, name: Str = "app.txt", font: [u8] = tiny, scene: fn()) {
+  scenarios.run(main, autostart: false, files: [("f.bdf", font), (name, text)], scene)
 }
 
 fn output(name: Str) -> Text { read_file("out/{name}") else panic("{name} wasn't written") }
 
+// Each of the four files in out, or none for one that isn't there.
+fn all_outputs() -> List<Text?> { output_files.map(name => read_file("out/{name}")) }
+
+fn new_font() -> Font { bdf_reader.read(output("font.bdf")) }
+
+fn declared_line() -> (Int?, Int?) {
+  font = new_font()
+  (font.number("FONT_ASCENT"), font.number("FONT_DESCENT"))
+}
+
+// Expects the run to be refused as bad input, and to create or change no file in out. Returns what
+// it printed on standard error.
+fn refusal_of(arguments: Str) -> Text {
+  before = all_outputs()
+  ran = run_command("{arguments} -o out")
+  expect (ran.exit_code, ran.stdout) == (2, "")
+  expect all_outputs() == before
+  ran.stderr
+}
+
+// Tries the run while there's no out, and again once a good run has filled it.
+fn expect_refused(arguments: Str, message: Str) {
+  expect refusal_of(arguments) == "bdf-subset: {message}\n"
+
+  write_file("good.bdf", tiny)
+  write_file("good.txt", "fẹ")
+  expect run_command("good.bdf good.txt -o out").exit_code == 0
+  expect refusal_of(arguments) == "bdf-subset: {message}\n"
+}
+
 test "keeps just the characters that the texts use" with scenarios {
   with_text("ab\nba", () => {
     write_file("more.txt", "a k")
-    expect run_command("tiny.bdf app.txt more.txt --out out")
+    expect run_command("f.bdf app.txt more.txt --out out")
       == CommandResult { stdout: "4 kept, 0 built, 0 missing\n" }
 
     source = bdf_reader.read(tiny)
-    expect bdf_reader.read(output("font.bdf")).glyphs
-      == Map.of(" abk".char_list(), code => (code, source.glyphs[code]))
+    expect new_font().glyphs == Map.of(" abk".char_list(), code => (code, source.glyphs[code]))
     expect output("missing.tsv") == "character\tcode_points\tfirst_use\treason\n"
   })
 }
 
 test "builds Yoruba and Igbo letters, and says which glyph shows each spelling" with scenarios {
   with_text("aọ\u{300} o\u{300}\u{323}ṅí", () => {
-    expect run_command("tiny.bdf app.txt -o out")
+    expect run_command("f.bdf app.txt -o out")
       == CommandResult { stdout: "2 kept, 3 built, 0 missing\n" }
     expect output("combinations.tsv").lines() == [
       "character\tcode_points\tglyph\tmade_from",
@@ -38,30 +68,24 @@ test "builds Yoruba and Igbo letters, and says which glyph shows each spelling" 
       "o\u{300}\u{323}\tU+006F U+0300 U+0323\tU+E000\tU+006F + U+0323 + U+0300",
     ]
 
-    expect bdf_reader.read(output("font.bdf")).glyphs['\u{e000}'].bitmap
+    expect new_font().glyphs['\u{e000}'].bitmap
       == sketch(".#.../..#../...../.###./#...#/#...#/#...#/.###./...../..#..", y: -2)
   })
 }
 
 test "the table leads from a decomposed spelling to a kept letter" with scenarios {
-  with_text("e\u{301}", () => {
-    write_file("has.bdf", recoded(tiny, 'a', 'é'))
-    expect run_command("has.bdf app.txt -o out").stdout == "1 kept, 0 built, 0 missing\n"
+  with_text("e\u{301}", font: recoded(tiny, 'a', 'é'), () => {
+    expect run_command("f.bdf app.txt -o out").stdout == "1 kept, 0 built, 0 missing\n"
     expect output("combinations.tsv").lines()[1..] == ["e\u{301}\tU+0065 U+0301\tU+00E9\tkept"]
   })
 }
 
 test "--gap sets the blank rows before a mark" with scenarios {
   with_text("ẹ", () => {
-    expect run_command("tiny.bdf app.txt -o out --gap 0").exit_code == 0
+    expect run_command("f.bdf app.txt -o out --gap 0").exit_code == 0
     expect output("font.bdf").contains("\nBBX 5 6 0 -1\n")
-    expect run_command("tiny.bdf app.txt -o out --gap -1").exit_code == 2
+    expect run_command("f.bdf app.txt -o out --gap -1").exit_code == 2
   })
-}
-
-fn declared_line() -> (Int?, Int?) {
-  font = bdf_reader.read(output("font.bdf"))
-  (font.number("FONT_ASCENT"), font.number("FONT_DESCENT"))
 }
 
 test "--ascent and --descent are declared, whatever the source's are" with scenarios {
@@ -72,7 +96,7 @@ test "--ascent and --descent are declared, whatever the source's are" with scena
   )
 
   with_text("a", () => {
-    expect run_command("tiny.bdf app.txt -o out {options}").exit_code == 0
+    expect run_command("f.bdf app.txt -o out {options}").exit_code == 0
     expect declared_line() == (ascent, descent)
   })
 }
@@ -81,35 +105,33 @@ test "--ascent and --descent are from 0 to 32767" with scenarios {
   (option, other) = each(("--ascent", "--descent"), ("--descent", "--ascent"))
   rows = each("-1", "32768", "1.5", "tall", "''")
   with_text("É é\n", () => {
-    ran = run_command("tiny.bdf app.txt -o out {other} 9 {option} {rows}")
-    expect (ran.exit_code, ran.stdout) == (2, "") and ran.stderr.contains(option)
-    expect output_files.all(name => read_file("out/{name}") is none)
+    expect refusal_of("f.bdf app.txt {other} 9 {option} {rows}").contains(option)
   })
 }
 
 test "a line that would clip a kept glyph or the hollow box changes nothing" with scenarios {
-  (arguments, message) = each(
-    ("tiny.bdf app.txt --ascent 6", "U+006B would be clipped: it needs --ascent 7"),
-    ("tiny.bdf app.txt --descent 1", "U+0067 would be clipped: it needs --descent 2"),
-    ("has.bdf a.txt --ascent 6", "U+003F would be clipped: it needs --ascent 7"),
+  (text, option, message) = each(
+    ("gak", "--ascent 6", "U+006B would be clipped: it needs --ascent 7"),
+    ("gak", "--descent 1", "U+0067 would be clipped: it needs --descent 2"),
     (
-      "tiny.bdf naira.txt --ascent 5",
+      "a₦",
+      "--ascent 5",
       "U+FFFD, which shows what's missing, would be clipped: it needs --ascent 6",
     ),
   )
 
-  with_text("gak", () => {
-    write_file("has.bdf", with_default_char(tiny, '?'))
-    write_file("a.txt", "a")
-    write_file("naira.txt", "a₦")
-    refusal = CommandResult { exit_code: 2, stderr: "bdf-subset: {message}\n" }
-    expect run_command("{arguments} -o out") == refusal
-    expect output_files.all(name => read_file("out/{name}") is none)
+  with_text(text, () => expect_refused("f.bdf app.txt {option}", message))
+}
 
-    expect run_command("tiny.bdf app.txt -o out --ascent 7 --descent 2").exit_code == 0
-    good_files = output_files.map(output)
-    expect run_command("{arguments} -o out") == refusal
-    expect output_files.map(output) == good_files
+test "a line that would clip an unused DEFAULT_CHAR changes nothing" with scenarios {
+  with_text("a", font: with_default_char(tiny, '?'), () => {
+    expect_refused("f.bdf app.txt --ascent 6", "U+003F would be clipped: it needs --ascent 7")
+  })
+}
+
+test "a line with no row to spare holds the kept glyphs" with scenarios {
+  with_text("gak", () => {
+    expect run_command("f.bdf app.txt -o out --ascent 7 --descent 2").exit_code == 0
   })
 }
 
@@ -120,7 +142,7 @@ fn built_captions() -> List<Text> {
 
 // For each built glyph, a # for each row that has ink, from the top down, and a | at the baseline.
 fn built_rows() -> List<Text> {
-  glyphs = bdf_reader.read(output("font.bdf")).glyphs
+  glyphs = new_font().glyphs
   glyphs.keys().filter(code => code is '\u{80}'..='\u{f8ff}').map(code => {
     glyph = glyphs[code]
     var rows = "{code} "
@@ -133,15 +155,8 @@ fn built_rows() -> List<Text> {
   })
 }
 
-fn with_font_to_tighten(text: Str, scene: fn()) {
-  with_text(text, () => {
-    write_file("f.bdf", font_to_tighten())
-    scene()
-  })
-}
-
 test "only the letter that sticks out is tightened" with scenarios {
-  with_font_to_tighten("É é\n", () => {
+  with_text("É é\n", font: font_to_tighten(), () => {
     expect run_command("f.bdf app.txt --out out --ascent 9")
       == CommandResult { stdout: "1 kept, 2 built, 0 missing, 1 tightened\n" }
     expect declared_line() == (9, 2)
@@ -151,7 +166,7 @@ test "only the letter that sticks out is tightened" with scenarios {
 }
 
 test "letters that fit are drawn as they are without a fixed line" with scenarios {
-  with_font_to_tighten("É é\n", () => {
+  with_text("É é\n", font: font_to_tighten(), () => {
     expect run_command("f.bdf app.txt --out out")
       == CommandResult { stdout: "1 kept, 2 built, 0 missing\n" }
     expect declared_line() == (10, 2)
@@ -165,7 +180,7 @@ test "letters that fit are drawn as they are without a fixed line" with scenario
 }
 
 test "a glyph counts once, however many spellings and tightened sides it has" with scenarios {
-  with_font_to_tighten("Ẹ\u{301} E\u{323}\u{301} ẹ\u{301}n\n", () => {
+  with_text("Ẹ\u{301} E\u{323}\u{301} ẹ\u{301}n\n", font: font_to_tighten(), () => {
     expect run_command("f.bdf app.txt --out out --ascent 9 --descent 1")
       == CommandResult { stdout: "2 kept, 2 built, 0 missing, 2 tightened\n" }
     expect declared_line() == (9, 1)
@@ -175,7 +190,7 @@ test "a glyph counts once, however many spellings and tightened sides it has" wi
 }
 
 test "each gap on a side loses as many rows, and the other side still grows" with scenarios {
-  with_font_to_tighten("ḗ ē ẹ\n", () => {
+  with_text("ḗ ē ẹ\n", font: font_to_tighten(), () => {
     expect run_command("f.bdf app.txt --out out --gap 3 --ascent 11")
       == CommandResult { stdout: "1 kept, 3 built, 0 missing, 1 tightened\n" }
     expect declared_line() == (11, 4)
@@ -184,7 +199,7 @@ test "each gap on a side loses as many rows, and the other side still grows" wit
 }
 
 test "a dot is tightened without its accent, beside a character that's missing" with scenarios {
-  with_font_to_tighten("Ẹ\u{301} ₦\n", () => {
+  with_text("Ẹ\u{301} ₦\n", font: font_to_tighten(), () => {
     ran = run_command("f.bdf app.txt --out out --descent 1")
     expect (ran.exit_code, ran.stdout) == (1, "1 kept, 1 built, 1 missing, 1 tightened\n")
     expect declared_line() == (10, 1)
@@ -194,10 +209,10 @@ test "a dot is tightened without its accent, beside a character that's missing" 
 
 test "a letter that sticks out even with no gaps is listed as missing" with scenarios {
   with_text("eéẸ\u{301}", () => {
-    expect run_command("tiny.bdf app.txt -o out --ascent 8").exit_code == 1
+    expect run_command("f.bdf app.txt -o out --ascent 8").exit_code == 1
     expect output("missing.tsv").lines()[1..]
       == ["Ẹ\u{301}\tU+1EB8 U+0301\tapp.txt:1\tit would stick out of the line, even with no gaps"]
-    expect bdf_reader.read(output("font.bdf")).glyphs.keys() == ['e', 'é', '\u{fffd}']
+    expect new_font().glyphs.keys() == ['e', 'é', '\u{fffd}']
     expect declared_line() == (8, 2)
   })
 }
@@ -212,25 +227,25 @@ test "an i loses a tall dot, but keeps one that no blank row sets apart" with sc
     ),
   )
 
-  with_text("iì\n", () => {
-    grave = sketch_glyph("#./.#", x: -4, y: 6)
-    write_file("f.bdf", bdf_writer.write(font_of([('i', letter), ('\u{300}', grave)])))
+  grave = sketch_glyph("#./.#", x: -4, y: 6)
+  font = bdf_writer.write(font_of([('i', letter), ('\u{300}', grave)]))
+  with_text("iì\n", font: font, () => {
     expect run_command("f.bdf app.txt --ascent 8 --out out")
       == CommandResult { stdout: "1 kept, 1 built, 0 missing, {tightened} tightened\n" }
-    expect bdf_reader.read(output("font.bdf")).glyphs['ì'].bitmap == accented
+    expect new_font().glyphs['ì'].bitmap == accented
   })
 }
 
 test "--width wraps the preview" with scenarios {
   with_text("ka ka", () => {
-    expect run_command("tiny.bdf app.txt -o out --width 12").exit_code == 0
+    expect run_command("f.bdf app.txt -o out --width 12").exit_code == 0
     expect output("preview.txt").count("\nka\n#\n#\n#  #  ###\n") == 2
   })
 }
 
 test "lists what's missing, and still writes the font" with scenarios {
   with_text("a\n₦a₦\u{7}", () => {
-    expect run_command("tiny.bdf app.txt -o out") == CommandResult {
+    expect run_command("f.bdf app.txt -o out") == CommandResult {
       exit_code: 1,
       stdout: "1 kept, 0 built, 2 missing\n",
       stderr: "bdf-subset: some characters can't be shown: see out/missing.tsv\n",
@@ -240,13 +255,12 @@ test "lists what's missing, and still writes the font" with scenarios {
       "₦\tU+20A6\tapp.txt:2\tthe font has no glyph for it",
       "\u{fffd}\tU+0007\tapp.txt:2\tthe font has no glyph for it",
     ]
-    expect bdf_reader.read(output("font.bdf")).glyphs.keys() == ['a', '\u{fffd}']
+    expect new_font().glyphs.keys() == ['a', '\u{fffd}']
   })
 }
 
 test "a missing combination is drawn as a box, and not as another word" with scenarios {
-  with_text("fẹ fẹ\u{301} fe\u{323}\u{301}\n", () => {
-    write_file("f.bdf", tiny_without('\u{301}'))
+  with_text("fẹ fẹ\u{301} fe\u{323}\u{301}\n", font: tiny_without('\u{301}'), () => {
     ran = run_command("f.bdf app.txt -o out")
     expect output("combinations.tsv").lines()[1..] == [
       "ẹ\tU+1EB9\tU+1EB9\tU+0065 + U+0323",
@@ -254,7 +268,7 @@ test "a missing combination is drawn as a box, and not as another word" with sce
       "e\u{323}\u{301}\tU+0065 U+0323 U+0301\tU+FFFD\tmissing",
     ]
 
-    glyphs = bdf_reader.read(output("font.bdf")).glyphs
+    glyphs = new_font().glyphs
     expect glyphs.keys() == [' ', 'f', 'ẹ', '\u{fffd}']
     expect glyphs['\u{fffd}'].bitmap == sketch("####/#..#/#..#/#..#/#..#/####")
     expect glyphs['\u{fffd}'].advance.x == 5
@@ -263,35 +277,32 @@ test "a missing combination is drawn as a box, and not as another word" with sce
 }
 
 test "the source's U+FFFD shows what's missing, in the font and in the preview" with scenarios {
-  with_text("fẹ \"fẹ\u{301}\"\n", () => {
-    write_file("f.bdf", tiny_with_replacement())
+  with_text("fẹ \"fẹ\u{301}\"\n", font: tiny_with_replacement(), () => {
     ran = run_command("f.bdf app.txt -o out")
     expect (ran.exit_code, ran.stdout) == (1, "3 kept, 1 built, 2 missing\n")
-    expect bdf_reader.read(output("font.bdf")).glyphs['\u{fffd}']
-      == bdf_reader.read(tiny).glyphs['?']
+    expect new_font().glyphs['\u{fffd}'] == bdf_reader.read(tiny).glyphs['?']
 
     write_file("app.txt", "a₦a")
     _ = run_command("f.bdf app.txt -o out")
     missing = output("preview.txt")
     write_file("app.txt", "a?a")
-    _ = run_command("tiny.bdf app.txt -o out")
+    write_file("f.bdf", tiny)
+    _ = run_command("f.bdf app.txt -o out")
     expect missing == output("preview.txt").replace("?", "₦")
   })
 }
 
 test "U+FFFD isn't kept if nothing is missing" with scenarios {
-  with_text("fẹ\n", () => {
-    write_file("f.bdf", tiny_with_replacement())
+  with_text("fẹ\n", font: tiny_with_replacement(), () => {
     expect run_command("f.bdf app.txt -o out")
       == CommandResult { stdout: "1 kept, 1 built, 0 missing\n" }
-    expect bdf_reader.read(output("font.bdf")).glyphs.keys() == ['f', 'ẹ']
+    expect new_font().glyphs.keys() == ['f', 'ẹ']
   })
 }
 
 test "a quote mark is shown as U+FFFD in the tables, but not in the preview" with scenarios {
-  with_text("", () => {
-    write_file(`a"b.txt`, "\"a\"\u{301}")
-    expect run_command(`tiny.bdf 'a"b.txt' -o out`).exit_code == 1
+  with_text("\"a\"\u{301}", `a"b.txt`, () => {
+    expect run_command(`f.bdf 'a"b.txt' -o out`).exit_code == 1
     expect output("missing.tsv").lines()[1..] == [
       "\u{fffd}\tU+0022\ta\u{fffd}b.txt:1\tthe font has no glyph for it",
       "\u{fffd}\u{301}\tU+0022 U+0301\ta\u{fffd}b.txt:1\tthe font has no glyph for the letter U+0022",
@@ -304,71 +315,63 @@ test "a quote mark is shown as U+FFFD in the tables, but not in the preview" wit
 }
 
 test "a letter whose glyph is a blank placeholder is built or listed" with scenarios {
-  with_text("Sé ₦\n", () => {
-    write_file("f.bdf", tiny_with_blanks("é₦"))
+  with_text("Sé ₦\n", font: tiny_with_blanks("é₦"), () => {
     ran = run_command("f.bdf app.txt -o out")
     expect (ran.exit_code, ran.stdout) == (1, "2 kept, 1 built, 1 missing\n")
     expect output("combinations.tsv").lines()[1..]
       == ["é\tU+00E9\tU+00E9\tU+0065 + U+0301", "₦\tU+20A6\tU+FFFD\tmissing"]
     expect output("missing.tsv").lines()[1..]
       == ["₦\tU+20A6\tapp.txt:1\tthe font has no glyph for it"]
-    expect bdf_reader.read(output("font.bdf")).glyphs.keys() == [' ', 'S', 'é', '\u{fffd}']
+    expect new_font().glyphs.keys() == [' ', 'S', 'é', '\u{fffd}']
   })
 }
 
 test "blanks that are meant to be invisible are kept, but not a blank DEFAULT_CHAR" with scenarios {
-  with_text("e\u{a0}\u{200d}\u{2800}\u{fe0f}\n", () => {
-    blanks = tiny_with_blanks("\u{a0}\u{200d}\u{2800}\u{fe0f}\u{fffd}")
-    write_file("f.bdf", with_default_char(blanks, '\u{fffd}'))
+  blanks = tiny_with_blanks("\u{a0}\u{200d}\u{2800}\u{fe0f}\u{fffd}")
+  font = with_default_char(blanks, '\u{fffd}')
+  with_text("e\u{a0}\u{200d}\u{2800}\u{fe0f}\n", font: font, () => {
     expect run_command("f.bdf app.txt -o out")
       == CommandResult { stdout: "5 kept, 0 built, 0 missing\n" }
-    font = bdf_reader.read(output("font.bdf"))
-    expect font.glyphs.keys() == "e\u{a0}\u{200d}\u{2800}\u{fe0f}".char_list()
-    expect font.property("DEFAULT_CHAR") is none
+    expect new_font().glyphs.keys() == "e\u{a0}\u{200d}\u{2800}\u{fe0f}".char_list()
+    expect new_font().property("DEFAULT_CHAR") is none
   })
 }
 
 test "a blank U+FFFD gives way to the hollow box" with scenarios {
-  with_text("₦", () => {
-    write_file("f.bdf", tiny_with_blanks("\u{fffd}"))
+  with_text("₦", font: tiny_with_blanks("\u{fffd}"), () => {
     expect run_command("f.bdf app.txt -o out").stdout == "0 kept, 0 built, 1 missing\n"
     expect output("font.bdf").contains("\nENCODING 65533\nSWIDTH 533 0\nDWIDTH 5 0\nBBX 4 6 0 0\n")
   })
 }
 
 test "the font's default character is kept" with scenarios {
-  with_text("a", () => {
-    write_file("has.bdf", with_default_char(tiny, '?'))
-    expect run_command("has.bdf app.txt -o out").exit_code == 0
-    font = bdf_reader.read(output("font.bdf"))
+  with_text("a", font: with_default_char(tiny, '?'), () => {
+    expect run_command("f.bdf app.txt -o out").exit_code == 0
+    font = new_font()
     expect font.glyphs.keys() == ['?', 'a'] and header.default_char(font) == '?'
   })
 }
 
 test "a font that declares no ascent or descent keeps the line that its box gives" with scenarios {
-  with_text("a", () => {
-    bare = tiny.replace("FONT_ASCENT 8\nFONT_DESCENT 2\n", "")
-    write_file("bare.bdf", bare.replace("STARTPROPERTIES 7", "STARTPROPERTIES 5"))
-    expect run_command("bare.bdf app.txt -o out").exit_code == 0
-    font = bdf_reader.read(output("font.bdf"))
-    expect (font.number("FONT_ASCENT"), font.number("FONT_DESCENT")) == (8, 2)
+  bare = tiny.replace("FONT_ASCENT 8\nFONT_DESCENT 2\n", "")
+  font = bare.replace("STARTPROPERTIES 7", "STARTPROPERTIES 5")
+  with_text("a", font: font, () => {
+    expect run_command("f.bdf app.txt -o out").exit_code == 0
+    expect declared_line() == (8, 2)
   })
 }
 
 test "a glyph's ATTRIBUTES stay between its BBX and its BITMAP" with scenarios {
-  with_text(" ", () => {
-    write_file("has.bdf", tiny.replace("\nBITMAP\n", "\nATTRIBUTES 01C0\nBITMAP\n"))
-    expect run_command("has.bdf app.txt -o out").exit_code == 0
+  with_text(" ", font: tiny.replace("\nBITMAP\n", "\nATTRIBUTES 01C0\nBITMAP\n"), () => {
+    expect run_command("f.bdf app.txt -o out").exit_code == 0
     expect output("font.bdf").contains("\nDWIDTH 3 0\nBBX 0 0 0 0\nATTRIBUTES 01C0\nBITMAP\n")
   })
 }
 
 test "a font in another character set is refused, unless its user knows better" with scenarios {
-  with_text("a", () => {
-    write_file("odd.bdf", tiny.replace("ISO10646", "FontSpecific"))
-    refused = run_command("odd.bdf app.txt -o out")
-    expect refused.exit_code == 2 and refused.stderr.contains("character set is FontSpecific-1;")
-    expect run_command("odd.bdf app.txt -o out --assume-unicode").exit_code == 0
+  with_text("a", font: tiny.replace("ISO10646", "FontSpecific"), () => {
+    expect refusal_of("f.bdf app.txt").contains("character set is FontSpecific-1;")
+    expect run_command("f.bdf app.txt -o out --assume-unicode").exit_code == 0
   })
 }
 
@@ -378,12 +381,7 @@ test "a Latin-2 font is refused by its name, if it has no registry" with scenari
     tiny_named("-Misc-Fixed-Medium-R-Normal--9-90-75-75-C-60-ISO8859-2", "", "1"),
   )
 
-  with_text("è\n", () => {
-    write_file("f.bdf", latin2)
-    ran = run_command("f.bdf app.txt --out out")
-    expect (ran.exit_code, ran.stdout) == (2, "") and ran.stderr.contains("ISO8859-2")
-    expect output_files.all(name => read_file("out/{name}") is none)
-  })
+  with_text("è\n", font: latin2, () => { expect refusal_of("f.bdf app.txt").contains("ISO8859-2") })
 }
 
 test "Latin-1 and ASCII are read under their other spellings" with scenarios {
@@ -392,8 +390,7 @@ test "Latin-1 and ASCII are read under their other spellings" with scenarios {
     ("us-ascii", "0", "a\n", "1 kept, 0 built, 0 missing\n"),
   )
 
-  with_text(text, () => {
-    write_file("f.bdf", tiny_named("Test", registry, encoding))
+  with_text(text, font: tiny_named("Test", registry, encoding), () => {
     expect run_command("f.bdf app.txt --out out") == CommandResult { stdout: summary }
   })
 }
@@ -451,8 +448,7 @@ test "a font is read just if the set that it names is Unicode's, however it's sa
     )
   }
 
-  with_text("a", () => {
-    write_file("f.bdf", font)
+  with_text("a", font: font, () => {
     expect run_command("f.bdf app.txt -o out").exit_code == if set.is_unicode { 0 } else { 2 }
     expect (read_file("out/font.bdf") is not none) == set.is_unicode
     expect run_command("f.bdf app.txt -o out --assume-unicode").exit_code == 0
@@ -462,33 +458,23 @@ test "a font is read just if the set that it names is Unicode's, however it's sa
 test "bad input is refused before anything is written" with scenarios {
   (arguments, message) = each(
     ("none.bdf app.txt", `"none.bdf": no such file or folder`),
-    ("tiny.bdf none.txt", `"none.txt": no such file or folder`),
-    ("app.txt tiny.bdf", "app.txt:1: not a BDF font: there's no STARTFONT"),
-    ("tiny.bdf latin1.txt", "latin1.txt: the text isn't UTF-8"),
+    ("f.bdf none.txt", `"none.txt": no such file or folder`),
+    ("app.txt f.bdf", "app.txt:1: not a BDF font: there's no STARTFONT"),
+    ("f.bdf latin1.txt", "latin1.txt: the text isn't UTF-8"),
   )
 
   with_text("a", () => {
     write_file("latin1.txt", [0xe9])
-    expect run_command("{arguments} -o out")
-      == CommandResult { exit_code: 2, stderr: "bdf-subset: {message}\n" }
-    expect read_file("out/font.bdf") is none and read_file("out/missing.tsv") is none
+    expect_refused(arguments, message)
   })
 }
 
 test "a text with no characters creates nothing, and changes nothing" with scenarios {
   layout = each("", "\n", "\u{feff}", "\u{feff}\t\r\n\n")
-  with_text("a", () => {
-    write_file("a.txt", "")
-    write_file("b.txt", layout)
-    refusal = CommandResult { exit_code: 2, stderr: "bdf-subset: the text has no characters\n" }
-    expect run_command("tiny.bdf a.txt b.txt -o out") == refusal
-    expect output_files.all(name => read_file("out/{name}") is none)
-
-    expect run_command("tiny.bdf app.txt -o out").exit_code == 0
-    good_files = output_files.map(output)
-    write_file("has.bdf", with_default_char(tiny, '?'))
-    expect run_command("has.bdf a.txt b.txt -o out") == refusal
-    expect output_files.map(output) == good_files
+  font = each(copy tiny, with_default_char(tiny, '?'))
+  with_text(layout, font: font, () => {
+    write_file("empty.txt", "")
+    expect_refused("f.bdf empty.txt app.txt", "the text has no characters")
   })
 }
 
@@ -502,13 +488,13 @@ test "an empty file is fine beside one that has any character" with scenarios {
 
   with_text(text, () => {
     write_file("empty.txt", "")
-    expect run_command("tiny.bdf empty.txt app.txt empty.txt -o out").stdout == summary
+    expect run_command("f.bdf empty.txt app.txt empty.txt -o out").stdout == summary
   })
 }
 
 test "each file that holds an escape gets one warning, and is taken as it stands" with scenarios {
-  with_text("fe\nf\\u1eb9\n\\u1eb9\n", () => {
-    write_file("f.bdf", recoded(recoded(recoded(tiny, '!', '1'), ',', '9'), '-', '\\'))
+  font = recoded(recoded(recoded(tiny, '!', '1'), ',', '9'), '-', '\\')
+  with_text("fe\nf\\u1eb9\n\\u1eb9\n", font: font, () => {
     write_file("plain.txt", "\\u1e")
     write_file("more.txt", "\\ubebe")
     warning = "warning: an escape isn't decoded, so the font may lack its letter"
@@ -517,15 +503,7 @@ test "each file that holds an escape gets one warning, and is taken as it stands
       stderr: "bdf-subset: app.txt:2: {warning}\nbdf-subset: more.txt:1: {warning}\n",
     }
 
-    expect bdf_reader.read(output("font.bdf")).glyphs.keys() == `19\befu`.char_list()
-  })
-}
-
-fn with_files(codes: Str, files: [(Str, Str)], scene: fn()) {
-  scenarios.run(main, autostart: false, () => {
-    write_file("f.bdf", font_of_dots(codes))
-    for (name, text) in files { write_file(name, text) }
-    scene()
+    expect new_font().glyphs.keys() == `19\befu`.char_list()
   })
 }
 
@@ -551,7 +529,8 @@ test "only a JSON file's strings count, and they're decoded" with scenarios {
   ].join("\n")
 
   plain = "Ẹ káàbọ\u{300}!\nfẹ\u{301}\nfe\u{323}\u{301}\nni"
-  with_files(" !Eabcefiklmnosw", [("yo.json", json), ("yo.txt", plain)], () => {
+  with_text(json, "yo.json", font_of_dots(" !Eabcefiklmnosw"), () => {
+    write_file("yo.txt", plain)
     expect run_command("f.bdf yo.json --strings --out out")
       == CommandResult { stdout: "7 kept, 5 built, 0 missing\n" }
     expect captions() == plain
@@ -579,7 +558,7 @@ test "only an Android file's strings count, without their tags and quotes" with 
     "</resources>\n",
   ].join("\n")
 
-  with_files(" &'KSabefghilnorstu", [("values-yo/strings.xml", xml)], () => {
+  with_text(xml, "values-yo/strings.xml", font_of_dots(" &'KSabefghilnorstu"), () => {
     expect run_command("f.bdf values-yo/strings.xml --strings --out out")
       == CommandResult { stdout: "6 kept, 4 built, 0 missing\n" }
     expect captions() == "Káa\u{300}bọ\u{300}\n&n'\nfẹ\n&"
@@ -597,10 +576,10 @@ test "an Android item whose type is string counts too" with scenarios {
     "</resources>\n",
   ].join("\n")
 
-  with_files(" Eaeno", [("strings.xml", xml)], () => {
+  with_text(xml, "strings.xml", font_of_dots(" Eaeno"), () => {
     expect run_command("f.bdf strings.xml --strings --out out")
       == CommandResult { stdout: "2 kept, 1 built, 0 missing\n" }
-    expect bdf_reader.read(output("font.bdf")).glyphs.keys() == ['e', 'n', 'é']
+    expect new_font().glyphs.keys() == ['e', 'n', 'é']
   })
 }
 
@@ -617,10 +596,10 @@ test "an Android sentence that starts with @ counts, but a reference doesn't" wi
     "</resources>\n",
   ].join("\n")
 
-  with_files(" @abdeflnortu", [("strings.xml", xml)], () => {
+  with_text(xml, "strings.xml", font_of_dots(" @abdeflnortu"), () => {
     expect run_command("f.bdf strings.xml --strings --out out")
       == CommandResult { stdout: "9 kept, 2 built, 0 missing\n" }
-    expect bdf_reader.read(output("font.bdf")).glyphs.keys() == " @abdfnorà\u{e000}".char_list()
+    expect new_font().glyphs.keys() == " @abdfnorà\u{e000}".char_list()
   })
 }
 
@@ -632,11 +611,11 @@ test "a named escape that's left in a string gets a warning, and isn't decoded" 
     "</resources>\n",
   ].join("\n")
 
-  with_files("&;acefmptu", [("strings.xml", xml)], () => {
+  with_text(xml, "strings.xml", font_of_dots("&;acefmptu"), () => {
     ran = run_command("f.bdf strings.xml --strings --out out")
     expect (ran.exit_code, ran.stdout) == (0, "10 kept, 0 built, 0 missing\n")
     expect ran.stderr.contains("strings.xml:3: warning") and ran.stderr.count("warning") == 1
-    expect bdf_reader.read(output("font.bdf")).glyphs.keys() == "&;acefmptu".char_list()
+    expect new_font().glyphs.keys() == "&;acefmptu".char_list()
   })
 }
 
@@ -652,7 +631,8 @@ test "a .properties file's values count, beside a plain text" with scenarios {
     "no \\k\r\n",
   ].join("\r\n")
 
-  with_files(" !Sacefiklmnostuw", [("yo.PROPERTIES", properties), ("names.txt", "a\n")], () => {
+  with_text(properties, "yo.PROPERTIES", font_of_dots(" !Sacefiklmnostuw"), () => {
+    write_file("names.txt", "a\n")
     expect run_command("f.bdf yo.PROPERTIES names.txt --strings --out out")
       == CommandResult { stdout: "6 kept, 1 built, 0 missing\n" }
     expect captions() == "fẹ\u{301}!\nni\nni\nk\na"
@@ -661,16 +641,15 @@ test "a .properties file's values count, beside a plain text" with scenarios {
 
 test "keys, comments and decoded layout aren't characters" with scenarios {
   json = `{"fẹ": "\n\t", "n%": [1, null]}` + "\n"
-  with_files("aefn", [("yo.json", json), ("ig.properties", "# na\nna =\n")], () => {
-    expect run_command("f.bdf yo.json ig.properties --strings --out out")
-      == CommandResult { exit_code: 2, stderr: "bdf-subset: the text has no characters\n" }
-    expect output_files.all(name => read_file("out/{name}") is none)
+  with_text(json, "yo.json", font_of_dots("aefn"), () => {
+    write_file("ig.properties", "# na\nna =\n")
+    expect_refused("f.bdf yo.json ig.properties --strings", "the text has no characters")
   })
 }
 
 test "a file is plain without --strings, or under another name" with scenarios {
   (name, option) = each(("yo.json", ""), ("yo.txt", "--strings"))
-  with_files("0123456789aeu", [(name, "[\"\\u00e1\"]\n")], () => {
+  with_text("[\"\\u00e1\"]\n", name, font_of_dots("0123456789aeu"), () => {
     ran = run_command("f.bdf {name} {option} --out out")
     expect (ran.exit_code, ran.stdout) == (1, "4 kept, 0 built, 4 missing\n")
     expect ran.stderr.contains("{name}:1: warning")
@@ -679,7 +658,7 @@ test "a file is plain without --strings, or under another name" with scenarios {
 
 test "a mark stays in its own string, and nothing is decoded twice" with scenarios {
   json = ["[", `"\u0061",`, `"\u0301\ud83d\ude00",`, `"\\u1eb9"`, "]\n"].join("\n")
-  with_files("19abeu", [("yo.json", json)], () => {
+  with_text(json, "yo.json", font_of_dots("19abeu"), () => {
     ran = run_command("f.bdf yo.json --strings --out out")
     expect (ran.exit_code, ran.stdout) == (1, "7 kept, 0 built, 2 missing\n")
     expect ran.stderr.contains("yo.json:4: warning") and ran.stderr.count("warning") == 1
@@ -690,7 +669,7 @@ test "a mark stays in its own string, and nothing is decoded twice" with scenari
 test "a string that's filled in keeps digits or lists them, but doesn't preview them"
     with scenarios {
   json = `{"balance": "ow\u00f3 \u20a6%d"}` + "\n"
-  with_files(" %,-.012345689dow", [("yo.json", json)], () => {
+  with_text(json, "yo.json", font_of_dots(" %,-.012345689dow"), () => {
     ran = run_command("f.bdf yo.json --strings --out out")
     expect (ran.exit_code, ran.stdout) == (1, "17 kept, 1 built, 2 missing\n")
     expect ran.stderr.contains("missing.tsv")
@@ -712,52 +691,48 @@ test "a damaged string file creates nothing, and changes nothing" with scenarios
     ("ig.properties", "a=n\\\n\\u61", `2: \u needs four hexadecimal digits`),
   )
 
-  with_files("aefn", [("yo.json", "[\"fẹ\"]\n"), (name, text)], () => {
-    refusal = CommandResult { exit_code: 2, stderr: "bdf-subset: {name}:{fault}\n" }
-    expect run_command("f.bdf yo.json {name} --strings --out out") == refusal
-    expect output_files.all(file => read_file("out/{file}") is none)
-
+  texts = each("yo.json {name}", "{name} yo.json")
+  with_text("[\"fẹ\"]\n", "yo.json", font_of_dots("aefn"), () => {
+    write_file(name, text)
+    expect_refused("f.bdf {texts} --strings", "{name}:{fault}")
     expect run_command("f.bdf yo.json --strings --out out").exit_code == 0
-    good_files = output_files.map(output)
-    expect run_command("f.bdf {name} yo.json --strings --out out") == refusal
-    expect output_files.map(output) == good_files
   })
 }
 
 test "an input is never overwritten" with scenarios {
   name = output_files[each(0..output_files.size)]
-  arguments = each("./{name} app.txt", "tiny.bdf app.txt ./{name}")
+  arguments = each("./{name} app.txt", "f.bdf app.txt ./{name}")
   with_text("a", () => {
     write_file(name, tiny)
     message = "bdf-subset: ./{name} would be overwritten: choose another --out\n"
     expect run_command("{arguments} -o .") == CommandResult { exit_code: 2, stderr: message }
-    expect read_file(name) == read_file("tiny.bdf")
+    expect read_file(name) == read_file("f.bdf")
   })
 }
 
 test "a folder that can't be written exits with 3" with scenarios {
   with_text("a", () => {
-    expect run_command("tiny.bdf app.txt -o app.txt").exit_code == 3
+    expect run_command("f.bdf app.txt -o app.txt").exit_code == 3
   })
 }
 
 test "two runs into one folder don't mix their files" with scenarios {
   with_text("e\u{323}\u{301}", () => {
     write_file("other.txt", "o\u{323}\u{300}₦")
-    check_concurrent("tiny.bdf app.txt -o out", "tiny.bdf other.txt -o out")
+    check_concurrent("f.bdf app.txt -o out", "f.bdf other.txt -o out")
   })
 }
 
 test "whatever fails, a folder that has a font has the files that match it" with scenarios {
   with_text("e\u{323}\u{301}", () => {
     write_file("other.txt", "o\u{323}\u{300}₦")
-    _ = run_command("tiny.bdf other.txt -o out")
-    new_files = output_files.map(name => read_file("out/{name}"))
-    _ = run_command("tiny.bdf app.txt -o out")
-    old_files = output_files.map(name => read_file("out/{name}"))
+    _ = run_command("f.bdf other.txt -o out")
+    new_files = all_outputs()
+    _ = run_command("f.bdf app.txt -o out")
+    old_files = all_outputs()
 
-    exit_code = simulate(() => run_command("tiny.bdf other.txt -o out").exit_code)
-    files = output_files.map(name => read_file("out/{name}"))
+    exit_code = simulate(() => run_command("f.bdf other.txt -o out").exit_code)
+    files = all_outputs()
     expect read_file("out/font.bdf") is none or files == old_files or files == new_files
     if exit_code == 1 { expect files == new_files }
   })
