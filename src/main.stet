@@ -47,7 +47,7 @@ const font_file = "font.bdf"
 const combinations_file = "combinations.tsv"
 const missing_file = "missing.tsv"
 const preview_file = "preview.txt"
-const output_files: List<Text> = [font_file, combinations_file, missing_file, preview_file]
+pub const output_files: List<Text> = [font_file, combinations_file, missing_file, preview_file]
 
 fn path_in(folder: Path, name: Str) -> Path { "{folder}/{name}" }
 

@@ -1,32 +1,33 @@
-// These tests run the real main on a simulated machine.
+// Runs the real main on a simulated machine. The tests of its main job are here, and those of each
+// other subject are in end_to_end/, which shares these helpers.
 import server/scenarios { CommandResult, check_concurrent, read_file, run_command, write_file }
+import ./bdf_reader
 import ./bdf_writer
-import ./sample_fonts {
-  font_of_dots, font_to_tighten, recoded, tiny, tiny_named, tiny_with_blanks, tiny_with_replacement,
-  tiny_without, with_default_char,
-}
+import ./font { Font }
+import ./header
+import ./sample_fonts { font_of_dots, recoded, tiny, tiny_named, with_default_char }
 import ./sketches { font_of, sketch, sketch_glyph }
 
 // Sets up a machine that has the font as f.bdf, and one text.
-fn with_text(text: Str, name: Str = "app.txt", font: [u8] = tiny, scene: fn()) {
+pub fn with_text(text: Str, name: Str = "app.txt", font: [u8] = tiny, scene: fn()) {
   scenarios.run(main, autostart: false, files: [("f.bdf", font), (name, text)], scene)
 }
 
-fn output(name: Str) -> Text { read_file("out/{name}") else panic("{name} wasn't written") }
+pub fn output(name: Str) -> Text { read_file("out/{name}") else panic("{name} wasn't written") }
 
 // Each of the four files in out, or none for one that isn't there.
-fn all_outputs() -> List<Text?> { output_files.map(name => read_file("out/{name}")) }
+pub fn all_outputs() -> List<Text?> { output_files.map(name => read_file("out/{name}")) }
 
-fn new_font() -> Font { bdf_reader.read(output("font.bdf")) }
+pub fn new_font() -> Font { bdf_reader.read(output("font.bdf")) }
 
-fn declared_line() -> (Int?, Int?) {
+pub fn declared_line() -> (Int?, Int?) {
   font = new_font()
   (font.number("FONT_ASCENT"), font.number("FONT_DESCENT"))
 }
 
 // Expects the run to be refused as bad input, and to create or change no file in out. Returns what
 // it printed on standard error.
-fn refusal_of(arguments: Str) -> Text {
+pub fn refusal_of(arguments: Str) -> Text {
   before = all_outputs()
   ran = run_command("{arguments} -o out")
   expect (ran.exit_code, ran.stdout) == (2, "")
@@ -35,7 +36,7 @@ fn refusal_of(arguments: Str) -> Text {
 }
 
 // Tries the run while there's no out, and again once a good run has filled it.
-fn expect_refused(arguments: Str, message: Str) {
+pub fn expect_refused(arguments: Str, message: Str) {
   expect refusal_of(arguments) == "bdf-subset: {message}\n"
 
   write_file("good.bdf", tiny)
@@ -88,135 +89,6 @@ test "--gap sets the blank rows before a mark" with scenarios {
   })
 }
 
-test "--ascent and --descent are declared, whatever the source's are" with scenarios {
-  (options, ascent, descent) = each(
-    ("--ascent 5 --descent 0", 5, 0),
-    ("--ascent 32767", 32_767, 2),
-    ("--descent 32767", 8, 32_767),
-  )
-
-  with_text("a", () => {
-    expect run_command("f.bdf app.txt -o out {options}").exit_code == 0
-    expect declared_line() == (ascent, descent)
-  })
-}
-
-test "--ascent and --descent are from 0 to 32767" with scenarios {
-  (option, other) = each(("--ascent", "--descent"), ("--descent", "--ascent"))
-  rows = each("-1", "32768", "1.5", "tall", "''")
-  with_text("É é\n", () => {
-    expect refusal_of("f.bdf app.txt {other} 9 {option} {rows}").contains(option)
-  })
-}
-
-test "a line that would clip a kept glyph or the hollow box changes nothing" with scenarios {
-  (text, option, message) = each(
-    ("gak", "--ascent 6", "U+006B would be clipped: it needs --ascent 7"),
-    ("gak", "--descent 1", "U+0067 would be clipped: it needs --descent 2"),
-    (
-      "a₦",
-      "--ascent 5",
-      "U+FFFD, which shows what's missing, would be clipped: it needs --ascent 6",
-    ),
-  )
-
-  with_text(text, () => expect_refused("f.bdf app.txt {option}", message))
-}
-
-test "a line that would clip an unused DEFAULT_CHAR changes nothing" with scenarios {
-  with_text("a", font: with_default_char(tiny, '?'), () => {
-    expect_refused("f.bdf app.txt --ascent 6", "U+003F would be clipped: it needs --ascent 7")
-  })
-}
-
-test "a line with no row to spare holds the kept glyphs" with scenarios {
-  with_text("gak", () => {
-    expect run_command("f.bdf app.txt -o out --ascent 7 --descent 2").exit_code == 0
-  })
-}
-
-fn built_captions() -> List<Text> {
-  section = output("preview.txt").cut_text("\n\nTEXT\n").0
-  section.lines().filter(line => line.contains("U+")).map(line => "{line}")
-}
-
-// For each built glyph, a # for each row that has ink, from the top down, and a | at the baseline.
-fn built_rows() -> List<Text> {
-  glyphs = new_font().glyphs
-  glyphs.keys().filter(code => code is '\u{80}'..='\u{f8ff}').map(code => {
-    glyph = glyphs[code]
-    var rows = "{code} "
-    for line in 0..glyph.bitmap.box.height {
-      if line == glyph.bitmap.box.top() { rows.push('|') }
-      rows.push(if glyph.bitmap.is_line_blank(line) { '.' } else { '#' })
-    }
-
-    rows
-  })
-}
-
-test "only the letter that sticks out is tightened" with scenarios {
-  with_text("É é\n", font: font_to_tighten(), () => {
-    expect run_command("f.bdf app.txt --out out --ascent 9")
-      == CommandResult { stdout: "1 kept, 2 built, 0 missing, 1 tightened\n" }
-    expect declared_line() == (9, 2)
-    expect built_rows() == ["É #########", "é ##.#####"]
-    expect built_captions() == ["É  U+00C9  tightened", "é  U+00E9"]
-  })
-}
-
-test "letters that fit are drawn as they are without a fixed line" with scenarios {
-  with_text("É é\n", font: font_to_tighten(), () => {
-    expect run_command("f.bdf app.txt --out out")
-      == CommandResult { stdout: "1 kept, 2 built, 0 missing\n" }
-    expect declared_line() == (10, 2)
-    expect built_rows() == ["É ##.#######", "é ##.#####"]
-    expected = output_files.map(name => output(name).replace("FONT_DESCENT 2", "FONT_DESCENT 1"))
-
-    expect run_command("f.bdf app.txt --out out --ascent 10 --descent 1")
-      == CommandResult { stdout: "1 kept, 2 built, 0 missing, 0 tightened\n" }
-    expect output_files.map(output) == expected
-  })
-}
-
-test "a glyph counts once, however many spellings and tightened sides it has" with scenarios {
-  with_text("Ẹ\u{301} E\u{323}\u{301} ẹ\u{301}n\n", font: font_to_tighten(), () => {
-    expect run_command("f.bdf app.txt --out out --ascent 9 --descent 1")
-      == CommandResult { stdout: "2 kept, 2 built, 0 missing, 2 tightened\n" }
-    expect declared_line() == (9, 1)
-    expect built_rows() == ["\u{e000} #########|#", "\u{e001} ##.#####|#"]
-    expect built_captions() == ["Ẹ\u{301}  U+E000  tightened", "ẹ\u{301}  U+E001  tightened"]
-  })
-}
-
-test "each gap on a side loses as many rows, and the other side still grows" with scenarios {
-  with_text("ḗ ē ẹ\n", font: font_to_tighten(), () => {
-    expect run_command("f.bdf app.txt --out out --gap 3 --ascent 11")
-      == CommandResult { stdout: "1 kept, 3 built, 0 missing, 1 tightened\n" }
-    expect declared_line() == (11, 4)
-    expect built_rows() == ["ē #...#####", "ḗ ##.#.#####", "ẹ #####|...#"]
-  })
-}
-
-test "a dot is tightened without its accent, beside a character that's missing" with scenarios {
-  with_text("Ẹ\u{301} ₦\n", font: font_to_tighten(), () => {
-    ran = run_command("f.bdf app.txt --out out --descent 1")
-    expect (ran.exit_code, ran.stdout) == (1, "1 kept, 1 built, 1 missing, 1 tightened\n")
-    expect declared_line() == (10, 1)
-    expect built_rows() == ["\u{e000} ##.#######|#"]
-  })
-}
-
-test "a letter that sticks out even with no gaps is listed as missing" with scenarios {
-  with_text("eéẸ\u{301}", () => {
-    expect run_command("f.bdf app.txt -o out --ascent 8").exit_code == 1
-    expect output("missing.tsv").lines()[1..]
-      == ["Ẹ\u{301}\tU+1EB8 U+0301\tapp.txt:1\tit would stick out of the line, even with no gaps"]
-    expect new_font().glyphs.keys() == ['e', 'é', '\u{fffd}']
-    expect declared_line() == (8, 2)
-  })
-}
-
 test "an i loses a tall dot, but keeps one that no blank row sets apart" with scenarios {
   (letter, tightened, accented) = each(
     (sketch_glyph(".#/.#/../.#/../.#/../.#"), 0, sketch("#./.#/../.#/../.#/../.#")),
@@ -240,107 +112,6 @@ test "--width wraps the preview" with scenarios {
   with_text("ka ka", () => {
     expect run_command("f.bdf app.txt -o out --width 12").exit_code == 0
     expect output("preview.txt").count("\nka\n#\n#\n#  #  ###\n") == 2
-  })
-}
-
-test "lists what's missing, and still writes the font" with scenarios {
-  with_text("a\n₦a₦\u{7}", () => {
-    expect run_command("f.bdf app.txt -o out") == CommandResult {
-      exit_code: 1,
-      stdout: "1 kept, 0 built, 2 missing\n",
-      stderr: "bdf-subset: some characters can't be shown: see out/missing.tsv\n",
-    }
-
-    expect output("missing.tsv").lines()[1..] == [
-      "₦\tU+20A6\tapp.txt:2\tthe font has no glyph for it",
-      "\u{fffd}\tU+0007\tapp.txt:2\tthe font has no glyph for it",
-    ]
-    expect new_font().glyphs.keys() == ['a', '\u{fffd}']
-  })
-}
-
-test "a missing combination is drawn as a box, and not as another word" with scenarios {
-  with_text("fẹ fẹ\u{301} fe\u{323}\u{301}\n", font: tiny_without('\u{301}'), () => {
-    ran = run_command("f.bdf app.txt -o out")
-    expect output("combinations.tsv").lines()[1..] == [
-      "ẹ\tU+1EB9\tU+1EB9\tU+0065 + U+0323",
-      "ẹ\u{301}\tU+1EB9 U+0301\tU+FFFD\tmissing",
-      "e\u{323}\u{301}\tU+0065 U+0323 U+0301\tU+FFFD\tmissing",
-    ]
-
-    glyphs = new_font().glyphs
-    expect glyphs.keys() == [' ', 'f', 'ẹ', '\u{fffd}']
-    expect glyphs['\u{fffd}'].bitmap == sketch("####/#..#/#..#/#..#/#..#/####")
-    expect glyphs['\u{fffd}'].advance.x == 5
-    expect (ran.exit_code, ran.stdout) == (1, "2 kept, 1 built, 2 missing\n")
-  })
-}
-
-test "the source's U+FFFD shows what's missing, in the font and in the preview" with scenarios {
-  with_text("fẹ \"fẹ\u{301}\"\n", font: tiny_with_replacement(), () => {
-    ran = run_command("f.bdf app.txt -o out")
-    expect (ran.exit_code, ran.stdout) == (1, "3 kept, 1 built, 2 missing\n")
-    expect new_font().glyphs['\u{fffd}'] == bdf_reader.read(tiny).glyphs['?']
-
-    write_file("app.txt", "a₦a")
-    _ = run_command("f.bdf app.txt -o out")
-    missing = output("preview.txt")
-    write_file("app.txt", "a?a")
-    write_file("f.bdf", tiny)
-    _ = run_command("f.bdf app.txt -o out")
-    expect missing == output("preview.txt").replace("?", "₦")
-  })
-}
-
-test "U+FFFD isn't kept if nothing is missing" with scenarios {
-  with_text("fẹ\n", font: tiny_with_replacement(), () => {
-    expect run_command("f.bdf app.txt -o out")
-      == CommandResult { stdout: "1 kept, 1 built, 0 missing\n" }
-    expect new_font().glyphs.keys() == ['f', 'ẹ']
-  })
-}
-
-test "a quote mark is shown as U+FFFD in the tables, but not in the preview" with scenarios {
-  with_text("\"a\"\u{301}", `a"b.txt`, () => {
-    expect run_command(`f.bdf 'a"b.txt' -o out`).exit_code == 1
-    expect output("missing.tsv").lines()[1..] == [
-      "\u{fffd}\tU+0022\ta\u{fffd}b.txt:1\tthe font has no glyph for it",
-      "\u{fffd}\u{301}\tU+0022 U+0301\ta\u{fffd}b.txt:1\tthe font has no glyph for the letter U+0022",
-    ]
-
-    expect output("combinations.tsv").lines()[1..]
-      == ["\u{fffd}\tU+0022\tU+FFFD\tmissing", "\u{fffd}\u{301}\tU+0022 U+0301\tU+FFFD\tmissing"]
-    expect output("preview.txt").contains("\n\"a\"\u{301}\n")
-  })
-}
-
-test "a letter whose glyph is a blank placeholder is built or listed" with scenarios {
-  with_text("Sé ₦\n", font: tiny_with_blanks("é₦"), () => {
-    ran = run_command("f.bdf app.txt -o out")
-    expect (ran.exit_code, ran.stdout) == (1, "2 kept, 1 built, 1 missing\n")
-    expect output("combinations.tsv").lines()[1..]
-      == ["é\tU+00E9\tU+00E9\tU+0065 + U+0301", "₦\tU+20A6\tU+FFFD\tmissing"]
-    expect output("missing.tsv").lines()[1..]
-      == ["₦\tU+20A6\tapp.txt:1\tthe font has no glyph for it"]
-    expect new_font().glyphs.keys() == [' ', 'S', 'é', '\u{fffd}']
-  })
-}
-
-test "blanks that are meant to be invisible are kept, but not a blank DEFAULT_CHAR" with scenarios {
-  blanks = tiny_with_blanks("\u{a0}\u{200d}\u{2800}\u{fe0f}\u{fffd}")
-  font = with_default_char(blanks, '\u{fffd}')
-  with_text("e\u{a0}\u{200d}\u{2800}\u{fe0f}\n", font: font, () => {
-    expect run_command("f.bdf app.txt -o out")
-      == CommandResult { stdout: "5 kept, 0 built, 0 missing\n" }
-    expect new_font().glyphs.keys() == "e\u{a0}\u{200d}\u{2800}\u{fe0f}".char_list()
-    expect new_font().property("DEFAULT_CHAR") is none
-  })
-}
-
-test "a blank U+FFFD gives way to the hollow box" with scenarios {
-  with_text("₦", font: tiny_with_blanks("\u{fffd}"), () => {
-    expect run_command("f.bdf app.txt -o out").stdout == "0 kept, 0 built, 1 missing\n"
-    expect output("font.bdf").contains("\nENCODING 65533\nSWIDTH 533 0\nDWIDTH 5 0\nBBX 4 6 0 0\n")
   })
 }
 
