@@ -31,7 +31,7 @@ test gaps_in {
 type Few = Int where 0 <= it <= 30
 type Height = Int where 1 <= it <= 4
 
-// Does as the ticket says: draws the letter, and takes a row from each gap until it fits.
+// A slow model of tightening, which draws the letter and takes a row from each gap until it fits.
 fn gaps_by_trial(letter: Rect, marks: [Mark], spacing: Spacing) -> Gaps? {
   column = Bitmap.of(List.filled_by(letter.height, up => Point { x: 0, y: letter.y + up }))
   var gaps = Gaps { above: spacing.gap, below: spacing.gap }

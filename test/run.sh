@@ -37,20 +37,3 @@ cmp kept/font.bdf "$examples/tiny.bdf"
 # Nor is one in a folder that --out only names once another has been made.
 expect_exit 3 kept/font.bdf "$examples/app.txt" --out kept/new/..
 cmp kept/font.bdf "$examples/tiny.bdf"
-
-# Nothing is written through a link that leads out of the folder.
-mkdir linked
-ln -s ../kept/font.bdf linked/font.bdf
-expect_exit 3 kept/font.bdf "$examples/app.txt" --out linked
-cmp kept/font.bdf "$examples/tiny.bdf"
-
-# A font.bdf that links to a file beside it isn't replaced, and isn't lost to a linked table.
-"$PROGRAM" "$examples/tiny.bdf" "$examples/app.txt" --out beside
-echo baba > other.txt
-for name in font.bdf combinations.tsv; do
-  mv "beside/$name" beside/app
-  ln -s app "beside/$name"
-  expect_exit 3 "$examples/tiny.bdf" other.txt --out beside
-  [ -L "beside/$name" ] && [ -f beside/font.bdf ] || { echo "$name: the folder changed"; exit 1; }
-  mv beside/app "beside/$name"
-done

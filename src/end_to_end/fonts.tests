@@ -1,6 +1,5 @@
 // What's taken from the source font besides its pictures, and which character sets are read.
 import server/scenarios { CommandResult, read_file, run_command }
-import ../font
 import ../header
 import ../main { declared_line, new_font, output, refusal_of, with_text }
 import ../sample_fonts { tiny, tiny_named, with_default_char }
