@@ -22,6 +22,12 @@ pub fn tiny_without(code: Char) -> List<u8> {
   tiny.replace("ENCODING {Int(code)}\n", "ENCODING -1\n")
 }
 
+pub fn tiny_with_only(codes: Str) -> Text {
+  var font = bdf_reader.read(tiny)
+  font.glyphs.retain((code, _) => codes.char_list().has(code))
+  bdf_writer.write(font)
+}
+
 // Has its ? as U+FFFD, and no acute accent.
 pub fn tiny_with_replacement() -> List<u8> { recoded(tiny_without('\u{301}'), '?', '\u{fffd}') }
 

@@ -3,7 +3,7 @@ import server/scenarios { CommandResult, run_command }
 import ../main {
   declared_line, expect_refused, new_font, output, output_files, refusal_of, with_text,
 }
-import ../sample_fonts { font_to_tighten, tiny, with_default_char }
+import ../sample_fonts { font_to_tighten, recoded, tiny, with_default_char }
 
 fn built_captions() -> List<Text> {
   section = output("preview.txt").cut_text("\n\nTEXT\n").0
@@ -49,6 +49,7 @@ test "--ascent and --descent are from 0 to 32767" with scenarios {
 test "a line that would clip a kept glyph or the hollow box changes nothing" with scenarios {
   (text, option, message) = each(
     ("gak", "--ascent 6", "U+006B would be clipped: it needs --ascent 7"),
+    ("ab", "--ascent 4", "U+0062 would be clipped: it needs --ascent 7"),
     ("gak", "--descent 1", "U+0067 would be clipped: it needs --descent 2"),
     (
       "a₦",
@@ -131,5 +132,16 @@ test "a letter that sticks out even with no gaps is listed as missing" with scen
       == ["Ẹ\u{301}\tU+1EB8 U+0301\tapp.txt:1\tit would stick out of the line, even with no gaps"]
     expect new_font().glyphs.keys() == ['e', 'é', '\u{fffd}']
     expect declared_line() == (8, 2)
+  })
+}
+
+test "a small letter loses its gap in a line that its capital can't fit" with scenarios {
+  with_text("EÉé\n", font: recoded(font_to_tighten(), '\u{301}', '´'), () => {
+    ran = run_command("f.bdf app.txt --ascent 7 --out out")
+    expect (ran.exit_code, ran.stdout) == (1, "1 kept, 1 built, 1 missing, 1 tightened\n")
+    expect ran.stderr.contains("missing.tsv")
+    expect built_rows() == ["é #######"]
+    expect output("missing.tsv").lines()[1..]
+      == ["É\tU+00C9\tapp.txt:1\tit would stick out of the line, even with no gaps"]
   })
 }

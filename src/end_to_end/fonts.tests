@@ -1,8 +1,14 @@
 // What's taken from the source font besides its pictures, and which character sets are read.
 import server/scenarios { CommandResult, read_file, run_command }
 import ../header
-import ../main { declared_line, new_font, output, refusal_of, with_text }
-import ../sample_fonts { tiny, tiny_named, with_default_char }
+import ../main { declared_line, expect_refused, new_font, output, refusal_of, with_text }
+import ../sample_fonts { recoded, tiny, tiny_named, tiny_with_only, with_default_char }
+
+test "a font whose count is wrong is refused by its line" with scenarios {
+  with_text("a\n", font: tiny.replace("CHARS 42", "CHARS 43"), () => {
+    expect_refused("f.bdf app.txt", "f.bdf:15: CHARS says 43, but the font has 42")
+  })
+}
 
 test "the font's default character is kept" with scenarios {
   with_text("a", font: with_default_char(tiny, '?'), () => {
@@ -32,6 +38,24 @@ test "a font in another character set is refused, unless its user knows better" 
   with_text("a", font: tiny.replace("ISO10646", "FontSpecific"), () => {
     expect refusal_of("f.bdf app.txt").contains("character set is FontSpecific-1;")
     expect run_command("f.bdf app.txt -o out --assume-unicode").exit_code == 0
+  })
+}
+
+test "a font's character set is reported ahead of a damaged text" with scenarios {
+  with_text("[\"a\",]\n", "t.json", tiny_named("Test", "ISO", "8859-2"), () => {
+    expect refusal_of("f.bdf t.json --strings").contains("character set is ISO-8859-2;")
+  })
+}
+
+test "a font that's assumed to be Unicode is cut down and built on like any other" with scenarios {
+  unicode = with_default_char(recoded(tiny_with_only(".?ae\u{300}"), '\u{300}', '`'), '?')
+  latin2 = unicode.replace(`"ISO10646"`, `"ISO"`).replace(`"1"`, `"8859-2"`)
+  with_text("aẹ\u{300}\n", font: latin2, () => {
+    expect run_command("f.bdf app.txt --assume-unicode --out out")
+      == CommandResult { stdout: "2 kept, 1 built, 0 missing\n" }
+    expect new_font().glyphs.keys() == ['?', 'a', '\u{e000}']
+    expect output("combinations.tsv").lines()[1..]
+      == ["ẹ\u{300}\tU+1EB9 U+0300\tU+E000\tU+0065 + U+002E + U+0060"]
   })
 }
 

@@ -1,6 +1,6 @@
 // What's in --out after a run that's refused, fails or meets another. test/links.py tries links.
 import server/scenarios { CommandResult, check_concurrent, read_file, run_command, write_file }
-import ../main { all_outputs, expect_refused, output_files, with_text }
+import ../main { all_outputs, expect_refused, output_files, refusal_of, with_text }
 import ../sample_fonts { tiny }
 
 test "bad input is refused before anything is written" with scenarios {
@@ -28,9 +28,22 @@ test "an input is never overwritten" with scenarios {
   })
 }
 
+test "an input that would be overwritten is reported ahead of a line that's too short"
+    with scenarios {
+  with_text("a\n", "out/missing.tsv", () => {
+    expect refusal_of("f.bdf out/missing.tsv --ascent 1")
+      == "bdf-subset: out/missing.tsv would be overwritten: choose another --out\n"
+  })
+}
+
 test "a folder that can't be written exits with 3" with scenarios {
+  name = each("app.txt", "taken")
   with_text("a", () => {
-    expect run_command("f.bdf app.txt -o app.txt").exit_code == 3
+    write_file("taken", "a file\n")
+    before = read_file(name)
+    ran = run_command("f.bdf app.txt -o {name}")
+    expect (ran.exit_code, ran.stdout) == (3, "") and ran.stderr.contains(name)
+    expect read_file(name) == before
   })
 }
 

@@ -119,6 +119,16 @@ test "a .properties file's values count, beside a plain text" with scenarios {
   })
 }
 
+test "each kind of string file loses one byte-order mark, and no more" with scenarios {
+  with_text("\u{feff}\u{feff}# b\n# E\n", "a.properties", font_of_dots("/@Eaben"), () => {
+    write_file("b.json", "\u{feff}[\"n\"]\n")
+    write_file("c.xml", "\u{feff}<resources><string>@e/\\u0061</string></resources>\n")
+    expect run_command("f.bdf a.properties b.json c.xml --strings --out out")
+      == CommandResult { stdout: "6 kept, 0 built, 0 missing\n" }
+    expect captions() == "b\nn\n@e/a"
+  })
+}
+
 test "keys, comments and decoded layout aren't characters" with scenarios {
   json = `{"fẹ": "\n\t", "n%": [1, null]}` + "\n"
   with_text(json, "yo.json", font_of_dots("aefn"), () => {
