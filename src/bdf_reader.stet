@@ -2,9 +2,8 @@
 import codec
 import ./bdf { Contents, Entry, are_entries_of, contents_of }
 import ./bitmap { Bitmap, cropped }
-import ./font {
-  Comment, Font, Glyph, GlyphLine, OneLine, Property, char_of, fits_metrics, is_metric,
-}
+import ./code_points { char_of }
+import ./font { Comment, Font, Glyph, GlyphLine, OneLine, Property, fits_metrics, is_metric }
 import ./pixels { Point, Rect }
 import ./words { cut_keyword }
 

@@ -1,6 +1,7 @@
 // Builds the glyph for a character that the font lacks.
 import ./bitmap { Bitmap }
-import ./characters { is_mark, label }
+import ./characters { is_mark }
+import ./code_points { label }
 import ./font { Glyph }
 import ./letter_shape
 import ./marks

@@ -296,7 +296,3 @@ pub fn single_code(character: Str) -> Char? {
   [code] = character.char_list() else return none
   code
 }
-
-pub fn label(code: Char) -> Text { "U+{Int(code).hex(4).upper_ascii()}" }
-
-pub fn labels(character: Str) -> Text { character.char_list().map(label).join(" ") }

@@ -61,5 +61,3 @@ test "a string has the characters that it would as a later line of a plain text"
   collect(edit in_plain, "file", :plain(numbers))
   expect first_lines([text]).map(first => first.0) == in_plain.keys()
 }
-
-expect labels("\u{1eb9}\u{301}\u{1f600}") == "U+1EB9 U+0301 U+1F600"

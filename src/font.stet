@@ -4,8 +4,6 @@ import ./bitmap { Bitmap }
 import ./pixels { Point, Rect, enclosing }
 import ./words { is_line_of, is_one_word }
 
-pub fn char_of(code: Int) -> Char? { Char.of(try u32.of(code)) }
-
 // X11 and FreeType hold a glyph's measurements in 16 bits.
 pub fn is_metric(number: Int) -> Bool { -32_768 <= number <= 32_767 }
 

@@ -1,6 +1,7 @@
 // Reads what a font's header says about its glyphs, and keeps that true of the new font.
+import ./code_points { char_of }
 import ./fixed_line { FixedLine }
-import ./font { Font, Glyph, char_of }
+import ./font { Font, Glyph }
 import ./pixels { Point }
 
 // An X font name, such as -Misc-Fixed-Medium-R-Normal--13-120-75-75-C-60-ISO10646-1, repeats some

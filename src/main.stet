@@ -7,7 +7,8 @@ import io
 import system
 import ./bdf
 import ./bdf_reader
-import ./characters { AppText, Place, codes_of, has_characters, has_text, is_character, label }
+import ./characters { AppText, Place, codes_of, has_characters, has_text, is_character }
+import ./code_points { label }
 import ./cutting { cut_down }
 import ./escapes
 import ./fixed_line { FixedLine, Misfit }

@@ -1,6 +1,7 @@
 // Draws the built letters and the app's text in plain text, with a # for each pixel.
 import ./bitmap { Bitmap }
-import ./characters { AppText, label, phrases }
+import ./characters { AppText, phrases }
+import ./code_points { label }
 import ./font { Glyph }
 import ./pixels { Point, Rect, bounds }
 import ./subset { Subset }

@@ -1,5 +1,5 @@
 // Hands out private-use codes, for combinations that Unicode has no single code for.
-import ./font { char_of }
+import ./code_points { char_of }
 
 // The first area comes first, as a small phone may only handle 16-bit codes.
 const areas = [(0xe000, 0xf8ff), (0xf0000, 0xffffd), (0x100000, 0x10fffd)]

@@ -1,7 +1,8 @@
 // The tab-separated tables that go with the new font.
 import unicode
 import ./builder { Ingredients, Reason }
-import ./characters { Place, label, labels }
+import ./characters { Place }
+import ./code_points { label, labels }
 import ./subset { Subset }
 
 // The columns of combinations.tsv that an app reads.

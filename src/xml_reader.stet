@@ -1,9 +1,8 @@
 // Reads an XML 1.0 file that has no DOCTYPE, and refuses one that isn't well-formed.
 import scan { LineIndex, Scanner }
 import ./backslashes { hex_digits }
-import ./characters { label }
+import ./code_points { char_of, label }
 import ./damage { Damage, damage_at }
-import ./font { char_of }
 
 // A text is character data, CDATA or a decoded reference. Comments and instructions give no event.
 pub type Event = start_tag(read Tag) | text(Str) | end_tag

@@ -1,5 +1,3 @@
-import ./font { char_of }
-
 fn code_in(field: Str) -> Char? { char_of(try (try field.strip_prefix("U+")).parse_digits(16)) }
 
 // The proofs stop at the rows, and this is how a row's codes are written.
@@ -11,3 +9,5 @@ test label {
   '\u{10000}'  => "U+10000"
   '\u{10ffff}' => "U+10FFFF"
 }
+
+expect labels("\u{1eb9}\u{301}\u{1f600}") == "U+1EB9 U+0301 U+1F600"
