@@ -5,6 +5,7 @@ import ./bitmap { Bitmap, cropped }
 import ./code_points { char_of }
 import ./font { Comment, Font, Glyph, GlyphLine, OneLine, Property, fits_metrics, is_metric }
 import ./pixels { Point, Rect }
+import ./text_files
 import ./words { cut_keyword }
 
 pub data BadFont { line_number: Int, problem: Text }
@@ -137,7 +138,7 @@ pub fn decode(file: [u8]) -> Text {
   claim if is_utf8(file) { file == result or file == "\u{feff}" + result }
   claim if not is_utf8(file) { utf8_chars(result) == file.map(byte => Int(byte)) }
 
-  if file.utf8() is some(text) { return text.trim_prefix("\u{feff}") }
+  if text_files.decode(file) is some(text) { return text }
   var latin1 = ""
   for byte in file { latin1.push_char(Char(byte)) }
   latin1

@@ -2,8 +2,10 @@
 // it.
 import unicode
 import unicode/forms
+import ./text_files { lines_of }
 
 // What counts as text in one of the app's files: all of a plain file, or a string file's strings.
+// The byte-order mark that may open the file is no part of either.
 pub type AppText = plain(Text) | strings(List<AppString>)
 
 // The text has been decoded. The line is the file's, where the string starts.
@@ -81,7 +83,7 @@ pub data Phrase { line_number: Int, text: Str }
 
 pub fn phrases(text: AppText) -> List<Phrase> {
   match text {
-    :plain(plain) => plain_phrases(plain)
+    :plain(plain) => phrases_in(plain, index => index + 1)
     :strings(strings) => strings.flat_map(string => string.phrases())
   }
 }
@@ -94,7 +96,7 @@ fn needed_phrases(text: AppText) -> List<Phrase> {
   }
 
   match text {
-    :plain(plain) => plain_phrases(plain)
+    :plain(plain) => phrases_in(plain, index => index + 1)
     :strings(strings) => {
       var found = List<Phrase>()
       for at, string in strings {
@@ -113,32 +115,22 @@ fn needed_phrases(text: AppText) -> List<Phrase> {
   }
 }
 
-fn plain_phrases(text: Str) -> List<Phrase> {
-  claim result.is_empty() or any line in text.lines() { line_has_characters(line) }
-  claim every line in text.lines() {
-    every part in line.split('\t') { part.is_empty() or result.any(phrase => phrase.text == part) }
-  }
+// All of a string is given the line where it starts, since its own lines needn't be the file's.
+fn AppString.phrases(self) -> List<Phrase> { phrases_in(@text, _ => @line_number) }
 
-  var found = List<Phrase>()
-  for index, line in text.lines() {
-    for part in line.split('\t') {
-      if not part.is_empty() { found.push(Phrase { line_number: index + 1, text: part }) }
-    }
-  }
-
-  found
-}
-
-fn AppString.phrases(self) -> List<Phrase> {
-  claim result.is_empty() or @has_characters()
-  claim every line in @text.line_list() {
+// `line_number_at` gives the file's line for each of the text's lines, which count from 0.
+fn phrases_in(text: Str, line_number_at: fn(Size) -> Int) -> List<Phrase> {
+  claim result.is_empty() or has_more_than_layout(text)
+  claim every line in text.line_list() {
     every part in line.parts('\t') { part.is_empty() or result.any(phrase => phrase.text == part) }
   }
 
   var found = List<Phrase>()
-  for line in @lines() {
+  for index, line in lines_of(text) {
     for part in line.split('\t') {
-      if not part.is_empty() { found.push(Phrase { line_number: @line_number, text: part }) }
+      if not part.is_empty() {
+        found.push(Phrase { line_number: line_number_at(index), text: part })
+      }
     }
   }
 
@@ -147,7 +139,7 @@ fn AppString.phrases(self) -> List<Phrase> {
 
 // Only the app knows what it fills in for %d or {name}, so any % or { may stand for a number.
 fn AppString.numbers(self) -> List<Phrase> {
-  claim result.is_empty() or @has_characters() by {
+  claim result.is_empty() or has_more_than_layout(@text) by {
     // Either sign is a character itself, so numbers never make an empty text count.
     is_in_a_phrase('%', @text)
     is_in_a_phrase('{', @text)
@@ -159,13 +151,6 @@ fn AppString.numbers(self) -> List<Phrase> {
   [Phrase { line_number: @line_number, text: "0123456789,.-" }]
 }
 
-// A Text's own `lines` would drop an opening byte-order mark, which in a string is a character.
-fn AppString.lines(self) -> List<Str> {
-  claim result == @text.line_list()
-
-  @text.bytes.lines().map(line => line.utf8() else panic("a line end is never inside a character"))
-}
-
 pub spec fn has_phrase(found: Map<Text, Place>, phrase: Str) -> Bool {
   opaque
   any pieces: List<Text> {
@@ -173,19 +158,18 @@ pub spec fn has_phrase(found: Map<Text, Place>, phrase: Str) -> Bool {
   }
 }
 
-spec fn is_phrase_of(phrase: Str, line: [u8]) -> Bool {
-  not phrase.is_empty() and line.parts('\t').has(phrase.bytes)
+spec fn is_phrase_of(phrase: Str, text: [u8]) -> Bool {
+  not phrase.is_empty() and any line in text.line_list() { line.parts('\t').has(phrase.bytes) }
 }
 
 spec fn AppString.needs(self, phrase: Str) -> Bool {
-  (any line in @text.line_list() { is_phrase_of(phrase, line) })
-    or ((@text.has('%') or @text.has('{')) and phrase == "0123456789,.-")
+  is_phrase_of(phrase, @text) or ((@text.has('%') or @text.has('{')) and phrase == "0123456789,.-")
 }
 
 spec fn is_needed(phrase: Str, text: AppText) -> Bool {
   opaque
   match text {
-    :plain(plain) => any line in plain.lines() { is_phrase_of(phrase, line) }
+    :plain(plain) => is_phrase_of(phrase, plain)
     :strings(strings) => any string in strings { string.needs(phrase) }
   }
 }
@@ -198,20 +182,18 @@ pub spec fn has_text(found: Map<Text, Place>, text: AppText) -> Bool {
   }
 }
 
-spec fn line_has_characters(line: [u8]) -> Bool {
-  any part in line.parts('\t') { not part.is_empty() }
+spec fn has_more_than_layout(text: [u8]) -> Bool {
+  any line in text.line_list() {
+    any part in line.parts('\t') { not part.is_empty() }
+  }
 }
 
-spec fn AppString.has_characters(self) -> Bool {
-  any line in @text.line_list() { line_has_characters(line) }
-}
-
-// There's more to the text than line ends, tabs and a byte-order mark that opens its file.
+// There's more to the text than line ends and tabs.
 pub spec fn has_characters(text: AppText) -> Bool {
   opaque
   match text {
-    :plain(plain) => any line in plain.lines() { line_has_characters(line) }
-    :strings(strings) => any string in strings { string.has_characters() }
+    :plain(plain) => has_more_than_layout(plain)
+    :strings(strings) => any string in strings { has_more_than_layout(string.text) }
   }
 }
 

@@ -11,7 +11,7 @@ test "splitting loses nothing" (text: Text) { expect split(text).join("") == tex
 
 test "collects each spelling at its first use, and skips the layout" {
   var first_uses = Map<Text, Place>()
-  collect(edit first_uses, "one", :plain("\u{feff}a\tb\r\n\nba\u{301}\n"))
+  collect(edit first_uses, "one", :plain("a\tb\r\n\nba\u{301}\n"))
   collect(edit first_uses, "two", :plain("\u{e1}b"))
   expect first_uses == Map.of_pairs([
     ("a", Place { file: "one", line_number: 1 }),

@@ -17,9 +17,9 @@ pub fn line_to_warn_of(text: AppText) -> Int? {
 
 // The number of the first line that holds an escape.
 fn first_line(text: Str) -> Int? {
-  for index, line in text.lines() {
+  for index, line in text.bytes.lines() {
     for at in 0..line.size {
-      if starts_with_escape(line.bytes[at..]) { return index + 1 }
+      if starts_with_escape(line[at..]) { return index + 1 }
     }
   }
 

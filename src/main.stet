@@ -19,6 +19,7 @@ import ./replacement { replacement_code }
 import ./string_files
 import ./subset { Subset }
 import ./tables
+import ./text_files
 import ./tightening { Spacing }
 
 type TextFiles = List<cli.File> where it.size > 0
@@ -75,7 +76,7 @@ fn read_text(file: cli.File, wants_strings: Bool) -> AppText {
           read_as == format and from == bytes and result is :strings(strings) and strings == found
         }
       } else {
-        result is :plain(text) and text.bytes == bytes
+        result is :plain(text) and text.bytes == (bytes.strip_prefix("\u{feff}") else bytes)
       }
     }
   }
@@ -89,7 +90,9 @@ fn read_text(file: cli.File, wants_strings: Bool) -> AppText {
     return :strings(strings)
   }
 
-  :plain(bytes.into_text() else fail Failure.bad_input("{file.text()}: the text isn't UTF-8"))
+  :plain(
+    text_files.decode(bytes) else fail Failure.bad_input("{file.text()}: the text isn't UTF-8")
+  )
 }
 
 fn read_texts(files: [cli.File], wants_strings: Bool) -> List<AppText> {

@@ -3,14 +3,14 @@ import scan
 import ./backslashes
 import ./characters { AppString }
 import ./excerpt { Excerpt }
+import ./text_files { lines_of }
 
 const blanks = ascii_set(" \t")
 const escape_letters = ['f', 'n', 'r', 't']
 
-// The file may open with a byte-order mark.
 pub fn read(file: Str) -> List<AppString> {
   var strings = List<AppString>(), entry = Excerpt(), goes_on = false
-  for index, whole_line in file.lines() {
+  for index, whole_line in lines_of(file) {
     line = whole_line.trim_start_chars(blanks)
     if not goes_on and line.get(0) is none | some('#' | '!') { continue }
 

@@ -28,13 +28,13 @@ fn strings_of(file: Str) -> List<(Int, Text)> {
 }
 
 test strings_of {
-  "\u{feff}# a\n \t! b\n \n\nk=c\r\nk=d" => [(5, "c"), (6, "d")]
-  "# \\u \\\nk=a"                        => [(2, "a")]
-  "k=a \\\r\n  #b\\\n\t!c\nl=d"          => [(1, "a #b!c"), (4, "d")]
-  "k=a\\\\\nl=b\\\\\\\nc"                => [(1, `a\`), (2, `b\c`)]
-  "k=a\\ \nl=b"                          => [(1, "a "), (2, "b")]
-  "k=a\\\n \nl=b\\"                      => [(1, "a"), (3, "b")]
-  "\\\n#k=a\\\n"                         => [(2, "a")]
+  "# a\n \t! b\n \n\nk=c\r\nk=d" => [(5, "c"), (6, "d")]
+  "# \\u \\\nk=a"                => [(2, "a")]
+  "k=a \\\r\n  #b\\\n\t!c\nl=d"  => [(1, "a #b!c"), (4, "d")]
+  "k=a\\\\\nl=b\\\\\\\nc"        => [(1, `a\`), (2, `b\c`)]
+  "k=a\\ \nl=b"                  => [(1, "a "), (2, "b")]
+  "k=a\\\n \nl=b\\"              => [(1, "a"), (3, "b")]
+  "\\\n#k=a\\\n"                 => [(2, "a")]
 }
 
 test "a bad escape is damage on its own line" {

@@ -4,6 +4,7 @@ import ./characters { AppString }
 import ./damage { Damage }
 import ./json_strings
 import ./properties
+import ./text_files
 
 // Each is named for its files' extension.
 pub type Format = json | xml | properties
@@ -15,14 +16,14 @@ pub fn format_of(file_name: Str) -> Format? {
 pub fn read(format: Format, bytes: [u8]) -> List<AppString> {
   file = as_text(bytes)
   match format {
-    :json => json_strings.read(file.trim_prefix("\u{feff}"))
-    :xml => android_strings.read(file.trim_prefix("\u{feff}"))
+    :json => json_strings.read(file)
+    :xml => android_strings.read(file)
     :properties => properties.read(file)
   }
 }
 
 fn as_text(bytes: [u8]) -> Str {
-  if bytes.utf8() is some(text) { return text }
+  if text_files.decode(bytes) is some(text) { return text }
   index = bytes.lines().find_where(line => line.utf8() is none) else panic("line ends are UTF-8")
   fail Damage { line_number: index + 1, problem: "the text isn't UTF-8" }
 }

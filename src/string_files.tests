@@ -21,6 +21,7 @@ test "a byte-order mark may open the file, and is kept in a string" {
     == [AppString { line_number: 1, text: "\u{feff}" }]
 }
 
+expect read(:properties, "\u{feff}# a\nk=b") == [AppString { line_number: 2, text: "b" }]
 expect read(:json, "\u{feff}\u{feff}\"\"") fails Damage { line_number: 1, .. }
 
 test "a byte that isn't UTF-8 is damage on its line" {

@@ -1,6 +1,6 @@
-// Texts that are empty, and escapes that aren't decoded.
+// Texts that are empty or open with a byte-order mark, and escapes that aren't decoded.
 import server/scenarios { CommandResult, run_command, write_file }
-import ../main { expect_refused, new_font, with_text }
+import ../main { expect_refused, new_font, output, with_text }
 import ../sample_fonts { font_of_dots, recoded, tiny, with_default_char }
 
 test "a text with no characters creates nothing, and changes nothing" with scenarios {
@@ -9,6 +9,14 @@ test "a text with no characters creates nothing, and changes nothing" with scena
   with_text(layout, font: font, () => {
     write_file("empty.txt", "")
     expect_refused("f.bdf empty.txt app.txt", "the text has no characters")
+  })
+}
+
+test "a byte-order mark that opens a plain text is neither a character nor a line" with scenarios {
+  with_text("\u{feff}a\n₦", () => {
+    expect run_command("f.bdf app.txt -o out").stdout == "1 kept, 0 built, 1 missing\n"
+    expect output("missing.tsv").lines()[1..]
+      == ["₦\tU+20A6\tapp.txt:2\tthe font has no glyph for it"]
   })
 }
 
