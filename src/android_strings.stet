@@ -1,7 +1,7 @@
 // Finds the strings in an Android resource file.
 import scan
+import ./app_text { AppString }
 import ./backslashes { read_escape }
-import ./characters { AppString }
 import ./damage { Damage }
 import ./excerpt { Excerpt }
 import ./xml_reader { Tag, white_space }

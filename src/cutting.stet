@@ -2,7 +2,8 @@
 // promised of that.
 import ./bdf { Contents, Entry, contents_of }
 import ./bdf_writer
-import ./characters { Place, codes_of, is_character }
+import ./characters { codes_of, is_character }
+import ./first_uses { Place }
 import ./font { Font, Glyph }
 import ./header
 import ./pixels { Point }

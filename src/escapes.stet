@@ -1,6 +1,6 @@
 // Notices escapes such as \u1eb9, &#7865; and &eacute;, whose letters would be left out of the
 // font.
-import ./characters { AppText }
+import ./app_text { AppText }
 
 const decimal_digits = ascii_set("0123456789")
 const hex_digits = ascii_set("0123456789abcdefABCDEF")

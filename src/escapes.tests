@@ -1,3 +1,5 @@
+import ./app_text { AppString }
+
 test "each form is noticed, wherever it stands" {
   escape = each(
     `\u1eb9`,
@@ -60,7 +62,7 @@ test first_line {
 
 test "an escape in a string is warned of by the line where the string starts" {
   strings = [(2, "a"), (5, "\n\n&#1;"), (9, "&#1;")].map(((line_number, text)) => {
-    characters.AppString { line_number, text }
+    AppString { line_number, text }
   })
 
   expect line_to_warn_of(:strings(strings)) == 5

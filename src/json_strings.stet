@@ -1,8 +1,8 @@
 // Finds the string values in a JSON file. std's reader doesn't say which line a value is on, and
 // limits how deep it can be.
 import scan { LineIndex, Scanner }
+import ./app_text { AppString }
 import ./backslashes { hex_digits }
-import ./characters { AppString }
 import ./damage { Damage, damage_at }
 
 const white_space = ascii_set(" \t\n\r")

@@ -5,15 +5,17 @@ import cli
 import file_details
 import io
 import system
+import ./app_text { AppText }
 import ./bdf
 import ./bdf_reader
-import ./characters { AppText, Place, codes_of, has_characters, has_text, is_character }
 import ./code_points { label }
 import ./cutting { cut_down }
 import ./escapes
+import ./first_uses { Place, collect, has_text }
 import ./fixed_line { FixedLine, Misfit }
 import ./font { Font }
 import ./header
+import ./phrases { has_characters }
 import ./preview
 import ./replacement { replacement_code }
 import ./string_files
@@ -294,7 +296,7 @@ fn run(options: Options) -> Bool {
   texts = read_texts(options.texts, options.strings)
   var first_uses = Map<Text, Place>()
   for at, file in options.texts {
-    characters.collect(edit first_uses, file.text(), texts[at])
+    collect(edit first_uses, file.text(), texts[at])
     warn_of_escapes(file, texts[at])
   }
 

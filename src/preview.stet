@@ -1,8 +1,10 @@
 // Draws the built letters and the app's text in plain text, with a # for each pixel.
+import ./app_text { AppText }
 import ./bitmap { Bitmap }
-import ./characters { AppText, phrases }
+import ./characters
 import ./code_points { label }
 import ./font { Glyph }
+import ./phrases { phrases_of }
 import ./pixels { Point, Rect, bounds }
 import ./subset { Subset }
 import ./tables { printable }
@@ -21,7 +23,7 @@ pub fn write<E>(subset: Subset, texts: [AppText], width: Int, add: fn([u8]) fail
 
   add("\nTEXT\n")
   for text in texts {
-    for phrase in phrases(text) {
+    for phrase in phrases_of(text) {
       for row in wrap(characters.split(phrase.text), subset, width) {
         add("\n{printable(row.join("")).trim_end()}\n{draw(row, subset)}")
       }

@@ -1,3 +1,4 @@
+import ./app_text { AppString }
 import ./sketches { sketch_glyph }
 import ./tightening { Spacing }
 
@@ -49,7 +50,7 @@ test "shows each built letter once, and then the text" {
 }
 
 test "each string starts a row, even on one line of its file" {
-  strings = ["o", "", "o\nj"].map(text => characters.AppString { line_number: 1, text })
+  strings = ["o", "", "o\nj"].map(text => AppString { line_number: 1, text })
   var of_strings = List<u8>(), of_lines = List<u8>()
   write(subset_for("oj"), [:strings(strings)], 128, piece => of_strings.extend(piece))
   write(subset_for("oj"), [:plain("o\no\nj")], 128, piece => of_lines.extend(piece))

@@ -1,7 +1,7 @@
 // Finds the values in a .properties file.
 import scan
+import ./app_text { AppString }
 import ./backslashes
-import ./characters { AppString }
 import ./excerpt { Excerpt }
 import ./text_files { lines_of }
 

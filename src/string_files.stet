@@ -1,6 +1,6 @@
 // Tells which of the app's files are string files, and reads their strings.
 import ./android_strings
-import ./characters { AppString }
+import ./app_text { AppString }
 import ./damage { Damage }
 import ./json_strings
 import ./properties

@@ -1,8 +1,8 @@
 // The tab-separated tables that go with the new font.
 import unicode
 import ./builder { Ingredients, Reason }
-import ./characters { Place }
 import ./code_points { label, labels }
+import ./first_uses { Place }
 import ./subset { Subset }
 
 // The columns of combinations.tsv that an app reads.
