@@ -3,21 +3,20 @@ import codec
 import ./bdf { Contents, Entry, are_entries_of, contents_of }
 import ./bitmap { Bitmap, cropped }
 import ./code_points { char_of }
+import ./damage { Damage }
 import ./font { Comment, Font, Glyph, GlyphLine, OneLine, Property, fits_metrics, is_metric }
 import ./pixels { Point, Rect }
 import ./text_files
 import ./words { cut_keyword }
-
-pub data BadFont { line_number: Int, problem: Text }
 
 type Line { number: Int, text: Str, keyword: Str, value: Str }
   claim @text.word_list() == [@keyword.bytes] + @value.word_list() and @keyword != "COMMENT"
 
 spec fn Line.says(self) -> List<Int?> { @value.word_list().map(word => parsed_int(word)) }
 
-fn Line.error(self, problem: Str) -> BadFont { BadFont { line_number: @number, problem } }
+fn Line.error(self, problem: Str) -> Damage { Damage { line_number: @number, problem } }
 
-fn Line.unexpected(self, wanted: Str) -> BadFont {
+fn Line.unexpected(self, wanted: Str) -> Damage {
   @error("expected {wanted}, but found {@keyword.first_bytes(40)}")
 }
 
@@ -92,7 +91,7 @@ fn Reader.next(edit self) -> Line {
     }
   }
 
-  fail BadFont { line_number: max(@line_number, 1), problem: "the file ends before ENDFONT" }
+  fail Damage { line_number: max(@line_number, 1), problem: "the file ends before ENDFONT" }
 }
 
 // BDF 2.2 lets the header give these for every glyph that has none of its own.

@@ -107,7 +107,7 @@ test complaint {
 }
 
 test "a font that's cut short anywhere is refused" {
-  for size in 0..sample.size { expect read(sample[..size]) fails BadFont { .. } }
+  for size in 0..sample.size { expect read(sample[..size]) fails Damage { .. } }
 }
 
 test "what's written reads back the same" (drawings: List<(Char, i16, List<(i8, i8)>)>) {

@@ -1,4 +1,4 @@
-// What's wrong with a string file, and where.
+// What's wrong with a font or a string file, and where.
 import scan { Scanner }
 
 pub data Damage { line_number: Int, problem: Text }

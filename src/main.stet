@@ -10,6 +10,7 @@ import ./bdf
 import ./bdf_reader
 import ./code_points { label }
 import ./cutting { cut_down }
+import ./damage { Damage }
 import ./escapes
 import ./first_uses { Place, collect, has_text }
 import ./fixed_line { FixedLine, Misfit }
@@ -55,6 +56,14 @@ pub const output_files: List<Text> = [font_file, combinations_file, missing_file
 
 fn path_in(folder: Path, name: Str) -> Path { "{folder}/{name}" }
 
+fn read_bytes(file: cli.File) -> List<u8> {
+  io.reader(file.path()).read_all() catch e { fail Failure.bad_input("{e}") }
+}
+
+fn damaged(file: cli.File, damage: Damage) -> Failure {
+  :bad_input("{file.text()}:{damage.line_number}: {damage.problem}")
+}
+
 fn read_font(file: cli.File) -> Font {
   claim if succeeds {
     any io.Reader.read_all returned bytes {
@@ -62,10 +71,8 @@ fn read_font(file: cli.File) -> Font {
     }
   }
 
-  bytes = io.reader(file.path()).read_all() catch e { fail Failure.bad_input("{e}") }
-  bdf_reader.read(bytes) catch e {
-    fail Failure.bad_input("{file.text()}:{e.line_number}: {e.problem}")
-  }
+  bytes = read_bytes(file)
+  bdf_reader.read(bytes) catch damage { fail damaged(file, damage) }
 }
 
 fn read_text(file: cli.File, wants_strings: Bool) -> AppText {
@@ -83,12 +90,9 @@ fn read_text(file: cli.File, wants_strings: Bool) -> AppText {
     }
   }
 
-  bytes = io.reader(file.path()).read_all() catch e { fail Failure.bad_input("{e}") }
+  bytes = read_bytes(file)
   if wants_strings and string_files.format_of(file.text()) is some(format) {
-    strings = string_files.read(format, bytes) catch e {
-      fail Failure.bad_input("{file.text()}:{e.line_number}: {e.problem}")
-    }
-
+    strings = string_files.read(format, bytes) catch damage { fail damaged(file, damage) }
     return :strings(strings)
   }
 
