@@ -1,52 +1,21 @@
 // bdf-subset FONT TEXT... --out DIR
-//
-// Only this module touches files.
 import cli
 import file_details
 import io
 import system
-import ./app_text { AppText }
-import ./bdf
-import ./bdf_reader
 import ./code_points { label }
 import ./cutting { cut_down }
-import ./damage { Damage }
-import ./escapes
-import ./first_uses { Place, collect, has_text }
+import ./failure { Failure }
+import ./first_uses { has_text }
 import ./fixed_line { FixedLine, Misfit }
-import ./font { Font }
 import ./header
-import ./phrases { has_characters }
+import ./inputs { has_good_texts }
+import ./options { Options }
 import ./preview
 import ./replacement { replacement_code }
-import ./string_files
 import ./subset { Subset }
 import ./tables
-import ./text_files
 import ./tightening { Spacing }
-
-type TextFiles = List<cli.File> where it.size > 0
-type Rows = Int where 0 <= it <= 32_767, "has to be from 0 to 32767"
-type Width = Int where it >= 1, "has to be at least 1"
-
-// Cuts a BDF font down to the characters that an app's text uses, and builds the accented letters
-// that it lacks.
-data Options {
-  font: cli.File,        // the BDF font to cut down
-  texts: TextFiles,      // the app's text, in UTF-8
-  out: cli.File,         // the folder to write to
-  gap: Rows = 1,         // blank rows between a letter and its mark
-  ascent: Rows?,         // rows that a line of text has above its baseline
-  descent: Rows?,        // rows that it has below
-  width: Width = 128,    // pixels in a row of the preview
-  assume_unicode: Bool,  // read the font's codes as Unicode, whatever it says
-  strings: Bool,         // use only the strings of each .json, .xml or .properties TEXT
-}
-
-Options is cli.Cli { font as "FONT", texts as "TEXT", out as "-o --out DIR" }
-
-// Each holds the message for the user.
-type Failure = bad_input(Text) | write_failed(Text)
 
 const font_file = "font.bdf"
 const combinations_file = "combinations.tsv"
@@ -55,86 +24,6 @@ const preview_file = "preview.txt"
 pub const output_files: List<Text> = [font_file, combinations_file, missing_file, preview_file]
 
 fn path_in(folder: Path, name: Str) -> Path { "{folder}/{name}" }
-
-fn read_bytes(file: cli.File) -> List<u8> {
-  io.reader(file.path()).read_all() catch e { fail Failure.bad_input("{e}") }
-}
-
-fn damaged(file: cli.File, damage: Damage) -> Failure {
-  :bad_input("{file.text()}:{damage.line_number}: {damage.problem}")
-}
-
-fn read_font(file: cli.File) -> Font {
-  claim if succeeds {
-    any io.Reader.read_all returned bytes {
-      bdf.contents_of(bdf_reader.decode(bytes)).holds(result.glyphs)
-    }
-  }
-
-  bytes = read_bytes(file)
-  bdf_reader.read(bytes) catch damage { fail damaged(file, damage) }
-}
-
-fn read_text(file: cli.File, wants_strings: Bool) -> AppText {
-  // A file is plain unless strings are wanted and it's named as a string file. Then it's only
-  // accepted if its format's reader found no damage.
-  claim if succeeds {
-    any io.Reader.read_all returned bytes {
-      if wants_strings and string_files.format_of(file.text()) is some(format) {
-        any string_files.read(read_as, from) returned found {
-          read_as == format and from == bytes and result is :strings(strings) and strings == found
-        }
-      } else {
-        result is :plain(text) and text.bytes == (bytes.strip_prefix("\u{feff}") else bytes)
-      }
-    }
-  }
-
-  bytes = read_bytes(file)
-  if wants_strings and string_files.format_of(file.text()) is some(format) {
-    strings = string_files.read(format, bytes) catch damage { fail damaged(file, damage) }
-    return :strings(strings)
-  }
-
-  :plain(
-    text_files.decode(bytes) else fail Failure.bad_input("{file.text()}: the text isn't UTF-8")
-  )
-}
-
-fn read_texts(files: [cli.File], wants_strings: Bool) -> List<AppText> {
-  claim if succeeds {
-    result.size == files.size
-      and every i, file in files { was_read(file, wants_strings, result[i]) }
-  }
-
-  var texts = List<AppText>()
-  for file in files { texts.push(read_text(file, wants_strings)) }
-
-  texts
-}
-
-fn warn_of_escapes(file: cli.File, text: AppText) {
-  line_number = escapes.line_to_warn_of(text) else return
-  place = system.unquoted_line("{file.text()}:{line_number}")
-  Log.line("bdf-subset: {place}: warning: an escape isn't decoded, so the font may lack its letter")
-}
-
-spec fn was_read(file: cli.File, wants_strings: Bool, text: AppText) -> Bool {
-  any read_text(from, wanted) returned read {
-    from.path() == file.path() and wanted == wants_strings and read == text
-  }
-}
-
-spec fn has_read_characters() -> Bool {
-  any read_text(_, _) returned text { has_characters(text) }
-}
-
-// Every text was read without a fault, and one of them has a character.
-spec fn has_good_texts(options: Options) -> Bool {
-  has_read_characters() and any read_texts(files, wants_strings) returned _ {
-    identical(files, options.texts[..]) and wants_strings == options.strings
-  }
-}
 
 // The file was found to be none of those that are written to the folder.
 spec fn is_apart(input: cli.File, folder: Path) -> Bool {
@@ -235,11 +124,11 @@ fn run(options: Options) -> Bool {
     spacing.gap == options.gap
       and spacing.line.ascent == options.ascent
       and spacing.line.descent == options.descent
-      and (any read_font(from) returned read {
+      and (any inputs.read_font(from) returned read {
         from.path() == options.font.path() and identical(read, font)
       })
       and every file in options.texts {
-        any read_text(from, wants_strings) returned text {
+        any inputs.read_text(from, wants_strings) returned text {
           from.path() == file.path() and wants_strings == options.strings and has_text(found, text)
         }
       }
@@ -291,20 +180,9 @@ fn run(options: Options) -> Bool {
 
   claim io.save.calls.size <= 3
 
-  source = read_font(options.font)
-  if not options.assume_unicode and header.foreign_charset(source) is some(charset) {
-    advice = "if its codes are Unicode's after all, pass --assume-unicode"
-    fail Failure.bad_input("{options.font.text()}: the font's character set is {charset}; {advice}")
-  }
-
-  texts = read_texts(options.texts, options.strings)
-  var first_uses = Map<Text, Place>()
-  for at, file in options.texts {
-    collect(edit first_uses, file.text(), texts[at])
-    warn_of_escapes(file, texts[at])
-  }
-
-  if first_uses.is_empty() { fail Failure.bad_input("the text has no characters") }
+  source = inputs.read_unicode_font(options)
+  texts = inputs.read_texts(options.texts, options.strings)
+  first_uses = inputs.find_characters(options.texts, texts)
   prove has_good_texts(options)
 
   folder = options.out.path()
