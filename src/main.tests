@@ -4,6 +4,7 @@ import server/scenarios { CommandResult, read_file, run_command, write_file }
 import ./bdf_reader
 import ./bdf_writer
 import ./font { Font }
+import ./outputs { output_files }
 import ./sample_fonts { recoded, tiny }
 import ./sketches { font_of, sketch, sketch_glyph }
 

@@ -1,8 +1,7 @@
 // --ascent and --descent, and the letters that are tightened to fit them.
 import server/scenarios { CommandResult, run_command }
-import ../main {
-  declared_line, expect_refused, new_font, output, output_files, refusal_of, with_text,
-}
+import ../main { declared_line, expect_refused, new_font, output, refusal_of, with_text }
+import ../outputs { output_files }
 import ../sample_fonts { font_to_tighten, recoded, tiny, with_default_char }
 
 fn built_captions() -> List<Text> {

@@ -1,6 +1,7 @@
 // What's in --out after a run that's refused, fails or meets another. test/links.py tries links.
 import server/scenarios { CommandResult, check_concurrent, read_file, run_command, write_file }
-import ../main { all_outputs, expect_refused, output_files, refusal_of, with_text }
+import ../main { all_outputs, expect_refused, refusal_of, with_text }
+import ../outputs { output_files }
 import ../sample_fonts { tiny }
 
 test "bad input is refused before anything is written" with scenarios {

@@ -1,6 +1,7 @@
 // --strings, and each kind of string file.
 import server/scenarios { CommandResult, run_command, write_file }
-import ../main { expect_refused, new_font, output, output_files, with_text }
+import ../main { expect_refused, new_font, output, with_text }
+import ../outputs { output_files }
 import ../sample_fonts { font_of_dots }
 
 // The preview of the text, without its pictures.
