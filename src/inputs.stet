@@ -68,9 +68,8 @@ fn read_text(file: cli.File, wants_strings: Bool) -> AppText {
     return :strings(strings)
   }
 
-  :plain(
-    text_files.decode(bytes) else fail Failure.bad_input("{file.text()}: the text isn't UTF-8")
-  )
+  text = text_files.decode(bytes) else fail Failure.bad_input("{file.text()}: the text isn't UTF-8")
+  :plain(text)
 }
 
 spec fn was_read(file: cli.File, wants_strings: Bool, text: AppText) -> Bool {

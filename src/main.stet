@@ -5,54 +5,60 @@ import system
 import ./code_points { label }
 import ./cutting { cut_down }
 import ./failure { Failure }
-import ./first_uses { has_text }
+import ./first_uses { Place, has_text }
 import ./fixed_line { FixedLine, Misfit }
+import ./font { Font }
 import ./header
 import ./inputs { has_good_texts }
 import ./options { Options }
 import ./output_guards { has_no_links, is_no_input }
-import ./outputs { combinations_file, font_file, missing_file, was_saved }
+import ./outputs { has_saved, missing_file }
 import ./replacement { replacement_code }
 import ./subset { Subset }
-import ./tables
 import ./tightening { Spacing }
+
+// The font is the one that was read, and every character of every text was found.
+spec fn came_from_inputs(font: Font, found: Map<Text, Place>, options: Options) -> Bool {
+  (any inputs.read_font(from) returned read {
+    from.path() == options.font.path() and identical(read, font)
+  })
+    and every file in options.texts {
+      any inputs.read_text(from, wants_strings) returned text {
+        from.path() == file.path() and wants_strings == options.strings and has_text(found, text)
+      }
+    }
+}
+
+spec fn is_spacing_of(spacing: Spacing, options: Options) -> Bool {
+  spacing.gap == options.gap
+    and spacing.line.ascent == options.ascent
+    and spacing.line.descent == options.descent
+}
+
+// The texts were found to be sound and to have a character, and each output to be no link.
+spec fn may_write(options: Options) -> Bool {
+  has_good_texts(options) and has_no_links(options.out.path())
+}
+
+// The file was also found to be neither the font nor a text.
+spec fn may_replace(path: Path, options: Options) -> Bool {
+  may_write(options) and is_no_input(path, options)
+}
 
 // Returns whether the new font can show all of the text.
 fn run(options: Options) -> Bool {
-  // What's cut down is the font that was read, for every character of every text.
+  // It cuts down what it was given, and only uses another character set if its user says so.
   claim before cut_down(font, found, spacing) {
-    spacing.gap == options.gap
-      and spacing.line.ascent == options.ascent
-      and spacing.line.descent == options.descent
-      and (any inputs.read_font(from) returned read {
-        from.path() == options.font.path() and identical(read, font)
-      })
-      and every file in options.texts {
-        any inputs.read_text(from, wants_strings) returned text {
-          from.path() == file.path() and wants_strings == options.strings and has_text(found, text)
-        }
-      }
+    came_from_inputs(font, found, options)
+      and is_spacing_of(spacing, options)
+      and (options.assume_unicode or header.foreign_charset(font) is none)
   }
 
-  // A font that was found to name another character set is only used if its user says so.
-  claim before cut_down(font, _, _) {
-    options.assume_unicode or header.foreign_charset(font) is none
-  }
-
-  // No file is replaced or removed unless it was found to be neither the font nor a text. And a
-  // text that's damaged or has no characters changes nothing.
-  claim before io.make_folders(_, _) { has_good_texts(options) }
-  claim before io.save(path, _, _) { is_no_input(path, options) and has_good_texts(options) }
-  claim before io.save_with(path, _, _) { is_no_input(path, options) and has_good_texts(options) }
-  claim before io.remove(path, _) { is_no_input(path, options) and has_good_texts(options) }
-
-  // Nor is anything changed if one of the outputs is a link.
-  claim before io.make_folders(_, _) { has_no_links(options.out.path()) }
-  claim before io.save(_, _, _) { has_no_links(options.out.path()) }
-  claim before io.save_with(_, _, _) { has_no_links(options.out.path()) }
-  claim before io.remove(_, _) { has_no_links(options.out.path()) }
-
-  // There's no other way to change a file.
+  // Nothing is changed until the checks have passed, and there's no other way to change a file.
+  claim before io.make_folders(_, _) { may_write(options) }
+  claim before io.save(path, _, _) { may_replace(path, options) }
+  claim before io.save_with(path, _, _) { may_replace(path, options) }
+  claim before io.remove(path, _) { may_replace(path, options) }
   claim never uses files except [
     files.read,
     io.make_folders,
@@ -65,26 +71,16 @@ fn run(options: Options) -> Bool {
   // It saves that font and its tables, and only counts as complete if nothing is missing.
   claim if succeeds {
     any cut_down(_, found, _) returned cut {
-      result == cut.subset.missing.is_empty()
-        and was_saved(options, font_file, cut.font_file)
-        and (any tables.combinations(of) returned table {
-          identical(of, cut.subset) and was_saved(options, combinations_file, table)
-        })
-        and any tables.missing(of, uses) returned table {
-          identical(of, cut.subset)
-            and identical(uses, found)
-            and was_saved(options, missing_file, table)
-        }
+      has_saved(cut, found, options) and result == cut.subset.missing.is_empty()
     }
   }
 
+  // Those three take a save each, so there's none left that could put something else over one.
   claim io.save.calls.size <= 3
 
   source = inputs.read_unicode_font(options)
   texts = inputs.read_texts(options.texts, options.strings)
   first_uses = inputs.find_characters(options.texts, texts)
-  prove has_good_texts(options)
-
   output_guards.check(options)
 
   line = FixedLine { ascent: options.ascent, descent: options.descent }

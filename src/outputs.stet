@@ -8,15 +8,28 @@ import ./options { Options }
 import ./preview
 import ./tables
 
-pub const font_file = "font.bdf"
-pub const combinations_file = "combinations.tsv"
+const font_file = "font.bdf"
+const combinations_file = "combinations.tsv"
 pub const missing_file = "missing.tsv"
 const preview_file = "preview.txt"
 pub const output_files: List<Text> = [font_file, combinations_file, missing_file, preview_file]
 
 pub fn path_in(folder: Path, name: Str) -> Path { "{folder}/{name}" }
 
-pub spec fn was_saved(options: Options, name: Str, text: Str) -> Bool {
+// The cut's font and its two tables were each saved under their own name.
+pub spec fn has_saved(cut: Cut, found: Map<Text, Place>, options: Options) -> Bool {
+  was_saved(options, font_file, cut.font_file)
+    and (any tables.combinations(of) returned table {
+      identical(of, cut.subset) and was_saved(options, combinations_file, table)
+    })
+    and any tables.missing(of, uses) returned table {
+      identical(of, cut.subset)
+        and identical(uses, found)
+        and was_saved(options, missing_file, table)
+    }
+}
+
+spec fn was_saved(options: Options, name: Str, text: Str) -> Bool {
   any io.save(path, saved, _) returned _ {
     path == path_in(options.out.path(), name) and saved == text
   }
