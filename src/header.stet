@@ -1,74 +1,9 @@
-// Reads what a font's header says about its glyphs, and keeps that true of the new font.
+// Rewrites the source's header, so that it's true of the new font's glyphs.
 import ./code_points { char_of }
 import ./fixed_line { FixedLine }
 import ./font { Font, Glyph }
+import ./font_name { field_of, set_field }
 import ./pixels { Point }
-
-// An X font name, such as -Misc-Fixed-Medium-R-Normal--13-120-75-75-C-60-ISO10646-1, repeats some
-// properties between its dashes.
-table NameField | property: Str      | position: Int {
-  spacing       | "SPACING"          | 11
-  registry      | "CHARSET_REGISTRY" | 13
-  encoding      | "CHARSET_ENCODING" | 14
-}
-
-fn name_fields(font: Font) -> List<Text>? {
-  fields: List<Text> = font.name.split('-').map(field => "{field}")
-  if fields.size == 15 and fields[0].is_empty() { fields } else { none }
-}
-
-fn field_of(font: Font, field: NameField) -> Text {
-  if font.property(field.property) is some(value) { return value }
-  (name_fields(font) else return "")[field.position]
-}
-
-fn set_field(edit font: Font, field: NameField, value: Str) {
-  claim identical(font.glyphs, (old font).glyphs)
-  claim every name: Text {
-    every number: Int {
-      if name != field.property and (old font).declares(name, number) {
-        font.declares(name, number)
-      }
-    }
-  }
-
-  font.set_property(field.property, "\"{value}\"")
-  var fields = name_fields(font) else return
-  fields[field.position] = value
-  font.name = fields.join("-")
-}
-
-data Charset { registry: Text, encoding: Text }
-
-// Returns none if the font names no character set.
-fn charset_of(font: Font) -> Charset? {
-  if font.property("CHARSET_REGISTRY") is some(registry) and not registry.is_empty() {
-    return Charset { registry, encoding: field_of(font, :encoding) }
-  }
-
-  // A dash in the family's name makes an extra field, so these are counted from the end.
-  if not font.name.starts_with("-") or font.name.count("-") < 14 { return none }
-  [.., registry, encoding] = font.name.split('-').list() else panic("the name has dashes")
-  if registry.is_empty() { none } else { Charset { registry, encoding } }
-}
-
-// Both are in capitals, and the registry has no dashes or leading ISO. Latin-1 and ASCII are part
-// of Unicode.
-table has_unicode_codes(registry: Str, encoding: Str) -> Bool {
-  "10646" or "UNICODE" | _     => true
-  "ASCII" or "USASCII" | _     => true
-  "8859"               | "1"   => true
-  "646.1991"           | "IRV" => true
-  _                    | _     => false
-}
-
-// The font's character set, if it names one whose codes aren't Unicode's.
-pub fn foreign_charset(font: Font) -> Text? {
-  Charset { registry, encoding } = try charset_of(font)
-  spelling = registry.upper_ascii().replace("-", "")
-  if has_unicode_codes(spelling.trim_prefix("ISO"), encoding.upper_ascii()) { return none }
-  "{registry}-{encoding}"
-}
 
 // The glyph that's drawn in place of a character that the font lacks.
 pub fn default_char(font: Font) -> Char? {

@@ -6,12 +6,12 @@ import ./app_text { AppText }
 import ./bdf
 import ./bdf_reader
 import ./characters { codes_of, is_character }
+import ./charset { foreign_charset }
 import ./damage { Damage }
 import ./escapes
 import ./failure { Failure }
 import ./first_uses { Place, collect, has_text }
 import ./font { Font }
-import ./header
 import ./options { Options }
 import ./phrases { has_characters }
 import ./string_files
@@ -39,7 +39,7 @@ fn read_font(file: cli.File) -> Font {
 // Refuses a font that names another character set, unless its user knows better.
 pub fn read_unicode_font(options: Options) -> Font {
   font = read_font(options.font)
-  if not options.assume_unicode and header.foreign_charset(font) is some(charset) {
+  if not options.assume_unicode and foreign_charset(font) is some(charset) {
     advice = "if its codes are Unicode's after all, pass --assume-unicode"
     fail Failure.bad_input("{options.font.text()}: the font's character set is {charset}; {advice}")
   }

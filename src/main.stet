@@ -2,13 +2,13 @@
 import cli
 import io
 import system
+import ./charset { foreign_charset }
 import ./code_points { label }
 import ./cutting { cut_down }
 import ./failure { Failure }
 import ./first_uses { Place, has_text }
 import ./fixed_line { FixedLine, Misfit }
 import ./font { Font }
-import ./header
 import ./inputs { has_good_texts }
 import ./options { Options }
 import ./output_guards { has_no_links, is_no_input }
@@ -51,7 +51,7 @@ fn run(options: Options) -> Bool {
   claim before cut_down(font, found, spacing) {
     came_from_inputs(font, found, options)
       and is_spacing_of(spacing, options)
-      and (options.assume_unicode or header.foreign_charset(font) is none)
+      and (options.assume_unicode or foreign_charset(font) is none)
   }
 
   // Nothing is changed until the checks have passed, and there's no other way to change a file.
