@@ -4,7 +4,7 @@ part proofs/bdf_writer
 import codec
 import ./bdf { Contents, Entry, contents_of, has_ink_at, is_exact_box }
 import ./font { Font, Glyph, Property }
-import ./header
+import ./line_height
 import ./pixels { Point, Rect }
 import ./words { is_word }
 
@@ -20,7 +20,7 @@ pub fn write(font: Font) -> Text {
   claim contents_of(result).holds(font.glyphs)
   claim contents_of(result).has_exact_counts()
   claim contents_of(result).has_exact_boxes()
-  claim if header.line_holds_ink(font) { contents_of(result).line_holds_ink() }
+  claim if line_height.line_holds_ink(font) { contents_of(result).line_holds_ink() }
   claim declares_numbers_of(contents_of(result), font)
 
   var out = Output {}

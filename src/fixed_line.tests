@@ -15,8 +15,8 @@ fn misfit_in(ascent: Size?, descent: Size?) -> Misfit? {
 test misfit_in {
   none, none => none
   3, 2       => none
-  2, 2       => Misfit { code: 'b', extent: :ascent, rows: 3 }
-  0, none    => Misfit { code: 'b', extent: :ascent, rows: 3 }
-  3, 1       => Misfit { code: 'g', extent: :descent, rows: 2 }
-  none, 0    => Misfit { code: 'g', extent: :descent, rows: 2 }
+  2, 2       => Misfit { code: 'b', side: :ascent, rows: 3 }
+  0, none    => Misfit { code: 'b', side: :ascent, rows: 3 }
+  3, 1       => Misfit { code: 'g', side: :descent, rows: 2 }
+  none, 0    => Misfit { code: 'g', side: :descent, rows: 2 }
 }

@@ -3,27 +3,12 @@ import ./code_points { char_of }
 import ./fixed_line { FixedLine }
 import ./font { Font, Glyph }
 import ./font_name { field_of, set_field }
-import ./pixels { Point }
+import ./line_height { line_holds_ink }
 
 // The glyph that's drawn in place of a character that the font lacks.
 pub fn default_char(font: Font) -> Char? {
   code = try char_of(try font.number("DEFAULT_CHAR"))
   if font.glyphs.has(code) { code } else { none }
-}
-
-// The font declares an ascent and a descent, and all of its ink is between them.
-pub spec fn line_holds_ink(font: Font) -> Bool {
-  opaque
-  (any ascent: Int {
-    font.declares("FONT_ASCENT", ascent) and every pixel: Point {
-      if font.has_ink_at(pixel) { pixel.y < ascent }
-    }
-  })
-    and any descent: Int {
-      font.declares("FONT_DESCENT", descent) and every pixel: Point {
-        if font.has_ink_at(pixel) { pixel.y >= -descent }
-      }
-    }
 }
 
 // Returns the source's header over these glyphs.
@@ -47,9 +32,7 @@ pub fn with_glyphs(source: Font, take glyphs: Map<Char, Glyph>, fixed: FixedLine
   }
 
   var font = Font { ..source, glyphs }
-  line = grown(line_of(source), font)
-  font.set_property("FONT_ASCENT", "{fixed.ascent else line.ascent}")
-  font.set_property("FONT_DESCENT", "{fixed.descent else line.descent}")
+  line_height.declare(edit font, source, fixed)
   set_field(edit font, :registry, "ISO10646")
   set_field(edit font, :encoding, "1")
   if field_of(font, :spacing).upper_ascii() is "M" | "C" and not is_monospaced(font) {
@@ -60,29 +43,6 @@ pub fn with_glyphs(source: Font, take glyphs: Map<Char, Glyph>, fixed: FixedLine
   font.remove_property("_XFREE86_GLYPH_RANGES")
   if default_char(source) is none { font.remove_property("DEFAULT_CHAR") }
   font
-}
-
-data LineExtent { ascent: Int, descent: Int }
-
-// Both properties are optional. A renderer such as FreeType then goes by the font's box.
-fn line_of(font: Font) -> LineExtent {
-  box = font.box_as_read else font.bounding_box()
-  LineExtent {
-    ascent: font.number("FONT_ASCENT") else max(box.top(), 0),
-    descent: font.number("FONT_DESCENT") else max(-box.y, 0),
-  }
-}
-
-// Renderers clip to the line, so it grows to hold stacked marks. It never shrinks.
-fn grown(line: LineExtent, font: Font) -> LineExtent {
-  claim every _, glyph in font.glyphs {
-    every pixel: Point {
-      if glyph.bitmap.has(pixel) { -result.descent <= pixel.y < result.ascent }
-    }
-  }
-
-  box = font.bounding_box()
-  LineExtent { ascent: max(line.ascent, box.top()), descent: max(line.descent, -box.y) }
 }
 
 // A combining mark has no width even in a monospaced font.

@@ -96,7 +96,7 @@ fn run(options: Options) -> Bool {
 fn describe(misfit: Misfit) -> Text {
   // The text needn't hold U+FFFD, so its reader may wonder why the font does.
   role = if misfit.code == replacement_code { ", which shows what's missing," } else { "" }
-  "{label(misfit.code)}{role} would be clipped: it needs --{misfit.extent.name} {misfit.rows}"
+  "{label(misfit.code)}{role} would be clipped: it needs --{misfit.side.name} {misfit.rows}"
 }
 
 fn report(chosen: Subset, line: FixedLine, folder: cli.File) {

@@ -45,7 +45,7 @@ spec fn are_written(entries: [Entry], glyphs: Map<Char, Glyph>) -> Bool {
 proof fn written_font_is_sound(contents: Contents, font: Font, box: Rect) {
   require is_written(contents, font, box), font.is_bounded_by(box)
   claim contents.holds(font.glyphs) and contents.has_exact_counts() and contents.has_exact_boxes()
-  claim if header.line_holds_ink(font) { contents.line_holds_ink() }
+  claim if line_height.line_holds_ink(font) { contents.line_holds_ink() }
   claim declares_numbers_of(contents, font)
 
   prove every code, glyph in font.glyphs { is_sound(entry_of(code, glyph), glyph) } by {
