@@ -101,10 +101,10 @@ pub spec fn Entry.has_code(self, code: Char) -> Bool {
 // The first row is the top one, and the high bit of its first byte is on the left.
 pub spec fn Entry.draws(self, pixel: Point) -> Bool {
   [some(width), some(height), some(left), some(bottom)] = @box else return false
-  line = bottom + height - 1 - pixel.y
-  0 <= line < min(height, @rows.size)
+  row = bottom + height - 1 - pixel.y
+  0 <= row < min(height, @rows.size)
     and pixel.x - left < width
-    and has_bit(@rows[line], pixel.x - left)
+    and has_bit(@rows[row], pixel.x - left)
 }
 
 // The entry has the glyph's width, and its pixels in their places.

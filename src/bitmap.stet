@@ -8,7 +8,7 @@ pub type Bitmap { pub readonly box: Rect, pub readonly rows: List<List<u8>> }
   // However a bitmap was made, its box is the smallest that holds its ink.
   claim is_tight(@box, @rows)
 
-// There's a row for each line of the box, with just enough bytes for its width.
+// There are as many rows as the box is high, each with just enough bytes for its width.
 pub spec fn has_shape(rows: [List<u8>], box: Rect) -> Bool {
   rows.size == box.height and every row in rows { row.size == (box.width + 7) / 8 }
 }
@@ -73,8 +73,8 @@ fn unpack(box: Rect, rows: [List<u8>]) -> List<Point> {
   claim every pixel: Point { result.has(pixel) == draws(box, rows, pixel) }
 
   var ink = List<Point>()
-  for line, row in rows {
-    y = box.top() - 1 - line
+  for from_top, row in rows {
+    y = box.top() - 1 - from_top
     for column in 0..box.width {
       invariant every pixel: Point {
         is_done = pixel.y > y or (pixel.y == y and pixel.x < box.x + column)
@@ -126,16 +126,16 @@ pub spec fn Bitmap.has_ink_at_height(self, y: Int) -> Bool {
   any pixel: Point { @has(pixel) and pixel.y == y }
 }
 
-// Lines count down from the top of the box.
-pub fn Bitmap.is_line_blank(self, line: Size) -> Bool {
-  require line < @rows.size
-  claim result == not @has_ink_at_height(@box.y + @box.height - 1 - line)
+// Rows count down from the top of the box.
+pub fn Bitmap.is_row_blank(self, from_top: Size) -> Bool {
+  require from_top < @rows.size
+  claim result == not @has_ink_at_height(@box.y + @box.height - 1 - from_top)
 
-  spec row = @rows[line]
-  spec y = @box.y + @box.height - 1 - line
+  spec row = @rows[from_top]
+  spec y = @box.y + @box.height - 1 - from_top
   prove every column in 0..@box.width {
     if has_bit(row, column) { @has(Point { x: @box.x + column, y }) }
   }
 
-  @rows[line].all(byte => byte == 0)
+  @rows[from_top].all(byte => byte == 0)
 }

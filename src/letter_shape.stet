@@ -5,11 +5,11 @@ import ./pixels { Point, Rect, bounds }
 // The box around the tallest run of rows that have ink. Of two that tie, it's the lower.
 pub fn body(letter: Bitmap) -> Rect {
   var run = 0, tallest = 0, bottom = letter.box.y
-  for line in 0..letter.box.height {
-    run = if letter.is_line_blank(line) { 0 } else { run + 1 }
+  for row in 0..letter.box.height {
+    run = if letter.is_row_blank(row) { 0 } else { run + 1 }
     if run >= tallest {
       tallest = run
-      bottom = letter.box.top() - 1 - line
+      bottom = letter.box.top() - 1 - row
     }
   }
 
@@ -47,9 +47,9 @@ pub fn without_dot(letter: Bitmap) -> Bitmap {
   claim (result != letter) == has_loose_dot(letter)
   claim result == letter or is_all_but_top_piece(result, letter)
 
-  for line in 0..letter.box.height {
-    if letter.is_line_blank(line) {
-      cut = letter.box.top() - 1 - line
+  for row in 0..letter.box.height {
+    if letter.is_row_blank(row) {
+      cut = letter.box.top() - 1 - row
       rest = Bitmap.of(letter.ink().filter(pixel => pixel.y < cut))
       prove every other in letter.box.y..letter.box.y + letter.box.height {
         if is_highest_blank_row(other, letter) { other == cut }
@@ -58,7 +58,7 @@ pub fn without_dot(letter: Bitmap) -> Bitmap {
       prove rest.has_ink_at_height(letter.box.y)
       prove rest.box.y == letter.box.y
 
-      return if line <= rest.box.height { rest } else { letter }
+      return if row <= rest.box.height { rest } else { letter }
     }
   }
 

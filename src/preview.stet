@@ -34,9 +34,9 @@ pub fn write<E>(subset: Subset, texts: [AppText], width: Int, add: fn([u8]) fail
 // Shows the glyph's whole box, and points out the row that sits on the baseline.
 fn close_up(bitmap: Bitmap) -> Text {
   var out = ""
-  for line, row in picture(bitmap.ink(), bitmap.box) {
+  for from_top, row in picture(bitmap.ink(), bitmap.box) {
     out.add(row.replace(" ", ".").pad_end(bitmap.box.width, '.'))
-    out.add(if line == bitmap.box.top() - 1 { " _\n" } else { "\n" })
+    out.add(if from_top == bitmap.box.top() - 1 { " _\n" } else { "\n" })
   }
 
   out
@@ -76,7 +76,7 @@ fn draw(row: [Text], subset: Subset) -> Text {
     pen += glyph.advance.x
   }
 
-  picture(ink, bounds(ink)).map(line => "{line}\n").join("")
+  picture(ink, bounds(ink)).map(pixels => "{pixels}\n").join("")
 }
 
 // The box's rows from the top down, without spaces at their ends.

@@ -15,9 +15,9 @@ fn built_rows() -> List<Text> {
   glyphs.keys().filter(code => code is '\u{80}'..='\u{f8ff}').map(code => {
     glyph = glyphs[code]
     var rows = "{code} "
-    for line in 0..glyph.bitmap.box.height {
-      if line == glyph.bitmap.box.top() { rows.push('|') }
-      rows.push(if glyph.bitmap.is_line_blank(line) { '.' } else { '#' })
+    for row in 0..glyph.bitmap.box.height {
+      if row == glyph.bitmap.box.top() { rows.push('|') }
+      rows.push(if glyph.bitmap.is_row_blank(row) { '.' } else { '#' })
     }
 
     rows
