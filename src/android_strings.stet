@@ -1,10 +1,11 @@
 // Finds the strings in an Android resource file.
 import scan
 import ./app_text { AppString }
+import ./ascii_sets { white_space }
 import ./backslashes { read_escape }
 import ./damage { Damage }
 import ./excerpt { Excerpt }
-import ./xml_reader { Tag, white_space }
+import ./xml_reader { Tag }
 
 const escape_letters = ['n', 't']
 

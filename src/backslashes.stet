@@ -1,8 +1,7 @@
 // Decodes the backslash escapes that the formats of string files have in common. Each format names
 // the `letters` that it reads as control characters, such as the n of \n.
 import scan { Scanner }
-
-pub const hex_digits = ascii_set("0123456789abcdefABCDEF")
+import ./ascii_sets { hex_digits }
 
 table control_for(letter: Char) -> Char {
   'b'  => '\u{8}'

@@ -1,9 +1,8 @@
 // Notices escapes such as \u1eb9, &#7865; and &eacute;, whose letters would be left out of the
 // font.
 import ./app_text { AppText }
+import ./ascii_sets { decimal_digits, hex_digits }
 
-const decimal_digits = ascii_set("0123456789")
-const hex_digits = ascii_set("0123456789abcdefABCDEF")
 const letters_and_digits = ascii_set_where(byte => byte is 'a'..='z' | 'A'..='Z' | '0'..='9')
 
 // The file's line for its first escape. For one in a string, that's where the string starts.

@@ -2,11 +2,10 @@
 // limits how deep it can be.
 import scan { LineIndex, Scanner }
 import ./app_text { AppString }
-import ./backslashes { hex_digits }
+import ./ascii_sets { decimal_digits, hex_digits, white_space }
+import ./backslashes
 import ./damage { Damage, damage_at }
 
-const white_space = ascii_set(" \t\n\r")
-const digits = ascii_set("0123456789")
 const escapable = ascii_set(`"\/bfnrt`)
 const escape_letters = ['b', 'f', 'n', 'r', 't']
 
@@ -104,5 +103,5 @@ fn skip_number(edit scanner: Scanner) {
 }
 
 fn skip_digits(edit scanner: Scanner, problem_if_none: Str) {
-  if scanner.eat_while(digits).is_empty() { fail damage_at(scanner, problem_if_none) }
+  if scanner.eat_while(decimal_digits).is_empty() { fail damage_at(scanner, problem_if_none) }
 }

@@ -1,6 +1,6 @@
 // Reads an XML 1.0 file that has no DOCTYPE, and refuses one that isn't well-formed.
 import scan { LineIndex, Scanner }
-import ./backslashes { hex_digits }
+import ./ascii_sets { decimal_digits, hex_digits, white_space }
 import ./code_points { char_of, label }
 import ./damage { Damage, damage_at }
 
@@ -10,8 +10,6 @@ pub type Event = start_tag(read Tag) | text(Str) | end_tag
 // An attribute's references are decoded, but its tabs and line ends aren't made into spaces.
 pub data Tag { name: Text, attributes: Map<Text, Text> }
 
-pub const white_space = ascii_set(" \t\n\r")
-const digits = ascii_set("0123456789")
 const markup_start = ascii_set("<&")
 
 // Passes each event to `handle`, with the line that it starts on.
@@ -168,7 +166,7 @@ fn read_reference(edit scanner: Scanner) -> Char {
   meant = if scanner.eat("#x") {
     numbered(scanner.eat_while(hex_digits), 16)
   } else if scanner.eat("#") {
-    numbered(scanner.eat_while(digits), 10)
+    numbered(scanner.eat_while(decimal_digits), 10)
   } else {
     named(scanner.eat_chars_while(can_be_in_name))
   }
