@@ -2,8 +2,8 @@
 import scan
 import ./app_text { AppString }
 import ./ascii_sets { white_space }
-import ./backslashes { read_escape }
 import ./damage { Damage }
+import ./escape_decoder { read_escape }
 import ./excerpt { Excerpt }
 import ./xml_reader { Tag }
 

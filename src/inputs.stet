@@ -8,7 +8,7 @@ import ./bdf_reader
 import ./characters { codes_of, is_character }
 import ./charset { foreign_charset }
 import ./damage { Damage }
-import ./escapes
+import ./escape_warning
 import ./failure { Failure }
 import ./first_uses { Place, collect, has_text }
 import ./font { Font }
@@ -127,7 +127,7 @@ pub fn find_characters(files: [cli.File], texts: [AppText]) -> Map<Text, Place> 
 }
 
 fn warn_of_escapes(file: cli.File, text: AppText) {
-  line_number = escapes.line_to_warn_of(text) else return
+  line_number = escape_warning.line_to_warn_of(text) else return
   place = system.unquoted_line("{file.text()}:{line_number}")
   Log.line("bdf-subset: {place}: warning: an escape isn't decoded, so the font may lack its letter")
 }

@@ -3,8 +3,8 @@
 import scan { LineIndex, Scanner }
 import ./app_text { AppString }
 import ./ascii_sets { decimal_digits, hex_digits, white_space }
-import ./backslashes
 import ./damage { Damage, damage_at }
+import ./escape_decoder
 
 const escapable = ascii_set(`"\/bfnrt`)
 const escape_letters = ['b', 'f', 'n', 'r', 't']
@@ -25,7 +25,7 @@ pub fn read(file: Str) -> List<AppString> {
     } else if is_next(edit scanner, `"`) {
       line_number = lines.line_at(scanner.offset())
       written = read_quoted(edit scanner)
-      text = backslashes.decode(written, escape_letters) catch e {
+      text = escape_decoder.decode(written, escape_letters) catch e {
         fail Damage { line_number, problem: e.message }
       }
 

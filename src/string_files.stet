@@ -3,7 +3,7 @@ import ./android_strings
 import ./app_text { AppString }
 import ./damage { Damage }
 import ./json_strings
-import ./properties
+import ./properties_strings
 import ./text_files
 
 // Each is named for its files' extension.
@@ -18,7 +18,7 @@ pub fn read(format: Format, bytes: [u8]) -> List<AppString> {
   match format {
     :json => json_strings.read(file)
     :xml => android_strings.read(file)
-    :properties => properties.read(file)
+    :properties => properties_strings.read(file)
   }
 }
 

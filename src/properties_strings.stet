@@ -1,7 +1,7 @@
 // Finds the values in a .properties file.
 import scan
 import ./app_text { AppString }
-import ./backslashes
+import ./escape_decoder
 import ./excerpt { Excerpt }
 import ./text_files { lines_of }
 
@@ -25,7 +25,7 @@ pub fn read(file: Str) -> List<AppString> {
 
 fn value_of(entry: Excerpt) -> AppString {
   start = value_start(entry.text)
-  text = backslashes.decode(entry.text[start..], escape_letters) catch e {
+  text = escape_decoder.decode(entry.text[start..], escape_letters) catch e {
     fail entry.damage_at(start + e.offset, e.message)
   }
 
