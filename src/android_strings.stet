@@ -13,8 +13,23 @@ const name_bytes = ascii_set_where(byte => {
   byte is 'a'..='z' | 'A'..='Z' | '0'..='9' | '_' | '.' | ':' | '*' | '+' | '/'
 })
 
+// What an element is, as far as strings go.
+type Role = root | list_of_strings | string | in_string | other
+
+fn role_of(tag: Tag, parent: Role?) -> Role {
+  match (parent, tag.name[..]) {
+    (none, _) => :root
+    (some(:root), "string") => :string
+    (some(:root), "item") if tag.attributes.get("type") == "string" => :string
+    (some(:root), "string-array" | "array" | "plurals") => :list_of_strings
+    (some(:list_of_strings), "item") => :string
+    (some(:string | :in_string), _) => :in_string
+    else => :other
+  }
+}
+
 pub fn read(file: Str) -> List<AppString> {
-  var strings = List<AppString>(), open = List<Text>(), contents = Excerpt(), start_line = 0
+  var strings = List<AppString>(), open = List<Role>(), contents = Excerpt(), start_line = 0
   xml_reader.read(file, (event, line_number) => {
     match event {
       :start_tag(tag) => {
@@ -23,38 +38,24 @@ pub fn read(file: Str) -> List<AppString> {
           fail Damage { line_number, problem }
         }
 
-        open.push(if open.size == 1 and is_string_item(tag) { "string" } else { tag.name })
-        if is_string(open) {
+        open.push(role_of(tag, open.last()))
+        if open.last() == :string {
           contents = Excerpt()
           start_line = line_number
         }
       }
-      :text(text) => if is_in_string(open) { contents.add(text, line_number) }
+      :text(text) => if open.last() is some(:string | :in_string) {
+        contents.add(text, line_number)
+      }
       :end_tag => {
-        if is_string(open) and not names_a_resource(contents.text) {
+        if open.pop() == :string and not names_a_resource(contents.text) {
           strings.push(AppString { line_number: start_line, text: decode(contents) })
         }
-
-        _ = open.pop()
       }
     }
   })
 
   strings
-}
-
-// Directly in <resources>, this is another way to write <string>.
-fn is_string_item(tag: Tag) -> Bool {
-  tag.name == "item" and tag.attributes.get("type") == "string"
-}
-
-// A path has the names of the elements from the root down.
-fn is_string(path: [Text]) -> Bool {
-  path is [_, "string"] | [_, "string-array" | "array" | "plurals", "item"]
-}
-
-fn is_in_string(path: [Text]) -> Bool {
-  is_string(path.first_items(2)) or is_string(path.first_items(3))
 }
 
 // Anything else that starts with @ is a sentence, such as "@%s likes this".
