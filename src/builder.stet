@@ -63,10 +63,10 @@ pub spec fn follows(
 ) -> Bool {
   opaque
   base = source.get(recipe.letter) else return false
-  loses_dot = recipe.must_lose_dot and letter_shape.has_loose_dot(base.bitmap)
+  loses_dot = recipe.puts_mark_over_dot and letter_shape.has_dot_to_cut(base.bitmap)
   used.letter == recipe.letter and used.lost_dot == loses_dot and any letter: Bitmap {
     is_the_letter = if loses_dot {
-      letter_shape.is_all_but_top_piece(letter, base.bitmap)
+      letter_shape.is_all_but_dot(letter, base.bitmap)
     } else {
       letter == base.bitmap
     }
@@ -181,7 +181,12 @@ fn follow(recipe: Recipe, source: Map<Char, Glyph>, spacing: Spacing) -> Built {
     added.push(Mark { side, bitmap: source[shape].bitmap })
   }
 
-  letter = if recipe.must_lose_dot { letter_shape.without_dot(base.bitmap) } else { base.bitmap }
+  letter = if recipe.puts_mark_over_dot {
+    letter_shape.without_dot(base.bitmap)
+  } else {
+    base.bitmap
+  }
+
   gaps = spacing.gaps_for(letter.box, added) else fail Reason.sticks_out
   stack = stacking.stack(letter, base.advance.x, added, gaps) else fail Reason.too_large
   Built {

@@ -21,8 +21,8 @@ spec fn is_highest_blank_row(cut: Int, letter: Bitmap) -> Bool {
     and every y in cut + 1..letter.box.y + letter.box.height { letter.has_ink_at_height(y) }
 }
 
-// The ink above the highest blank row has no more rows than the ink below it spans.
-pub spec fn has_loose_dot(letter: Bitmap) -> Bool {
+// The ink above the highest blank row is a dot if it has no more rows than the ink below it spans.
+pub spec fn has_dot_to_cut(letter: Bitmap) -> Bool {
   opaque
   any cut in letter.box.y..letter.box.y + letter.box.height {
     dot_rows = letter.box.y + letter.box.height - 1 - cut
@@ -32,8 +32,8 @@ pub spec fn has_loose_dot(letter: Bitmap) -> Bool {
   }
 }
 
-// `rest` is all of the letter below its highest blank row.
-pub spec fn is_all_but_top_piece(rest: Bitmap, letter: Bitmap) -> Bool {
+// `rest` is all of the letter below its highest blank row, which is where a dot is cut off.
+pub spec fn is_all_but_dot(rest: Bitmap, letter: Bitmap) -> Bool {
   opaque
   not rest.is_blank() and any cut in letter.box.y..letter.box.y + letter.box.height {
     is_highest_blank_row(cut, letter)
@@ -44,8 +44,8 @@ pub spec fn is_all_but_top_piece(rest: Bitmap, letter: Bitmap) -> Bool {
 // Removes the dot of an i or a j, which is its ink above the highest blank row, and nothing else.
 // Ink that's taller than the rest of the letter is no dot, and stays.
 pub fn without_dot(letter: Bitmap) -> Bitmap {
-  claim (result != letter) == has_loose_dot(letter)
-  claim result == letter or is_all_but_top_piece(result, letter)
+  claim (result != letter) == has_dot_to_cut(letter)
+  claim result == letter or is_all_but_dot(result, letter)
 
   for row in 0..letter.box.height {
     if letter.is_row_blank(row) {

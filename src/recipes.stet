@@ -5,22 +5,24 @@ import ./characters { form_of, form_of_text, is_mark }
 import ./font { Glyph }
 import ./marks
 
-// A glyph to start from, and the marks that it still lacks.
-pub data Recipe { letter: Char, marks: List<Char>, must_lose_dot: Bool = false }
+// A glyph to start from, and the marks that it still lacks. `puts_mark_over_dot` says that the
+// glyph is an i or a j that gets its first mark above. That goes by spelling alone. Whether its dot
+// is then cut depends on its pixels, which letter_shape.stet judges.
+pub data Recipe { letter: Char, marks: List<Char>, puts_mark_over_dot: Bool = false }
 
 // Following the recipe gives the character that has this form, and no other.
 pub spec fn Recipe.spells(self, form: [Int]) -> Bool {
   opaque
   starts_from_itself = form_of([@letter] + @marks) == form
     and hanging(form_of([@letter]) + @marks.map(mark => Int(u32(mark)))) == hanging(form)
-    and @must_lose_dot == (has_its_dot(form_of([@letter])) and goes_above(@marks))
+    and @puts_mark_over_dot == (spells_plain_i_or_j(form_of([@letter])) and goes_above(@marks))
 
   // A dotless letter stands for the dotted one, but only under a mark.
   starts_from_dotless = form.size > 0
     and ((@letter == 'ı' and is_i(form[0])) or (@letter == 'ȷ' and is_j(form[0])))
     and form[1..] == @marks.map(mark => Int(u32(mark)))
     and goes_above(@marks)
-    and not @must_lose_dot
+    and not @puts_mark_over_dot
 
   starts_from_itself or starts_from_dotless
 }
@@ -37,8 +39,8 @@ spec fn hanging(parts: [Int]) -> List<Int> {
 spec fn is_i(code: Int) -> Bool { code == 0x69 or code == 0x456 }
 spec fn is_j(code: Int) -> Bool { code == 0x6a or code == 0x458 }
 
-// The top piece of such a letter is its dot, and not an accent.
-spec fn has_its_dot(form: [Int]) -> Bool {
+// It's spelled with no mark above, so whatever is drawn above its stem is its dot.
+spec fn spells_plain_i_or_j(form: [Int]) -> Bool {
   form.size > 0 and (is_i(form[0]) or is_j(form[0])) and every mark: Char {
     if form.has(Int(u32(mark))) { marks.side_of(mark) != :above }
   }
@@ -65,7 +67,7 @@ pub fn decompose(character: Str) -> List<Char> {
   unicode.nfd(character).char_list()
 }
 
-// These lose their dot under a mark, and the second of each pair is the letter without it.
+// Under a mark, these are written without their dot.
 table dotless_form(letter: Char) -> Char? {
   'i' or '\u{456}' => 'ı'
   'j' or '\u{458}' => 'ȷ'
@@ -91,7 +93,7 @@ pub fn Index.recipes(self, character: Str) -> List<Recipe> {
   }
 
   found.sort_by(recipe => {
-    (recipe.must_lose_dot, recipe.marks.size, count_above(recipe.marks), recipe.letter)
+    (recipe.puts_mark_over_dot, recipe.marks.size, count_above(recipe.marks), recipe.letter)
   })
 
   found
@@ -117,9 +119,13 @@ fn starting_from(letter: Char, parts: [Char]) -> Recipe? {
 
   if decompose(spelling) != parts or under(drawn + lacking) != under(parts) { return none }
 
-  has_dot = dotless_form(drawn[0]) is not none and count_above(drawn) == 0
-  prove has_dot == has_its_dot(form_of([letter]))
-  Recipe { letter, marks: lacking, must_lose_dot: has_dot and count_above(lacking) > 0 }
+  is_plain_i_or_j = dotless_form(drawn[0]) is not none and count_above(drawn) == 0
+  prove is_plain_i_or_j == spells_plain_i_or_j(form_of([letter]))
+  Recipe {
+    letter,
+    marks: lacking,
+    puts_mark_over_dot: is_plain_i_or_j and count_above(lacking) > 0,
+  }
 }
 
 fn under(parts: [Char]) -> List<Char> {

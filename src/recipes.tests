@@ -1,13 +1,13 @@
 import ./sketches { sketch_glyph }
 
-// Each recipe is shown as its letter, a * if that loses its dot, and its marks in hex.
+// Each recipe is shown as its letter, a * if it puts a mark over its dot, and its marks in hex.
 fn recipes_in(font_codes: Str, character: Str) -> Text {
   index = Index.of(Map.of(font_codes.char_list(), code => (code, sketch_glyph("#"))))
   index.recipes(character).map(describe).join(" ")
 }
 
 fn describe(recipe: Recipe) -> Text {
-  star = if recipe.must_lose_dot { "*" } else { "" }
+  star = if recipe.puts_mark_over_dot { "*" } else { "" }
   "{recipe.letter}{star}" + recipe.marks.map(mark => "+{Int(mark).hex(3)}").join("")
 }
 
@@ -24,7 +24,7 @@ test recipes_in {
   "\u{1100}", "\u{ac00}"    => ""
 }
 
-test "an i loses its dot under a mark, and only then" {
+test "only an i's first mark above goes over its dot" {
   expect recipes_in("iıịí", "ị\u{301}") == "í+323 ı+323+301 ị*+301 i*+323+301"
   expect recipes_in("iı", "ị") == "i+323"
   expect recipes_in("í", "í\u{304}") == "í+304"

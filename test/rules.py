@@ -190,7 +190,7 @@ def remove_part(ink, part, bottom):
     return band
 
 
-def has_loose_top(ink):
+def has_dot_to_cut(ink):
     """Whether the ink above the highest blank row has no more rows than the rest spans."""
     rows = {y for _, y in ink}
     picture = "".join("#" if y in rows else " " for y in range(max(rows), min(rows) - 1, -1))
@@ -198,7 +198,7 @@ def has_loose_top(ink):
     return len(dot) <= len(rest.strip())
 
 
-def without_top_piece(ink):
+def without_dot(ink):
     rows = {y for _, y in ink}
     cut = max(y for y in range(min(rows), max(rows)) if y not in rows)
     return {(x, y) for x, y in ink if y < cut}
@@ -223,11 +223,11 @@ def check_built(character, block, made_from, source, gap, fixed):
     ink, letter_ink = ink_of(block), ink_of(source[letter])
     is_under_mark = ABOVE in map(unicodedata.combining, marks)
     assert stands_for == letter or is_under_mark
-    has_dot = nfd(letter)[0] in "".join(DOTTED.values()) and ABOVE not in map(unicodedata.combining, nfd(letter))
+    is_plain_i_or_j = nfd(letter)[0] in "".join(DOTTED.values()) and ABOVE not in map(unicodedata.combining, nfd(letter))
     loses_dot = letter_part.endswith("without its dot")
-    assert loses_dot == (has_dot and is_under_mark and has_loose_top(letter_ink))
+    assert loses_dot == (is_plain_i_or_j and is_under_mark and has_dot_to_cut(letter_ink))
     if loses_dot:
-        letter_ink = without_top_piece(letter_ink)
+        letter_ink = without_dot(letter_ink)
 
     shapes = [from_labels(part) for part in shape_parts]
     assert all(shape in mark + STAND_INS.get(mark, "") for mark, shape in zip(marks, shapes))
