@@ -1,0 +1,1 @@
+Ngọzị Olú
